@@ -1,0 +1,16 @@
+# Notes
+
+## Open questions about the spec
+- **What is a single waiver?** We take it to be one `needs` line of one document, dropped whole. For a list, accepting fewer items might be enough, but that milder exception isn't searched for.
+- **May a condition on the applicant be waived?** We say no. An office can excuse paperwork, but not who someone is, so an `only if` line is never suggested.
+- **May a witness apply for papers too?** We say no. A witness brings only the papers that the profile lists. To check a witness's own case, write a profile for them.
+- **May one paper meet two different requirements?** We say yes, since the spec only forbids counting it twice toward a list. To demand different papers, put them in one list. The same goes for witnesses.
+
+## Rules that must always hold
+1. If I follow a printed order, I have what each application asks for before I make it.
+2. A document never helps to establish its own prerequisites.
+3. One paper, or one witness, never counts twice toward a list.
+4. If the office grants a suggested waiver, and no other, I can get the document that I want.
+5. I'm never told that a document is out of reach when some order of applications would get it.
+6. No single waiver that would free me is left out.
+7. A printed circle is real: each document on it is blocked, and waits for the next.
