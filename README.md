@@ -1,0 +1,3 @@
+# kagaj
+
+Checks whether an office's procedures can be completed. SPEC.md describes it.
