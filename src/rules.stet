@@ -1,0 +1,125 @@
+// What a clerk would accept. The claims elsewhere are stated in these terms, so nothing here calls
+// the code that searches for an answer.
+import ./matching { Evidence, Pick, counts_nothing_twice }
+import ./office { Criteria, Demand, Document, Item, Person, Profile, Requirement, Waiver, Way }
+
+// One application, with an answer for each requirement of the way that it uses.
+pub data Application { document: Size, way: Size, answers: List<Answer> }
+
+pub type Answer = not_asked | waived | shown(alternative: Size, picks: List<Pick>)
+
+pub spec fn qualifies(person: Person, criteria: Criteria) -> Bool {
+  every group in criteria.groups {
+    any trait in group {
+      match trait {
+        :condition(condition) => person.conditions.has(condition)
+        :not_condition(condition) => not person.conditions.has(condition)
+        :holds(paper) => person.papers.has(paper)
+      }
+    }
+  }
+}
+
+pub spec fn is_witness(profile: Profile, criteria: Criteria, evidence: Evidence) -> Bool {
+  evidence is :witness(at)
+    and at < profile.witnesses.size
+    and qualifies(profile.witnesses[at].person, criteria)
+}
+
+pub spec fn accepts(profile: Profile, item: Item, evidence: Evidence) -> Bool {
+  match item {
+    :paper(paper) => evidence == :paper(paper)
+    :witness(criteria) => is_witness(profile, criteria, evidence)
+  }
+}
+
+// A demand for witnesses has an entry for each witness in the profile.
+pub spec fn fits(profile: Profile, demand: Demand, entry: Size, evidence: Evidence) -> Bool {
+  match demand {
+    :paper(paper) => entry == 0 and evidence == :paper(paper)
+    :witnesses(_, criteria) =>
+      evidence == :witness(entry) and is_witness(profile, criteria, evidence)
+    :list(_, entries) => entry < entries.size
+      and any item in entries[entry] { accepts(profile, item, evidence) }
+  }
+}
+
+pub spec fn satisfies(profile: Profile, demand: Demand, picks: [Pick]) -> Bool {
+  count = match demand {
+    :paper(_) => 1
+    :witnesses(count, _) | :list(count, _) => count
+  }
+
+  picks.size >= count
+    and counts_nothing_twice(picks)
+    and every pick in picks { fits(profile, demand, pick.entry, pick.evidence) }
+}
+
+pub spec fn is_accepted(
+  profile: Profile,
+  requirement: Requirement,
+  is_waived: Bool,
+  answer: Answer,
+) -> Bool {
+  match answer {
+    :not_asked => not qualifies(profile.applicant, requirement.asked_of)
+    :waived => is_waived
+    :shown(alternative, picks) => alternative < requirement.alternatives.size
+      and satisfies(profile, requirement.alternatives[alternative], picks)
+  }
+}
+
+pub spec fn waives(waiver: Waiver?, document: Size, requirement: Requirement) -> Bool {
+  waiver is some(granted) and granted.document == document and granted.line == requirement.line
+}
+
+pub spec fn follows_way(
+  profile: Profile,
+  waiver: Waiver?,
+  document: Size,
+  way: Way,
+  answers: [Answer],
+) -> Bool {
+  (every restriction in way.restrictions { qualifies(profile.applicant, restriction.criteria) })
+    and answers.size == way.requirements.size
+    and every at, requirement in way.requirements {
+      is_accepted(profile, requirement, waives(waiver, document, requirement), answers[at])
+    }
+}
+
+// The office would grant this application, if the applicant really has the papers that it shows.
+pub spec fn is_in_order(
+  documents: [Document],
+  profile: Profile,
+  waiver: Waiver?,
+  application: Application,
+) -> Bool {
+  Application { document, way, answers } = application
+  document < documents.size
+    and way < documents[document].ways.size
+    and follows_way(profile, waiver, document, documents[document].ways[way], answers)
+}
+
+pub spec fn is_at_hand(held: Set<Size>, evidence: Evidence) -> Bool {
+  if evidence is :paper(paper) { held.has(paper) } else { true }
+}
+
+pub spec fn shows_only(held: Set<Size>, answer: Answer) -> Bool {
+  if answer is :shown(_, picks) {
+    every pick in picks { is_at_hand(held, pick.evidence) }
+  } else {
+    true
+  }
+}
+
+// The office would grant this application to someone who holds these papers.
+pub spec fn is_granted(
+  documents: [Document],
+  profile: Profile,
+  waiver: Waiver?,
+  held: Set<Size>,
+  application: Application,
+) -> Bool {
+  is_in_order(documents, profile, waiver, application)
+    and every answer in application.answers { shows_only(held, answer) }
+}
