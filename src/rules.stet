@@ -123,3 +123,56 @@ pub spec fn is_granted(
   is_in_order(documents, profile, waiver, application)
     and every answer in application.answers { shows_only(held, answer) }
 }
+
+pub spec fn shows(application: Application, paper: Size) -> Bool {
+  any answer in application.answers {
+    answer is :shown(_, picks) and any pick in picks { pick.evidence == :paper(paper) }
+  }
+}
+
+// The applicant has this paper once the first `done` applications have been granted.
+pub spec fn has_after(profile: Profile, order: [Application], done: Int, paper: Size) -> Bool {
+  profile.applicant.papers.has(paper)
+    or any at in 0..order.size { at < done and order[at].document == paper }
+}
+
+// Each application is in order, and shows only papers that the applicant has by then.
+pub spec fn is_workable(
+  documents: [Document],
+  profile: Profile,
+  waiver: Waiver?,
+  order: [Application],
+) -> Bool {
+  every at, application in order {
+    is_in_order(documents, profile, waiver, application) and every paper: Size {
+      if shows(application, paper) { has_after(profile, order, at, paper) }
+    }
+  }
+}
+
+// No document is shown in its own application, or in any that comes before that.
+pub spec fn is_never_circular(order: [Application]) -> Bool {
+  every later in 0..order.size {
+    every at in 0..later + 1 { not shows(order[at], order[later].document) }
+  }
+}
+
+pub spec fn leads_to(
+  documents: [Document],
+  profile: Profile,
+  waiver: Waiver?,
+  order: [Application],
+  goal: Size,
+) -> Bool {
+  is_workable(documents, profile, waiver, order) and has_after(profile, order, order.size, goal)
+}
+
+// No order of applications, however long, gets this document.
+pub spec fn is_out_of_reach(
+  documents: [Document],
+  profile: Profile,
+  waiver: Waiver?,
+  goal: Size,
+) -> Bool {
+  every order: List<Application> { not leads_to(documents, profile, waiver, order, goal) }
+}
