@@ -1,0 +1,236 @@
+// Decides each of a profile's goals: an order that gets it, or else every single waiver that would.
+import ./counter
+import ./office { Document, Profile, Waiver, Way }
+import ./planning { Progress }
+import ./rules { Application }
+
+// `held` is all that the applicant starts with or can obtain without a waiver.
+pub data Assessment { held: Set<Size>, outcomes: List<Outcome> }
+pub data Outcome { goal: Size, verdict: Verdict }
+
+// The order is empty if the applicant starts with the goal.
+pub type Verdict = obtainable(List<Application>) | blocked(List<Remedy>)
+
+// A waiver, and the order that it makes workable.
+pub data Remedy { waiver: Waiver, order: List<Application> }
+
+// A waiver that frees something, and all that can be obtained with it.
+data Opening { waiver: Waiver, progress: Progress }
+
+pub fn assess(documents: [Document], profile: Profile, goals: [Size]) -> Assessment {
+  claim result.outcomes.size == goals.size
+  claim every at, outcome in result.outcomes {
+    outcome.goal == goals[at] and is_right(documents, profile, outcome.goal, outcome.verdict)
+  }
+
+  claim every paper: Size {
+    result.held.has(paper) != rules.is_out_of_reach(documents, profile, none, paper)
+  }
+
+  progress = planning.obtain_all(documents, profile, none, planning.start(profile))
+  openings = find_openings(documents, profile, progress)
+  var outcomes = List<Outcome>()
+  for goal in goals {
+    outcomes.push(Outcome { goal, verdict: decide(documents, profile, progress, openings, goal) })
+  }
+
+  prove every paper: Size {
+    if progress.held.has(paper) {
+      rules.leads_to(documents, profile, none, progress.order, paper)
+    }
+  }
+
+  prove every paper: Size {
+    if not progress.held.has(paper) { rules.is_out_of_reach(documents, profile, none, paper) }
+  } by {
+    planning.stays_out_of_reach(documents, profile, none, progress.held, paper)
+  }
+
+  Assessment { held: progress.held, outcomes }
+}
+
+pub spec fn is_right(
+  documents: [Document],
+  profile: Profile,
+  goal: Size,
+  verdict: Verdict,
+) -> Bool {
+  match verdict {
+    :obtainable(order) =>
+      rules.leads_to(documents, profile, none, order, goal) and rules.is_never_circular(order)
+    :blocked(remedies) => rules.is_out_of_reach(documents, profile, none, goal)
+      and (every remedy in remedies { works(documents, profile, goal, remedy) })
+      and leaves_none_out(documents, profile, goal, remedies)
+  }
+}
+
+pub spec fn works(documents: [Document], profile: Profile, goal: Size, remedy: Remedy) -> Bool {
+  rules.leads_to(documents, profile, remedy.waiver, remedy.order, goal)
+    and rules.is_never_circular(remedy.order)
+}
+
+pub spec fn leaves_none_out(
+  documents: [Document],
+  profile: Profile,
+  goal: Size,
+  remedies: [Remedy],
+) -> Bool {
+  every waiver: Waiver {
+    (any remedy in remedies { remedy.waiver == waiver })
+      or rules.is_out_of_reach(documents, profile, waiver, goal)
+  }
+}
+
+fn decide(
+  documents: [Document],
+  profile: Profile,
+  progress: Progress,
+  openings: [Opening],
+  goal: Size,
+) -> Verdict {
+  proved require planning.is_honest(documents, profile, none, progress)
+  proved require planning.is_settled(documents, profile, none, progress.held)
+  proved require are_all_openings(documents, profile, progress.held, openings)
+  claim is_right(documents, profile, goal, result)
+
+  if progress.held.has(goal) {
+    return :obtainable(planning.order_for(documents, profile, none, progress, goal))
+  }
+
+  var remedies = List<Remedy>()
+  for at, opening in openings {
+    invariant every remedy in remedies { works(documents, profile, goal, remedy) }
+    invariant every done in openings[..at] {
+      (any remedy in remedies { remedy.waiver == done.waiver })
+        or rules.is_out_of_reach(documents, profile, done.waiver, goal)
+    }
+
+    if opening.progress.held.has(goal) {
+      order = planning.order_for(documents, profile, opening.waiver, opening.progress, goal)
+      remedies.push(Remedy { waiver: opening.waiver, order })
+    } else {
+      proof planning.stays_out_of_reach(
+        documents, profile, opening.waiver, opening.progress.held, goal,
+      )
+    }
+  }
+
+  proof planning.stays_out_of_reach(documents, profile, none, progress.held, goal)
+  prove every waiver: Waiver {
+    if planning.is_settled(documents, profile, waiver, progress.held) {
+      rules.is_out_of_reach(documents, profile, waiver, goal)
+    }
+  } by {
+    planning.stays_out_of_reach(documents, profile, waiver, progress.held, goal)
+  }
+
+  :blocked(remedies)
+}
+
+spec fn is_opening(documents: [Document], profile: Profile, opening: Opening) -> Bool {
+  planning.is_honest(documents, profile, opening.waiver, opening.progress)
+    and planning.is_settled(documents, profile, opening.waiver, opening.progress.held)
+}
+
+// Any waiver that isn't among the openings frees nothing.
+spec fn are_all_openings(
+  documents: [Document],
+  profile: Profile,
+  held: Set<Size>,
+  openings: [Opening],
+) -> Bool {
+  (every opening in openings { is_opening(documents, profile, opening) }) and every waiver: Waiver {
+    (any opening in openings { opening.waiver == waiver })
+      or planning.is_settled(documents, profile, waiver, held)
+  }
+}
+
+// Tries each waiver once for the profile, so that its goals can share the work.
+fn find_openings(documents: [Document], profile: Profile, progress: Progress) -> List<Opening> {
+  proved require planning.is_honest(documents, profile, none, progress)
+  proved require planning.is_settled(documents, profile, none, progress.held)
+  claim are_all_openings(documents, profile, progress.held, result)
+
+  waivers = all_waivers(documents).keys()
+  var openings = List<Opening>()
+  for at, waiver in waivers {
+    invariant every opening in openings { is_opening(documents, profile, opening) }
+    invariant every done in waivers[..at] {
+      (any opening in openings { opening.waiver == done })
+        or planning.is_settled(documents, profile, done, progress.held)
+    }
+
+    // A waiver can only help if it first frees its own document.
+    if progress.held.has(waiver.document)
+        or counter.apply(documents, profile, waiver, progress.held, waiver.document) is none {
+      proof changes_nothing(documents, profile, progress.held, waiver)
+      continue
+    }
+
+    openings.push(Opening {
+      waiver,
+      progress: planning.obtain_all(documents, profile, waiver, progress),
+    })
+  }
+
+  prove every waiver: Waiver {
+    if not names_a_line(documents, waiver) {
+      planning.is_settled(documents, profile, waiver, progress.held)
+    }
+  } by {
+    changes_nothing(documents, profile, progress.held, waiver)
+  }
+
+  openings
+}
+
+spec fn has_line(way: Way, line: Int) -> Bool {
+  any requirement in way.requirements { requirement.line == line }
+}
+
+spec fn names_a_line(documents: [Document], waiver: Waiver) -> Bool {
+  waiver.document < documents.size
+    and any way in documents[waiver.document].ways { has_line(way, waiver.line) }
+}
+
+// It's a Set because a line that several ways share is one waiver.
+fn all_waivers(documents: [Document]) -> Set<Waiver> {
+  claim every waiver: Waiver {
+    if names_a_line(documents, waiver) { result.has(waiver) }
+  }
+
+  var waivers = Set<Waiver>()
+  for document in 0..documents.size {
+    invariant every waiver: Waiver {
+      if waiver.document < document and names_a_line(documents, waiver) { waivers.has(waiver) }
+    }
+
+    lines = lines_of(documents[document])
+    waivers.extend(lines.map(line => Waiver { document, line }))
+  }
+
+  waivers
+}
+
+fn lines_of(document: Document) -> List<Int> {
+  claim every way in document.ways {
+    every requirement in way.requirements { result.has(requirement.line) }
+  }
+
+  document.ways.flat_map(way => way.requirements.map(requirement => requirement.line))
+}
+
+proof fn changes_nothing(documents: [Document], profile: Profile, held: Set<Size>, waiver: Waiver) {
+  require planning.is_settled(documents, profile, none, held)
+  require held.has(waiver.document)
+    or counter.is_refused(documents, profile, waiver, held, waiver.document)
+    or not names_a_line(documents, waiver)
+  claim planning.is_settled(documents, profile, waiver, held)
+
+  prove every application: Application {
+    if rules.is_granted(documents, profile, waiver, held, application)
+        and (application.document != waiver.document or not names_a_line(documents, waiver)) {
+      rules.is_granted(documents, profile, none, held, application)
+    }
+  }
+}
