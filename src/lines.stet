@@ -1,0 +1,126 @@
+// Splits a procedures file into lines of words, which are then read from left to right.
+import scan
+
+pub data Mistake { line: Int, message: Text }
+
+type Token = word(Text) | quoted(Text) | comma
+
+pub type Line { pub readonly number: Int, pub readonly indent: Size, tokens: List<Token>, at: Size }
+  where at <= tokens.size
+
+// These end a name, so a name that has one of them has to be quoted.
+const reserved: List<Text> = ["and", "any", "not", "or", "who", "witness", "witnesses"]
+
+// Leaves out comments and blank lines.
+pub fn split(text: Str) -> List<Line> {
+  var lines = List<Line>()
+  for index, source in text.trim_prefix("\u{feff}").lines() {
+    number = index + 1
+    tokens = tokenize(source, number)
+    if tokens.is_empty() { continue }
+    lines.push(Line { number, indent: source.size - source.trim_start().size, tokens, at: 0 })
+  }
+
+  lines
+}
+
+fn tokenize(source: Str, line: Int) -> List<Token> {
+  // Names are printed as they're written, so they mustn't be able to control a terminal.
+  if source.char_list().any(char => char != '\t' and char.is_unsafe_to_print()) {
+    fail Mistake { line, message: "this line has a control character" }
+  }
+
+  var input = scan.new(source), tokens = List<Token>()
+  loop {
+    _ = input.eat_chars_while(char => char.is_space())
+    if input.is_at_end() or input.eat("#") { return tokens }
+    if input.eat(",") {
+      tokens.push(:comma)
+    } else if input.eat("\"") {
+      name = input.eat_until('"').words().list().join(" ")
+      if not input.eat("\"") { fail Mistake { line, message: "a quote isn't closed" } }
+      if name.is_empty() {
+        fail Mistake { line, message: "there's no name between the quotes" }
+      }
+
+      tokens.push(:quoted(name))
+    } else {
+      tokens.push(:word(input.eat_chars_while(char => not (char.is_space() or char is ',' | '"'))))
+    }
+  }
+}
+
+pub fn Line.mistake(self, message: Str) -> Mistake { Mistake { line: @number, message } }
+
+// The mistake of finding something else where `wanted` should come.
+pub fn Line.expected(self, wanted: Str) -> Mistake {
+  found = @tokens.get(@at) else return @mistake("expected {wanted} at the end of the line")
+  @mistake("expected {wanted}, but found '{found.text()}'")
+}
+
+// Returns an unquoted word that's still to be read, where 0 is the next one.
+pub fn Line.peek(self, ahead: Size = 0) -> Str? {
+  :word(word) = try @tokens.get(@at + ahead) else return none
+  word
+}
+
+pub fn Line.eat(edit self, keyword: Str) -> Bool {
+  if @peek() != keyword { return false }
+  @at += 1
+  true
+}
+
+pub fn Line.eat_comma(edit self) -> Bool {
+  if @tokens.get(@at) is not some(:comma) { return false }
+  @at += 1
+  true
+}
+
+pub fn Line.skip(edit self, keyword: Str) {
+  if not @eat(keyword) { fail @expected("'{keyword}'") }
+}
+
+pub fn Line.is_finished(self) -> Bool { @at == @tokens.size }
+
+// Reads a name in quotes, or else the words up to a comma or a reserved word.
+pub fn Line.name(edit self) -> Text {
+  if @tokens.get(@at) is some(:quoted(name)) {
+    @at += 1
+    return name
+  }
+
+  var words = List<Text>()
+  while @peek() is some(word) and not reserved.has(word) {
+    words.push(word)
+    @at += 1
+  }
+
+  if words.is_empty() { fail @expected("a name") }
+  words.join(" ")
+}
+
+pub fn Line.count(edit self) -> Size {
+  number = @peek()?.to_int() else fail @expected("a number")
+  count = Size.of(number) else fail @mistake("{number} can't be a count")
+  if count == 0 { fail @mistake("a count has to be at least 1") }
+  @at += 1
+  count
+}
+
+// The words that are still to be read, without their quotes, as they'd be shown in a report.
+pub fn Line.rest(self) -> Text {
+  var text = ""
+  for token in @tokens[@at..] {
+    if not text.is_empty() and token is not :comma { text.push(' ') }
+    text.add(token.text())
+  }
+
+  text
+}
+
+fn Token.text(self) -> Str {
+  match self {
+    :word(text) | :quoted(text) => text
+    :comma => ","
+  }
+}
