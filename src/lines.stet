@@ -82,6 +82,14 @@ pub fn Line.skip(edit self, keyword: Str) {
 
 pub fn Line.is_finished(self) -> Bool { @at == @tokens.size }
 
+pub fn Line.finish(self) {
+  if @peek() is some(word) and reserved.has(word) {
+    fail @mistake("didn't expect '{word}' here; if it's part of a name, put the name in quotes")
+  }
+
+  if not @is_finished() { fail @expected("the end of the line") }
+}
+
 // Reads a name in quotes, or else the words up to a comma or a reserved word.
 pub fn Line.name(edit self) -> Text {
   if @tokens.get(@at) is some(:quoted(name)) {
