@@ -1,0 +1,184 @@
+// Reads a procedures file, whose format README.md describes. It stops at the first mistake.
+import unicode
+import ./lines { Line }
+import ./office {
+  Criteria, Document, Office, Person, Profile, Requirement, Restriction, Way, Witness,
+}
+import ./phrases { Names }
+
+type Kind = condition | paper | document | profile
+
+// A declaration, and the lines below it.
+data Section { kind: Kind, name: Text, heading: Line, body: List<Line> = [] }
+
+pub fn parse(text: Str) -> Office {
+  sections = into_sections(lines.split(text))
+
+  // Names are gathered first, since a document may need one that's declared further down.
+  var names = Names {}, profile_names = Map<Text, Size>()
+  for section in sections {
+    match section.kind {
+      :condition => declare(edit names.conditions, section.name, section.heading)
+      :paper | :document => declare(edit names.documents, section.name, section.heading)
+      :profile => declare(edit profile_names, section.name, section.heading)
+    }
+  }
+
+  var documents = List<Document>(), profiles = List<Profile>()
+  for section in sections {
+    match section.kind {
+      :condition => refuse_body(section)
+      :paper => {
+        refuse_body(section)
+        documents.push(Document { name: section.name, ways: [] })
+      }
+      :document =>
+        documents.push(Document { name: section.name, ways: read_ways(names, section.body) })
+      :profile => profiles.push(read_profile(names, section))
+    }
+  }
+
+  Office { documents, profiles }
+}
+
+fn into_sections(take all: List<Line>) -> List<Section> {
+  var sections = List<Section>()
+  for edit line in all {
+    if Kind.all.first_where(kind => line.peek() == kind.name) is some(kind) {
+      line.skip(kind.name)
+      name = if kind is :profile { title(line) } else { declared_name(edit line) }
+      sections.push(Section { kind, name, heading: line })
+    } else {
+      edit section = sections.last() else fail expected_declaration(line)
+      section.body.push(line)
+    }
+  }
+
+  sections
+}
+
+fn expected_declaration(line: Line) -> lines.Mistake {
+  line.expected("'document', 'paper', 'condition' or 'profile'")
+}
+
+fn refuse_body(section: Section) {
+  if section.body.first() is some(line) { fail expected_declaration(line) }
+}
+
+fn declared_name(edit line: Line) -> Text {
+  name = line.name()
+  line.finish()
+  name
+}
+
+// No other line refers to a profile or a way, so its name can be any words at all.
+fn title(line: Line) -> Text {
+  if line.is_finished() { fail line.expected("a name") }
+  line.rest()
+}
+
+// Refuses a second spelling of a name too, which would let one paper or person count twice.
+fn declare(edit positions: Map<Text, Size>, name: Str, line: Line) {
+  key = unicode.name_key(name)
+  if positions.has(key) { fail line.mistake("'{name}' is declared twice") }
+  positions[key] = positions.size
+}
+
+fn read_ways(names: Names, body: [Line]) -> List<Way> {
+  var common = Way { name: none, restrictions: [], requirements: [] }
+  var ways = List<Way>(), way_indent = 0
+  for (line, entries) in with_entries(body) {
+    if line.peek() == "way" {
+      phrases.refuse_entries(entries)
+      var heading = copy line
+      heading.skip("way")
+      ways.push(Way { ..common, name: title(heading) })
+      way_indent = line.indent
+    } else if edit ways.last() is some(way) {
+      if line.indent <= way_indent {
+        fail line.mistake(
+          "indent this under its way, or move it above the first way if all need it"
+        )
+      }
+
+      add_rule(names, line, entries, edit way)
+    } else {
+      add_rule(names, line, entries, edit common)
+    }
+  }
+
+  if ways.is_empty() { [common] } else { ways }
+}
+
+// Pairs each line with the list entries that follow it, from which the dashes are removed.
+fn with_entries(take body: List<Line>) -> List<(Line, List<Line>)> {
+  var statements = List<(Line, List<Line>)>()
+  for edit line in body {
+    if not statements.is_empty() and line.eat("-") {
+      statements[statements.size - 1].1.push(line)
+    } else {
+      statements.push((line, []))
+    }
+  }
+
+  statements
+}
+
+fn add_rule(names: Names, take line: Line, entries: [Line], edit way: Way) {
+  text = if entries.is_empty() {
+    line.rest()
+  } else {
+    "{line.rest()} [{entries.map(entry => entry.rest()).join("; ")}]"
+  }
+
+  if line.eat("only") {
+    line.skip("if")
+    criteria = phrases.conditions(names, edit line)
+    line.finish()
+    phrases.refuse_entries(entries)
+    way.restrictions.push(Restriction { line: line.number, text, criteria })
+    return
+  }
+
+  var asked_of = Criteria {}
+  if line.eat("if") {
+    asked_of = phrases.conditions(names, edit line)
+    if not line.eat_comma() { fail line.expected("', needs'") }
+  } else if line.peek() != "needs" {
+    fail line.expected("'needs', 'if', 'only if' or 'way'")
+  }
+
+  line.skip("needs")
+  alternatives = phrases.demands(names, edit line, entries)
+  way.requirements.push(Requirement { line: line.number, text, asked_of, alternatives })
+}
+
+fn read_profile(names: Names, take section: Section) -> Profile {
+  var profile = Profile { name: section.name, applicant: Person {}, witnesses: [], wants: [] }
+  var witness_names = Map<Text, Size>(), witness_indent: Size? = none
+  for edit line in section.body {
+    // Such a line would look as if it were about the witness, and be taken for the applicant.
+    if witness_indent is some(indent) and line.indent > indent {
+      fail line.mistake("describe a witness on one line, as in 'witness Hari who is A and holds B'")
+    }
+
+    witness_indent = if line.peek() == "witness" { line.indent } else { none }
+    if line.eat("wants") {
+      profile.wants.push_unique(names.document(edit line))
+      while line.eat_comma() { profile.wants.push_unique(names.document(edit line)) }
+    } else if line.eat("witness") {
+      var witness = Witness { name: line.name(), person: Person {} }
+      declare(edit witness_names, witness.name, line)
+      if line.eat("who") { phrases.describe(names, edit line, edit witness.person) }
+      profile.witnesses.push(witness)
+    } else if line.peek() is some("is" | "holds") {
+      phrases.describe(names, edit line, edit profile.applicant)
+    } else {
+      fail line.expected("'is', 'holds', 'witness' or 'wants'")
+    }
+
+    line.finish()
+  }
+
+  profile
+}

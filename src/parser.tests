@@ -1,0 +1,90 @@
+import ./lines { Mistake }
+
+const sample = """
+  document Citizenship
+    only if adult
+    needs Photo
+    way by descent
+      if not adult, needs any 1 of
+        - Photo or Citizenship
+        - a witness
+    way by birth, or otherwise
+
+  paper Photo
+  condition adult
+
+  profile Widow who lost every paper
+    is adult
+    holds photo
+    witness Hari who is adult and holds Citizenship
+    witness Gita
+    wants Citizenship, Photo, citizenship
+  """
+
+test "each way has the common lines, and then its own" {
+  [citizenship, photo] = parse(sample).documents else panic("two were declared")
+  expect photo == Document { name: "Photo", ways: [] }
+  expect citizenship.ways.map(way => way.name else "") == ["by descent", "by birth, or otherwise"]
+  expect citizenship.ways.map(way => way.restrictions.map(each => each.line)) == [[2], [2]]
+  expect citizenship.ways.map(way => way.requirements.map(each => each.line)) == [[3, 5], [3]]
+  expect citizenship.ways[0].requirements[1] == Requirement {
+    line: 5,
+    text: "if not adult, needs any 1 of [Photo or Citizenship; a witness]",
+    asked_of: Criteria { groups: [[:not_condition(0)]] },
+    alternatives: [:list(1, [[:paper(1), :paper(0)], [:witness(Criteria {})]])],
+  }
+}
+
+test "a profile has an applicant, witnesses and goals" {
+  hari = Person { conditions: Set.of([0]), papers: Set.of([0]) }
+  expect parse(sample).profiles[0] == Profile {
+    name: "Widow who lost every paper",
+    applicant: Person { conditions: Set.of([0]), papers: Set.of([1]) },
+    witnesses: [
+      Witness { name: "Hari", person: hari },
+      Witness { name: "Gita", person: Person {} },
+    ],
+    wants: [0, 1],
+  }
+}
+
+fn mistake_in(text: Str) -> Text {
+  _ = parse(text) catch e { return "{e.line}: {e.message}" }
+  "none"
+}
+
+test "a paper or a witness can't be declared twice under two spellings" {
+  expect mistake_in("paper Voter card\ndocument voter  CARD") == "2: 'voter CARD' is declared twice"
+  expect mistake_in("paper \u{929}\npaper \u{928}\u{93c}").starts_with("2: ")
+  expect mistake_in("profile P\nwitness Hari\nwitness hari") == "3: 'hari' is declared twice"
+  expect mistake_in("profile P\nprofile p") == "2: 'p' is declared twice"
+}
+
+test "a line that's out of place is refused" {
+  expect mistake_in("needs A").starts_with("1: expected 'document'")
+  expect mistake_in("paper A\n needs A").starts_with("2: expected 'document'")
+  expect mistake_in("document A\n wants A").starts_with("2: expected 'needs'")
+  expect mistake_in("document A\n - A").starts_with("2: expected 'needs'")
+  expect mistake_in("document A\n way one\n  - A").starts_with("3: an entry has to follow")
+  expect mistake_in("document A\nprofile P\n needs A").starts_with("3: expected 'is'")
+}
+
+test "a line after the ways doesn't silently join the last one" {
+  expect mistake_in("document A\n way one\n  needs A\n needs A").starts_with("4: indent this")
+}
+
+test "a paper indented under a witness doesn't silently go to the applicant" {
+  expect mistake_in("paper A\nprofile P\n witness Hari\n  holds A").starts_with("4: describe a")
+}
+
+test "a reserved word in a name needs quotes" {
+  expect mistake_in("paper Land and house tax").contains("put the name in quotes")
+  expect mistake_in("paper \"Land and house tax\"") == "none"
+}
+
+test "a damaged file is read or refused, without a panic" (position: u16, new_byte: u8?) {
+  var input = copy sample.bytes
+  index = Int(position) % input.size
+  if new_byte is some(byte) { input[index] = byte } else { input.truncate(index) }
+  _ = mistake_in(input.utf8_lossy())
+}
