@@ -50,6 +50,12 @@ pub fn Way.is_open_to(self, applicant: Person) -> Bool {
   @restrictions.all(restriction => applicant.meets(restriction.criteria))
 }
 
+// The wording of a line, if it's one of this way's.
+pub fn Way.text_of(self, line: Int) -> Text? {
+  @requirements.first_where(requirement => requirement.line == line)?.text
+    else @restrictions.first_where(restriction => restriction.line == line)?.text
+}
+
 // How many papers or witnesses are demanded.
 pub fn Demand.count(self) -> Size {
   match self {
@@ -57,3 +63,13 @@ pub fn Demand.count(self) -> Size {
     :witnesses(count, _) | :list(count, _) => count
   }
 }
+
+// A profile that names no goals is checked for each document that it lacks and may apply for.
+pub fn Profile.goals(self, documents: [Document]) -> List<Size> {
+  if not @wants.is_empty() { return @wants }
+  ids(documents).filter(id => {
+    not @applicant.papers.has(id) and documents[id].ways.any(way => way.is_open_to(@applicant))
+  })
+}
+
+pub fn ids(documents: [Document]) -> List<Size> { List.filled_by(documents.size, id => Size(id)) }

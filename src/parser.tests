@@ -1,5 +1,3 @@
-import ./lines { Mistake }
-
 const sample = """
   document Citizenship
     only if adult

@@ -49,7 +49,7 @@ pub fn obtain_all(
   claim is_honest(documents, profile, waiver, result)
   claim is_settled(documents, profile, waiver, result.held)
 
-  everything = List.filled_by(documents.size, document => Size(document))
+  everything = office.ids(documents)
   prove every document in 0..documents.size { everything[document] == document }
   obtain(documents, profile, waiver, everything, edit progress)
   progress

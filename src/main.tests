@@ -1,0 +1,98 @@
+// These tests run the real main on a simulated machine.
+import server/scenarios { CommandResult, run_command, write_file }
+
+const two_documents = """
+  condition adult
+  paper Photo
+  document Citizenship
+    only if adult
+    needs Recommendation
+  document Recommendation
+    way by record
+      needs Citizenship
+    way by inquiry
+      needs Photo
+      needs 2 witnesses
+  profile Has neighbours
+    is adult
+    holds Photo
+    witness Hari
+    witness Gita
+    wants Citizenship, Photo
+  profile Alone
+    is adult
+    holds Photo
+    wants Citizenship
+  """
+
+fn with_file(text: Str, scene: fn()) {
+  scenarios.run(main, autostart: false, files: [("in", text)], scene)
+}
+
+test "a workable order is printed" with scenarios {
+  stdout = """
+    Profile: Has neighbours
+      Starts with: Photo
+      Can obtain: Citizenship, Recommendation
+
+      Citizenship: obtainable
+        1. Apply for Recommendation (by inquiry), with Photo, witness Hari, witness Gita
+        2. Apply for Citizenship, with Recommendation
+
+      Photo: already held
+
+
+    """
+  with_file(two_documents, () => {
+    expect run_command("in --profile 'has neighbours'") == CommandResult { stdout }
+  })
+}
+
+test "a blocked goal is printed with its waivers" with scenarios {
+  stdout = """
+    Profile: Alone
+      Starts with: Photo
+      Can obtain: nothing
+      Cannot obtain: Citizenship, Recommendation
+
+      Citizenship: BLOCKED
+        Any one of these waivers makes it obtainable:
+          Waive line 5, Citizenship: needs Recommendation
+            1. Apply for Citizenship, with the waiver of line 5
+          Waive line 8, Recommendation (by record): needs Citizenship
+            1. Apply for Recommendation (by record), with the waiver of line 8
+            2. Apply for Citizenship, with Recommendation
+          Waive line 11, Recommendation (by inquiry): needs 2 witnesses
+            1. Apply for Recommendation (by inquiry), with Photo, the waiver of line 11
+            2. Apply for Citizenship, with Recommendation
+
+
+    """
+  with_file(two_documents, () => {
+    expect run_command("in -p Alone") == CommandResult { exit_code: 1, stdout }
+    expect run_command("in").exit_code == 1
+  })
+}
+
+test "a profile with no goals is checked for all that it may apply for" with scenarios {
+  with_file(two_documents + "\nprofile Child", () => {
+    stdout = run_command("in -p Child").stdout
+    expect stdout.contains("\n  Recommendation: ") and not stdout.contains("\n  Citizenship: ")
+  })
+}
+
+fn refusal(message: Str) -> CommandResult {
+  CommandResult { exit_code: 2, stderr: "kagaj: {message}\n" }
+}
+
+test "input that can't be used exits with 2" with scenarios {
+  with_file(two_documents, () => {
+    expect run_command("gone") == refusal("gone: no such file or folder")
+    expect run_command("in -p Nobody") == refusal("no profile is named 'Nobody'")
+    write_file("in", "document A\n  needs B\n")
+    expect run_command("in") == refusal("in:2: no document or paper is named 'B'")
+    write_file("in", "")
+    expect run_command("in") == refusal("the file has no profile to check")
+    expect run_command("").exit_code == 2
+  })
+}
