@@ -48,7 +48,7 @@ test "a workable order is printed" with scenarios {
   })
 }
 
-test "a blocked goal is printed with its waivers" with scenarios {
+test "a blocked goal is printed with what's in the way, and its waivers" with scenarios {
   stdout = """
     Profile: Alone
       Starts with: Photo
@@ -56,6 +56,10 @@ test "a blocked goal is printed with its waivers" with scenarios {
       Cannot obtain: Citizenship, Recommendation
 
       Citizenship: BLOCKED
+        In the way:
+          line 5, Citizenship: needs Recommendation
+          line 8, Recommendation (by record): needs Citizenship
+          line 11, Recommendation (by inquiry): needs 2 witnesses
         Any one of these waivers makes it obtainable:
           Waive line 5, Citizenship: needs Recommendation
             1. Apply for Citizenship, with the waiver of line 5

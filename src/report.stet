@@ -1,5 +1,6 @@
 // Words the findings for the staff.
 import ./matching { Evidence }
+import ./obstacles { Obstacle }
 import ./office { Document, Profile, Waiver }
 import ./rules { Application }
 import ./verdicts { Assessment, Outcome, Remedy }
@@ -11,7 +12,8 @@ pub fn for_profile(documents: [Document], profile: Profile, assessment: Assessme
   var writer = Writer { documents, profile }
   writer.line(0, "Profile: {profile.name}")
   writer.holdings(assessment.held)
-  for outcome in assessment.outcomes { writer.outcome(outcome) }
+  all_obstacles = obstacles.find_all(documents, profile, assessment.held)
+  for outcome in assessment.outcomes { writer.outcome(outcome, all_obstacles) }
   writer.text
 }
 
@@ -27,7 +29,7 @@ fn Writer.holdings(edit self, held: Set<Size>) {
   if not missing.is_empty() { @line(1, "Cannot obtain: {names(@documents, missing)}") }
 }
 
-fn Writer.outcome(edit self, outcome: Outcome) {
+fn Writer.outcome(edit self, outcome: Outcome, all_obstacles: [List<Obstacle>]) {
   goal = @documents[outcome.goal].name
   @line(0, "")
   match outcome.verdict {
@@ -38,9 +40,24 @@ fn Writer.outcome(edit self, outcome: Outcome) {
     }
     :blocked(remedies) => {
       @line(1, "{goal}: BLOCKED")
+      @line(2, "In the way:")
+      for id in obstacles.blocked_behind(all_obstacles, outcome.goal) {
+        if @documents[id].ways.is_empty() {
+          @line(3, "{@documents[id].name}: not held, and not issued here")
+        }
+
+        for obstacle in all_obstacles[id] { @obstacle(obstacle) }
+      }
+
       @remedies(remedies)
     }
   }
+}
+
+fn Writer.obstacle(edit self, obstacle: Obstacle) {
+  brought = obstacle.has_only.map(evidence => @name_of(evidence)).join(", ")
+  shortfall = if brought.is_empty() { "" } else { " (has only {brought})" }
+  @line(3, "{cite(@documents[obstacle.document], obstacle.line)}{shortfall}")
 }
 
 fn Writer.remedies(edit self, remedies: [Remedy]) {

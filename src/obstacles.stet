@@ -1,0 +1,87 @@
+// Finds the lines that stand between an applicant and a blocked goal.
+import graph
+import ./counter
+import ./matching { Evidence }
+import ./office { Demand, Document, Profile, Requirement }
+
+// A line that can't be met, even with all that the applicant can obtain.
+pub data Obstacle {
+  document: Size,
+  line: Int,
+  has_only: List<Evidence> = [],  // The most that can be shown toward a list or for witnesses.
+  waits_for: List<Size> = [],     // The blocked documents that would bring it closer.
+}
+
+// The obstacles of each document. `held` is all that can be obtained, and those have none.
+pub fn find_all(documents: [Document], profile: Profile, held: Set<Size>) -> List<List<Obstacle>> {
+  office.ids(documents)
+    .map(id => if held.has(id) { [] } else { find(documents, profile, held, id) })
+}
+
+// The goal, and the blocked documents that it waits for in turn, nearest first.
+pub fn blocked_behind(obstacles: [List<Obstacle>], goal: Size) -> List<Size> {
+  graph.reachable([goal], id => obstacles[id].flat_map(obstacle => obstacle.waits_for)).keys()
+}
+
+fn find(
+  documents: [Document],
+  profile: Profile,
+  held: Set<Size>,
+  document: Size,
+) -> List<Obstacle> {
+  var by_line = Map<Int, Obstacle>()  // A line that several ways share is one obstacle.
+  for way in documents[document].ways {
+    for restriction in way.restrictions {
+      if not profile.applicant.meets(restriction.criteria) {
+        by_line[restriction.line] = Obstacle { document, line: restriction.line }
+      }
+    }
+
+    // What a closed way asks for makes no difference to this applicant.
+    if not way.is_open_to(profile.applicant) { continue }
+    for requirement in way.requirements {
+      if counter.meet(profile, held, requirement) is none {
+        by_line[requirement.line] = unmet(profile, held, document, requirement)
+      }
+    }
+  }
+
+  by_line.values()
+}
+
+fn unmet(profile: Profile, held: Set<Size>, document: Size, requirement: Requirement) -> Obstacle {
+  var obstacle = Obstacle { document, line: requirement.line }
+  for demand in requirement.alternatives {
+    picks = counter.gather(profile, held, demand)
+    if picks.size > obstacle.has_only.size { obstacle.has_only = picks.map(pick => pick.evidence) }
+    for paper in helpful_papers(profile, held, demand) { obstacle.waits_for.push_unique(paper) }
+  }
+
+  obstacle
+}
+
+// The missing papers that would count toward a demand. One doesn't if its entries are all spoken
+// for. A paper that doesn't help alone doesn't help with others either, as matchings form a
+// matroid.
+fn helpful_papers(profile: Profile, held: Set<Size>, demand: Demand) -> List<Size> {
+  shown = counter.gather(profile, held, demand).size
+  named = Set.of(papers_in(demand))
+  var at_hand = named.intersection(held), helpful = List<Size>()
+  for paper in named {
+    if not at_hand.add(paper) { continue }
+    if counter.gather(profile, at_hand, demand).size > shown { helpful.push(paper) }
+    at_hand.swap_remove(paper)
+  }
+
+  helpful
+}
+
+fn papers_in(demand: Demand) -> List<Size> {
+  match demand {
+    :paper(paper) => [paper]
+    :witnesses(_, _) => []
+    :list(_, entries) => entries.flat_map(items => {
+      items.filter_map(item => if item is :paper(paper) { paper } else { none })
+    })
+  }
+}
