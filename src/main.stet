@@ -3,10 +3,10 @@ import cli
 import io
 import system
 import unicode
+import ./findings
 import ./office { Office, Profile }
 import ./parser
 import ./report
-import ./verdicts
 
 // Checks whether each kind of applicant can obtain the documents that they want. Exits with 0 if
 // they all can, 1 if any is blocked, and 2 if the file can't be used.
@@ -43,11 +43,9 @@ fn run(options: Options) -> Bool {
   office = load(options.file)
   var is_all_obtainable = true
   for profile in choose_profiles(office, options.profile) {
-    assessment = verdicts.assess(office.documents, profile, profile.goals(office.documents))
-    Console.print(report.for_profile(office.documents, profile, assessment))
-    if assessment.outcomes.any(outcome => outcome.verdict is :blocked(_)) {
-      is_all_obtainable = false
-    }
+    found = findings.examine(office.documents, profile)
+    Console.print(report.for_profile(office.documents, found))
+    if found.is_blocked() { is_all_obtainable = false }
   }
 
   is_all_obtainable

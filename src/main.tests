@@ -48,22 +48,23 @@ test "a workable order is printed" with scenarios {
   })
 }
 
-test "a blocked goal is printed with what's in the way, and its waivers" with scenarios {
+test "a trapped goal is printed with its circle and its waivers" with scenarios {
   stdout = """
     Profile: Alone
       Starts with: Photo
       Can obtain: nothing
       Cannot obtain: Citizenship, Recommendation
 
-      Citizenship: BLOCKED
-        In the way:
+      Citizenship: TRAPPED in a circle
+        Circle: Citizenship -> Recommendation -> Citizenship
           line 5, Citizenship: needs Recommendation
           line 8, Recommendation (by record): needs Citizenship
+        Also in the way:
           line 11, Recommendation (by inquiry): needs 2 witnesses
         Any one of these waivers makes it obtainable:
-          Waive line 5, Citizenship: needs Recommendation
+          Waive line 5, Citizenship: needs Recommendation (breaks a circle)
             1. Apply for Citizenship, with the waiver of line 5
-          Waive line 8, Recommendation (by record): needs Citizenship
+          Waive line 8, Recommendation (by record): needs Citizenship (breaks a circle)
             1. Apply for Recommendation (by record), with the waiver of line 8
             2. Apply for Citizenship, with Recommendation
           Waive line 11, Recommendation (by inquiry): needs 2 witnesses
@@ -76,6 +77,34 @@ test "a blocked goal is printed with what's in the way, and its waivers" with sc
     expect run_command("in -p Alone") == CommandResult { exit_code: 1, stdout }
     expect run_command("in").exit_code == 1
   })
+}
+
+test "a dead end is printed with its reasons" with scenarios {
+  text = """
+    condition adult
+    paper Photo
+    paper Old card
+    document Card
+      way as an adult
+        only if adult
+      way as a child
+        needs Old card
+        needs any 2 of
+          - Photo
+          - Photo or Old card
+    profile Child
+      holds Photo
+    """
+  reasons = """
+      Card: BLOCKED by a dead end
+        In the way:
+          line 6, Card (as an adult): only if adult
+          line 8, Card (as a child): needs Old card
+          line 9, Card (as a child): needs any 2 of [Photo; Photo or Old card] (has only Photo)
+          Old card: not held, and not issued here
+        No single waiver makes it obtainable.
+    """
+  with_file(text, () => { expect run_command("in").stdout.contains(reasons) })
 }
 
 test "a profile with no goals is checked for all that it may apply for" with scenarios {

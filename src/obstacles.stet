@@ -63,7 +63,7 @@ fn unmet(profile: Profile, held: Set<Size>, document: Size, requirement: Require
 // The missing papers that would count toward a demand. One doesn't if its entries are all spoken
 // for. A paper that doesn't help alone doesn't help with others either, as matchings form a
 // matroid.
-fn helpful_papers(profile: Profile, held: Set<Size>, demand: Demand) -> List<Size> {
+pub fn helpful_papers(profile: Profile, held: Set<Size>, demand: Demand) -> List<Size> {
   shown = counter.gather(profile, held, demand).size
   named = Set.of(papers_in(demand))
   var at_hand = named.intersection(held), helpful = List<Size>()

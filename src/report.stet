@@ -1,19 +1,20 @@
 // Words the findings for the staff.
+import ./circles { Cause, Circle }
+import ./findings { Blockage, Findings, Goal }
 import ./matching { Evidence }
 import ./obstacles { Obstacle }
 import ./office { Document, Profile, Waiver }
 import ./rules { Application }
-import ./verdicts { Assessment, Outcome, Remedy }
+import ./verdicts { Remedy }
 
 // Writes about one profile.
 data Writer { documents: [Document], profile: read Profile, text: Text = "" }
 
-pub fn for_profile(documents: [Document], profile: Profile, assessment: Assessment) -> Text {
-  var writer = Writer { documents, profile }
-  writer.line(0, "Profile: {profile.name}")
-  writer.holdings(assessment.held)
-  all_obstacles = obstacles.find_all(documents, profile, assessment.held)
-  for outcome in assessment.outcomes { writer.outcome(outcome, all_obstacles) }
+pub fn for_profile(documents: [Document], found: Findings) -> Text {
+  var writer = Writer { documents, profile: found.profile }
+  writer.line(0, "Profile: {found.profile.name}")
+  writer.holdings(found.held)
+  for goal in found.goals { writer.goal(goal) }
   writer.text
 }
 
@@ -29,29 +30,53 @@ fn Writer.holdings(edit self, held: Set<Size>) {
   if not missing.is_empty() { @line(1, "Cannot obtain: {names(@documents, missing)}") }
 }
 
-fn Writer.outcome(edit self, outcome: Outcome, all_obstacles: [List<Obstacle>]) {
-  goal = @documents[outcome.goal].name
+fn Writer.goal(edit self, goal: Goal) {
+  name = @documents[goal.document].name
   @line(0, "")
-  match outcome.verdict {
-    :obtainable([]) => @line(1, "{goal}: already held")
+  match goal.status {
+    :obtainable([]) => @line(1, "{name}: already held")
     :obtainable(order) => {
-      @line(1, "{goal}: obtainable")
+      @line(1, "{name}: obtainable")
       @order(2, order)
     }
-    :blocked(remedies) => {
-      @line(1, "{goal}: BLOCKED")
-      @line(2, "In the way:")
-      for id in obstacles.blocked_behind(all_obstacles, outcome.goal) {
-        if @documents[id].ways.is_empty() {
-          @line(3, "{@documents[id].name}: not held, and not issued here")
-        }
-
-        for obstacle in all_obstacles[id] { @obstacle(obstacle) }
-      }
-
-      @remedies(remedies)
+    :blocked(blockage) => {
+      @line(1, "{name}: {headline(blockage.cause)}")
+      @blockage(blockage)
+      @remedies(blockage.remedies, blockage.cause)
     }
   }
+}
+
+fn headline(cause: Cause) -> Str {
+  if not cause.has_dead_end { return "TRAPPED in a circle" }
+  if cause.circles.is_empty() {
+    "BLOCKED by a dead end"
+  } else {
+    "BLOCKED by a dead end and a circle"
+  }
+}
+
+fn Writer.blockage(edit self, blockage: Blockage) {
+  by_line = Map.of(blockage.obstacles, obstacle => (obstacle.line, obstacle))
+  for circle in blockage.cause.circles {
+    @line(2, "Circle: {@trace(circle)}")
+    for link in circle.links {
+      @obstacle(by_line.get(link.line) else panic("a circle's lines are obstacles"))
+    }
+  }
+
+  others = blockage.obstacles.filter(obstacle => not blockage.cause.is_on_circle(obstacle.line))
+  if others.is_empty() and blockage.outside_papers.is_empty() { return }
+  @line(2, if blockage.cause.circles.is_empty() { "In the way:" } else { "Also in the way:" })
+  for obstacle in others { @obstacle(obstacle) }
+  for id in blockage.outside_papers {
+    @line(3, "{@documents[id].name}: not held, and not issued here")
+  }
+}
+
+fn Writer.trace(self, circle: Circle) -> Text {
+  stops = [circle.links[0].document] + circle.links.map(link => link.waits_for)
+  stops.map(id => @documents[id].name).join(" -> ")
 }
 
 fn Writer.obstacle(edit self, obstacle: Obstacle) {
@@ -60,12 +85,17 @@ fn Writer.obstacle(edit self, obstacle: Obstacle) {
   @line(3, "{cite(@documents[obstacle.document], obstacle.line)}{shortfall}")
 }
 
-fn Writer.remedies(edit self, remedies: [Remedy]) {
+fn Writer.remedies(edit self, remedies: [Remedy], cause: Cause) {
   if remedies.is_empty() { return @line(2, "No single waiver makes it obtainable.") }
   @line(2, "Any one of these waivers makes it obtainable:")
-  for remedy in remedies {
-    @line(3, "Waive {cite(@documents[remedy.waiver.document], remedy.waiver.line)}")
-    @order(4, remedy.order)
+  for is_on_circle in [true, false] {
+    for remedy in remedies {
+      Waiver { document, line } = remedy.waiver
+      if cause.is_on_circle(line) != is_on_circle { continue }
+      note = if is_on_circle { " (breaks a circle)" } else { "" }
+      @line(3, "Waive {cite(@documents[document], line)}{note}")
+      @order(4, remedy.order)
+    }
   }
 }
 
