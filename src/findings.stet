@@ -1,7 +1,7 @@
 // Gathers all that the report says about one profile.
 import ./circles { Cause, Tangle }
 import ./obstacles { Obstacle }
-import ./office { Document, Profile }
+import ./office { Document, Profile, Waiver }
 import ./rules { Application }
 import ./verdicts { Remedy }
 
@@ -43,3 +43,31 @@ pub fn examine(documents: [Document], profile: Profile) -> Findings {
 }
 
 pub fn Findings.is_blocked(self) -> Bool { @goals.any(goal => goal.status is :blocked(_)) }
+
+// The waivers that would each, alone, let the applicant obtain every goal that's blocked.
+pub fn Findings.freeing_waivers(self) -> Set<Waiver> {
+  var common: Set<Waiver>? = none
+  for goal in @goals {
+    :blocked(blockage) = goal.status else continue
+    waivers = Set.of(blockage.remedies.map(remedy => remedy.waiver))
+    common = if common is some(so_far) { so_far.intersection(waivers) } else { waivers }
+  }
+
+  common else Set()
+}
+
+// A waiver, and the names of the profiles that it frees completely.
+pub data Exception { waiver: Waiver, frees: List<Text> }
+
+// The waivers that free any profile completely, with those that free the most first.
+pub fn rank_exceptions(all: [Findings]) -> List<Exception> {
+  var by_waiver = Map<Waiver, Exception>()
+  for found in all {
+    for waiver in found.freeing_waivers() {
+      by_waiver.get_or_insert(waiver, Exception { waiver, frees: [] }).frees
+        .push(found.profile.name)
+    }
+  }
+
+  by_waiver.values().sorted_by(exception => (-exception.frees.size, exception.waiver.line))
+}

@@ -41,14 +41,11 @@ fn choose_profiles(office: Office, name: Text?) -> List<Profile> {
 // Prints the report, and returns whether every goal can be obtained.
 fn run(options: Options) -> Bool {
   office = load(options.file)
-  var is_all_obtainable = true
-  for profile in choose_profiles(office, options.profile) {
-    found = findings.examine(office.documents, profile)
-    Console.print(report.for_profile(office.documents, found))
-    if found.is_blocked() { is_all_obtainable = false }
-  }
-
-  is_all_obtainable
+  profiles = choose_profiles(office, options.profile)
+  all = profiles.map(profile => findings.examine(office.documents, profile))
+  for found in all { Console.print(report.for_profile(office.documents, found)) }
+  Console.print(report.summary(office.documents, all))
+  not all.any(found => found.is_blocked())
 }
 
 fn main() -> u8 {

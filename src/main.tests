@@ -41,6 +41,8 @@ test "a workable order is printed" with scenarios {
 
       Photo: already held
 
+    Summary
+      Has neighbours: can obtain every goal
 
     """
   with_file(two_documents, () => {
@@ -71,6 +73,16 @@ test "a trapped goal is printed with its circle and its waivers" with scenarios 
             1. Apply for Recommendation (by inquiry), with Photo, the waiver of line 11
             2. Apply for Citizenship, with Recommendation
 
+    Summary
+      Alone: TRAPPED in a circle for Citizenship
+
+    Single waivers that free a whole profile
+      line 5, Citizenship: needs Recommendation
+        frees: Alone
+      line 8, Recommendation (by record): needs Citizenship
+        frees: Alone
+      line 11, Recommendation (by inquiry): needs 2 witnesses
+        frees: Alone
 
     """
   with_file(two_documents, () => {
@@ -105,6 +117,46 @@ test "a dead end is printed with its reasons" with scenarios {
         No single waiver makes it obtainable.
     """
   with_file(text, () => { expect run_command("in").stdout.contains(reasons) })
+}
+
+test "the summary ranks waivers by how many profiles they free completely" with scenarios {
+  text = """
+    paper Lost
+    document A
+      needs B
+    document B
+      needs A
+    document C
+      needs Lost
+    profile Wants A
+      wants A
+    profile Wants both
+      wants A, B
+    profile Wants A and C
+      wants A, C
+    profile Has it all
+      holds A, B, C
+    profile Wants C
+      wants C
+    """
+  summary = """
+    Summary
+      Wants A: TRAPPED in a circle for A
+      Wants both: TRAPPED in a circle for A, B
+      Wants A and C: TRAPPED in a circle for A; BLOCKED by a dead end for C; no single waiver is enough
+      Has it all: has nothing to apply for
+      Wants C: BLOCKED by a dead end for C
+
+    Single waivers that free a whole profile
+      line 3, A: needs B
+        frees: Wants A; Wants both
+      line 5, B: needs A
+        frees: Wants A; Wants both
+      line 7, C: needs Lost
+        frees: Wants C
+
+    """
+  with_file(text, () => { expect run_command("in").stdout.ends_with(summary) })
 }
 
 test "a profile with no goals is checked for all that it may apply for" with scenarios {

@@ -18,6 +18,40 @@ pub fn for_profile(documents: [Document], found: Findings) -> Text {
   writer.text
 }
 
+// Says who is blocked, and which single exception would free them.
+pub fn summary(documents: [Document], all: [Findings]) -> Text {
+  var lines: List<Text> = ["Summary"]
+  for found in all {
+    lines.push("  {found.profile.name}: {standing(documents, found)}")
+  }
+
+  exceptions = findings.rank_exceptions(all)
+  if not exceptions.is_empty() {
+    lines.extend(["", "Single waivers that free a whole profile"])
+  }
+
+  for exception in exceptions {
+    lines.push("  {cite(documents[exception.waiver.document], exception.waiver.line)}")
+    lines.push("    frees: {exception.frees.join("; ")}")
+  }
+
+  lines.join("\n")
+}
+
+fn standing(documents: [Document], found: Findings) -> Text {
+  if found.goals.is_empty() { return "has nothing to apply for" }
+  if not found.is_blocked() { return "can obtain every goal" }
+  var by_headline = Map<Text, List<Size>>()
+  for goal in found.goals {
+    :blocked(blockage) = goal.status else continue
+    by_headline.get_or_insert(headline(blockage.cause), []).push(goal.document)
+  }
+
+  var parts = by_headline.map((words, goals) => "{words} for {names(documents, goals)}")
+  if found.freeing_waivers().is_empty() { parts.push("no single waiver is enough") }
+  parts.join("; ")
+}
+
 fn Writer.line(edit self, depth: Size, line: Str) { @text.add("{"  ".repeat(depth)}{line}\n") }
 
 fn Writer.holdings(edit self, held: Set<Size>) {
