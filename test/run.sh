@@ -1,0 +1,58 @@
+#!/bin/sh
+# Runs the built program, $PROGRAM, on the sample office and on some very large ones.
+set -eu
+examples=$(dirname "$0")/../examples
+
+# Runs the program, saves what it prints in the files out and err, and checks its exit code.
+expect_exit() {
+  expected=$1
+  shift
+  code=0
+  "$PROGRAM" "$@" > out 2> err || code=$?
+  [ "$code" = "$expected" ] || { echo "$*: expected exit $expected, got $code: $(cat err)"; exit 1; }
+}
+
+expect_count() {
+  count=$(grep -cF -- "$2" out || true)
+  [ "$count" = "$1" ] || { echo "expected $1 lines with '$2', got $count"; exit 1; }
+}
+
+expect_exit 1 "$examples/district.txt"
+expect_count 1 'Student living at home: can obtain every goal'
+expect_count 1 'Flood survivor who lost every paper: TRAPPED in a circle for Passport'
+expect_count 1 'Widow with no relatives nearby: BLOCKED by a dead end for Citizenship certificate'
+expect_count 3 '(breaks a circle)'
+expect_exit 0 "$examples/district.txt" --profile 'Student living at home'
+expect_exit 2 missing
+
+printf 'document नागरिकता\n needs सिफारिस\ndocument सिफारिस\n needs नागरिकता\nprofile सीता\n' > nepali
+expect_exit 1 nepali --profile सीता
+expect_count 1 'Circle: नागरिकता -> सिफारिस -> नागरिकता'
+
+# A circle of 300 documents can be broken at each of its links.
+awk 'BEGIN {
+  for (i = 0; i < 300; i++) print "document D" i "\n needs D" (i + 1) % 300
+  print "profile P\n wants D0"
+}' > circle
+expect_exit 1 circle
+expect_count 1 'Circle: '
+expect_count 300 '(breaks a circle)'
+
+# A chain of 2,000 documents, listed in the opposite order to the one that works.
+awk 'BEGIN {
+  for (i = 0; i < 1999; i++) print "document D" i "\n needs D" i + 1
+  print "document D1999\nprofile P\n wants D0"
+}' > chain
+expect_exit 0 chain
+expect_count 1 '2000. Apply for D0, with D1'
+
+# 60 entries that all accept the same 59 papers, on which trying each arrangement would never end.
+awk 'BEGIN {
+  for (i = 0; i < 59; i++) { print "paper P" i; entry = entry (i ? " or P" : "P") i }
+  print "document Goal\n needs any 60 of"
+  for (i = 0; i < 60; i++) print " - " entry
+  print "profile P"
+  for (i = 0; i < 59; i++) print " holds P" i
+}' > list
+expect_exit 1 list
+expect_count 1 'Goal: BLOCKED by a dead end'
