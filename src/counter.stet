@@ -122,6 +122,30 @@ pub spec fn is_beyond(profile: Profile, held: Set<Size>, demand: Demand) -> Bool
   }
 }
 
+// However a list's entries overlap, it can't be met with fewer papers and witnesses than it asks
+// for.
+pub proof fn takes_enough_different_things(
+  profile: Profile,
+  held: Set<Size>,
+  demand: Demand,
+  picks: [Pick],
+) {
+  require rules.satisfies(profile, demand, picks)
+  require every pick in picks { rules.is_at_hand(held, pick.evidence) }
+  claim demand.count() <= held.size + profile.witnesses.size
+
+  papers = held.keys()
+  pigeonhole_in_range(
+    picks,
+    pick => match pick.evidence {
+      :paper(paper) => papers.find(paper) else -1
+      :witness(at) => papers.size + at
+    },
+    0,
+    papers.size + profile.witnesses.size,
+  )
+}
+
 // The evidence that could fill each of the demand's entries.
 fn offers_for(profile: Profile, held: Set<Size>, demand: Demand) -> List<List<Evidence>> {
   claim every entry: Size {

@@ -1,7 +1,7 @@
 // Finds what an applicant can eventually obtain, and in what order. It starts from the papers that
 // they hold and only ever adds a document that those papers earn, so a circle can't support itself.
 import ./counter
-import ./office { Document, Profile, Waiver }
+import ./office { Document, Profile, Requirement, Waiver }
 import ./rules { Application }
 
 // The applications made so far, and the papers that the applicant then holds.
@@ -208,4 +208,31 @@ proof fn stays_within(
   prove order[done - 1].document < documents.size
   prove not counter.is_refused(documents, profile, waiver, held, order[done - 1].document)
   prove held.has(order[done - 1].document)
+}
+
+// Documents that each need another of their number, whichever way is tried, are never obtained by
+// someone who starts with none of them.
+pub proof fn a_closed_circle_stays_closed(
+  documents: [Document],
+  profile: Profile,
+  circle: Set<Size>,
+  order: [Application],
+) {
+  require every id in circle {
+    id < documents.size
+      and not profile.applicant.papers.has(id)
+      and every way in documents[id].ways {
+        any requirement in way.requirements { always_needs_one_of(circle, requirement) }
+      }
+  }
+
+  require rules.is_workable(documents, profile, none, order)
+  claim every application in order { not circle.has(application.document) }
+
+  prove every at in 0..order.size { not circle.has(order[at].document) }
+}
+
+pub spec fn always_needs_one_of(circle: Set<Size>, requirement: Requirement) -> Bool {
+  requirement.asked_of.groups.is_empty()
+    and every demand in requirement.alternatives { demand is :paper(paper) and circle.has(paper) }
 }
