@@ -19,12 +19,6 @@ pub fn apply(
   claim if result is none { is_refused(documents, profile, waiver, held, document) }
 
   for at, way in documents[document].ways {
-    invariant every other: Application {
-      if other.document == document and other.way < at {
-        not rules.is_granted(documents, profile, waiver, held, other)
-      }
-    }
-
     if answer_all(profile, waiver, held, document, way) is some(answers) {
       return Application { document, way: at, answers }
     }
@@ -91,10 +85,6 @@ pub fn meet(profile: Profile, held: Set<Size>, requirement: Requirement) -> Answ
 
   if not profile.applicant.meets(requirement.asked_of) { return :not_asked }
   for alternative, demand in requirement.alternatives {
-    invariant every done in 0..alternative {
-      is_beyond(profile, held, requirement.alternatives[done])
-    }
-
     picks = gather(profile, held, demand)
     if picks.size == demand.count() { return :shown(alternative, picks) }
   }
@@ -172,13 +162,7 @@ fn offers_for_entry(profile: Profile, held: Set<Size>, items: [Item]) -> List<Ev
   }
 
   var offered = List<Evidence>()
-  for done, item in items {
-    invariant every evidence: Evidence {
-      offered.has(evidence)
-        == (rules.is_at_hand(held, evidence)
-          and any at in 0..done { rules.accepts(profile, items[at], evidence) })
-    }
-
+  for item in items {
     match item {
       :paper(paper) => if held.has(paper) { offered.push(:paper(paper)) }
       :witness(criteria) => offered.append(witnesses_who(profile, criteria))

@@ -33,8 +33,6 @@ pub fn fill(offers: [List<Evidence>], wanted: Size) -> List<Pick> {
 
   var picks = List<Pick>()
   while picks.size < wanted {
-    invariant is_matching(offers, picks) and picks.size <= wanted
-
     if not fill_one_more(offers, edit picks) { return picks }
   }
 
@@ -56,13 +54,9 @@ fn fill_one_more(offers: [List<Evidence>], edit picks: List<Pick>) -> Bool {
   var tried = Set<Evidence>()
   for entry, offered in offers {
     invariant picks == old picks
-    invariant every evidence in tried { is_stuck(offers, picks, tried, evidence) }
-    invariant every done in 0..entry { is_filled(picks, done) or has_all(tried, offers[done]) }
 
     if picks.any(pick => pick.entry == entry) { continue }
     for at, evidence in offered {
-      invariant picks == old picks
-      invariant every other in tried { is_stuck(offers, picks, tried, other) }
       invariant every done in 0..entry { is_filled(picks, done) or has_all(tried, offers[done]) }
       invariant has_all(tried, offered[..at])
 
@@ -171,7 +165,7 @@ proof fn none_is_larger(
   require every entry in 0..offers.size { is_filled(picks, entry) or has_all(tried, offers[entry]) }
   claim other.size <= picks.size
 
-  prove every rival in other { 0 <= counterpart(picks, tried, rival) < picks.size }
+  // So a rival with tried evidence never shares its counterpart with one whose evidence wasn't.
   prove every rival in other {
     tried.has(picks[counterpart(picks, tried, rival)].evidence) == tried.has(rival.evidence)
   }

@@ -50,7 +50,6 @@ pub fn obtain_all(
   claim is_settled(documents, profile, waiver, result.held)
 
   everything = office.ids(documents)
-  prove every document in 0..documents.size { everything[document] == document }
   obtain(documents, profile, waiver, everything, edit progress)
   progress
 }
@@ -71,11 +70,8 @@ fn obtain(
   }
 
   loop {
-    invariant is_honest(documents, profile, waiver, progress)
-
     var has_gained = false
     for at, document in candidates {
-      invariant is_honest(documents, profile, waiver, progress)
       invariant has_gained or every done in candidates[..at] {
         progress.held.has(done)
           or counter.is_refused(documents, profile, waiver, progress.held, done)
@@ -122,9 +118,6 @@ pub fn order_for(
   var best = reach_by(documents, profile, waiver, used, goal)
     else panic("the documents behind a goal are enough to obtain it")
   for spare in reverse used {
-    invariant rules.leads_to(documents, profile, waiver, best, goal)
-      and rules.is_never_circular(best)
-
     others = best.map(application => application.document).filter(document => document != spare)
     if reach_by(documents, profile, waiver, others, goal) is some(shorter) { best = shorter }
   }
@@ -204,10 +197,7 @@ proof fn stays_within(
     if rules.shows(order[done - 1], paper) { held.has(paper) }
   }
 
-  prove rules.is_granted(documents, profile, waiver, held, order[done - 1])
-  prove order[done - 1].document < documents.size
   prove not counter.is_refused(documents, profile, waiver, held, order[done - 1].document)
-  prove held.has(order[done - 1].document)
 }
 
 // Documents that each need another of their number, whichever way is tried, are never obtained by

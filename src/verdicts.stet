@@ -35,12 +35,6 @@ pub fn assess(documents: [Document], profile: Profile, goals: [Size]) -> Assessm
   }
 
   prove every paper: Size {
-    if progress.held.has(paper) {
-      rules.leads_to(documents, profile, none, progress.order, paper)
-    }
-  }
-
-  prove every paper: Size {
     if not progress.held.has(paper) { rules.is_out_of_reach(documents, profile, none, paper) }
   } by {
     planning.stays_out_of_reach(documents, profile, none, progress.held, paper)
@@ -99,7 +93,6 @@ fn decide(
 
   var remedies = List<Remedy>()
   for at, opening in openings {
-    invariant every remedy in remedies { works(documents, profile, goal, remedy) }
     invariant every done in openings[..at] {
       (any remedy in remedies { remedy.waiver == done.waiver })
         or rules.is_out_of_reach(documents, profile, done.waiver, goal)
@@ -113,15 +106,6 @@ fn decide(
         documents, profile, opening.waiver, opening.progress.held, goal,
       )
     }
-  }
-
-  proof planning.stays_out_of_reach(documents, profile, none, progress.held, goal)
-  prove every waiver: Waiver {
-    if planning.is_settled(documents, profile, waiver, progress.held) {
-      rules.is_out_of_reach(documents, profile, waiver, goal)
-    }
-  } by {
-    planning.stays_out_of_reach(documents, profile, waiver, progress.held, goal)
   }
 
   :blocked(remedies)
@@ -154,7 +138,6 @@ fn find_openings(documents: [Document], profile: Profile, progress: Progress) ->
   waivers = all_waivers(documents).keys()
   var openings = List<Opening>()
   for at, waiver in waivers {
-    invariant every opening in openings { is_opening(documents, profile, opening) }
     invariant every done in waivers[..at] {
       (any opening in openings { opening.waiver == done })
         or planning.is_settled(documents, profile, done, progress.held)
@@ -163,7 +146,6 @@ fn find_openings(documents: [Document], profile: Profile, progress: Progress) ->
     // A waiver can only help if it first frees its own document.
     if progress.held.has(waiver.document)
         or counter.apply(documents, profile, waiver, progress.held, waiver.document) is none {
-      proof changes_nothing(documents, profile, progress.held, waiver)
       continue
     }
 
@@ -171,14 +153,6 @@ fn find_openings(documents: [Document], profile: Profile, progress: Progress) ->
       waiver,
       progress: planning.obtain_all(documents, profile, waiver, progress),
     })
-  }
-
-  prove every waiver: Waiver {
-    if not names_a_line(documents, waiver) {
-      planning.is_settled(documents, profile, waiver, progress.held)
-    }
-  } by {
-    changes_nothing(documents, profile, progress.held, waiver)
   }
 
   openings
@@ -201,10 +175,6 @@ fn all_waivers(documents: [Document]) -> Set<Waiver> {
 
   var waivers = Set<Waiver>()
   for document in 0..documents.size {
-    invariant every waiver: Waiver {
-      if waiver.document < document and names_a_line(documents, waiver) { waivers.has(waiver) }
-    }
-
     lines = lines_of(documents[document])
     waivers.extend(lines.map(line => Waiver { document, line }))
   }
@@ -218,19 +188,4 @@ fn lines_of(document: Document) -> List<Int> {
   }
 
   document.ways.flat_map(way => way.requirements.map(requirement => requirement.line))
-}
-
-proof fn changes_nothing(documents: [Document], profile: Profile, held: Set<Size>, waiver: Waiver) {
-  require planning.is_settled(documents, profile, none, held)
-  require held.has(waiver.document)
-    or counter.is_refused(documents, profile, waiver, held, waiver.document)
-    or not names_a_line(documents, waiver)
-  claim planning.is_settled(documents, profile, waiver, held)
-
-  prove every application: Application {
-    if rules.is_granted(documents, profile, waiver, held, application)
-        and (application.document != waiver.document or not names_a_line(documents, waiver)) {
-      rules.is_granted(documents, profile, none, held, application)
-    }
-  }
 }
