@@ -14,3 +14,13 @@
 5. I'm never told that a document is out of reach when some order of applications would get it.
 6. No single waiver that would free me is left out.
 7. A printed circle is real: each document on it is blocked, and waits for the next.
+
+## Other rules that a user would notice
+- A paper is never used up and never expires, and a document that's held is never applied for again.
+- No application can be left out of a printed order, but another route may be shorter. The first way and alternative that work at the time are taken.
+- Every waiver that frees a goal is listed. Those on a circle come first and say so, and the others go around it or clear a dead end.
+- Not every circle is printed, only enough short ones to show each line that's on any. For a trapped goal, circles on routes that are hopeless anyway are left out.
+- A way that's closed to the applicant is reported by its `only if` line alone.
+- A waiver frees a profile, in the summary, only if it frees all of that profile's blocked goals.
+- Reading stops at one mistake, and gives its line. A name that isn't declared, a name declared twice, and a list with fewer entries than it asks for are mistakes, and so is a file with no profile.
+- Wording that could be read two ways is refused: `needs A and B`, `not A or B`, a list on one line, a line after a way that isn't indented under it, and a line indented under a witness.
