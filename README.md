@@ -8,7 +8,8 @@ of applications, or else the circle or dead end in the way and every single waiv
     tmp/main examples/district.txt
     tmp/main examples/district.txt --profile "Student living at home"
 
-It exits with 0 if every goal can be obtained, 1 if any is blocked, and 2 if the file can't be used.
+It exits with 0 if every goal can be obtained, 1 if any is blocked, 2 if the file can't be used, and
+3 if the report couldn't be written.
 
 ## An example
 

@@ -9,7 +9,7 @@ import ./parser
 import ./report
 
 // Checks whether each kind of applicant can obtain the documents that they want. Exits with 0 if
-// they all can, 1 if any is blocked, and 2 if the file can't be used.
+// they all can, 1 if any is blocked, 2 if the file can't be used, and 3 if output was lost.
 data Options {
   file: cli.File,  // the office's documents and profiles
   profile: Text?,  // check only this profile
@@ -43,15 +43,21 @@ fn run(options: Options) -> Bool {
   office = load(options.file)
   profiles = choose_profiles(office, options.profile)
   all = profiles.map(profile => findings.examine(office.documents, profile))
-  for found in all { Console.print(report.for_profile(office.documents, found)) }
-  Console.print(report.summary(office.documents, all))
+  io.with_stdout(add => {
+    for found in all { add("{report.for_profile(office.documents, found)}\n") }
+    add("{report.summary(office.documents, all)}\n")
+  })
+
   not all.any(found => found.is_blocked())
 }
 
 fn main() -> u8 {
   options = cli.read<Options>("kagaj") catch e { return cli.report(e) }
   is_all_obtainable = run(options) catch e {
-    return io.report(2, "kagaj: {system.unquoted_line(e.message)}")
+    return match e {
+      BadInput(bad) => io.report(2, "kagaj: {system.unquoted_line(bad.message)}")
+      io.Error(lost) => io.report(3, "kagaj: the report is incomplete: {lost}")
+    }
   }
 
   if is_all_obtainable { 0 } else { 1 }

@@ -25,6 +25,14 @@ expect_count 3 '(breaks a circle)'
 expect_exit 0 "$examples/district.txt" --profile 'Student living at home'
 expect_exit 2 missing
 
+# A report that's lost mustn't pass for an ordinary verdict.
+if [ -w /dev/full ]; then
+  code=0
+  "$PROGRAM" "$examples/district.txt" > /dev/full 2> err || code=$?
+  [ "$code" = 3 ] || { echo "expected exit 3 on a full disk, got $code"; exit 1; }
+  grep -q 'the report is incomplete' err
+fi
+
 printf 'document नागरिकता\n needs सिफारिस\ndocument सिफारिस\n needs नागरिकता\nprofile सीता\n' > nepali
 expect_exit 1 nepali --profile सीता
 expect_count 1 'Circle: नागरिकता -> सिफारिस -> नागरिकता'
