@@ -3,7 +3,7 @@
 import random { Rng }
 
 pub const issued: List<Text> = ["A", "B", "C", "D", "E"]
-const papers: List<Text> = ["A", "B", "C", "D", "E", "Outside"]
+pub const papers: List<Text> = ["Outside", "A", "B", "C", "D", "E"]  // As they're declared.
 
 // A line is met if `count` entries of one alternative can each have a different paper or witness.
 pub data Choice { count: Int, entries: List<List<Text>> }
@@ -11,8 +11,16 @@ pub data Choice { count: Int, entries: List<List<Text>> }
 pub data Need { line: Int, is_asked: Bool, choices: List<Choice> }
 pub data Route { document: Text, name: Text, is_open: Bool, needs: List<Need> }
 
-// `text` is the procedures file, and the rest is what it means for its one profile.
-pub data World { text: Text, routes: List<Route>, holds: List<Text>, witnesses: List<Text> }
+// A procedures file, and what it means for each of its profiles.
+pub data District { text: Text, worlds: List<World> }
+
+pub data World {
+  name: Text,
+  routes: List<Route>,
+  holds: List<Text>,
+  witnesses: List<Text>,
+  wants: List<Text>,
+}
 
 fn can_fill(count: Int, entries: [List<Text>], things: [Text]) -> Bool {
   if count == 0 { return true }
@@ -46,6 +54,22 @@ pub fn World.reach(self, allowed: [Text], waived: Int?) -> List<Text> {
   things
 }
 
+pub fn World.goals(self) -> List<Text> {
+  if not @wants.is_empty() { return @wants }
+  issued.filter(document => {
+    not @holds.has(document) and @routes.any(route => route.document == document and route.is_open)
+  })
+}
+
+// The lines whose waiver would leave none of these goals blocked.
+pub fn World.waivers_for(self, goals: [Text]) -> List<Int> {
+  lines = Set.of(@routes.flat_map(route => route.needs.map(need => need.line)))
+  lines.keys().sorted().filter(line => {
+    things = @reach(issued, line)
+    goals.all(goal => things.has(goal))
+  })
+}
+
 // Whether some set of documents that includes this one would all vouch for each other.
 pub fn World.could_vouch_for(self, goal: Str) -> Bool {
   for bits in 0..(1 << issued.size) {
@@ -74,44 +98,86 @@ const witness_kinds: List<(Text, List<Text>)> = [
   (" who are not married and hold A or B", ["witness Hari", "witness Ram"]),
 ]
 
-// Conditions, and whether the applicant meets them. The applicant is local, and isn't married.
-const tests_of_applicant: List<(Text, Bool)> = [
-  ("local", true),
-  ("married", false),
-  ("not married", true),
-  ("married or local", true),
-  ("local and married", false),
-]
+data Applicant { is_local: Bool, is_married: Bool }
 
-type Builder { rng: Rng, lines: List<Text> }
+// Writes the documents, and works out what they mean for one applicant.
+type Builder { rng: Rng, applicant: Applicant, lines: List<Text> }
 
-pub fn random_world(seed: u64) -> World {
-  var builder = Builder {
-    rng: random.new(seed),
-    lines: ["condition local", "condition married", "paper Outside"],
+pub fn random_district(seed: u64) -> District {
+  var rng = random.new(seed), documents = List<Text>(), profiles = List<Text>()
+  var worlds = List<World>()
+  documents_seed = u64(rng.below(1 << 40))
+  for name in ["P", "Q", "R", "S"].first_items(1 + rng.below(4)) {
+    applicant = Applicant { is_local: rng.below(2) == 0, is_married: rng.below(2) == 0 }
+
+    // The seed is the same each time, and so are the lines.
+    var builder = Builder { rng: random.new(documents_seed), applicant, lines: [] }
+    routes = builder.documents()
+    documents = builder.lines
+
+    profiles.push("profile {name}")
+    if applicant.is_local { profiles.push("is local") }
+    if applicant.is_married { profiles.push("is married") }
+    holds = papers.filter(_ => rng.below(6) == 0)
+    for paper in holds { profiles.push("holds {paper}") }
+    present = witness_lines.filter(_ => rng.below(2) == 0)
+    for (witness, description) in present { profiles.push("{witness} {description}") }
+    wants = random_wants(edit rng)
+    if not wants.is_empty() { profiles.push("wants {wants.join(", ")}") }
+    worlds.push(World { name, routes, holds, witnesses: present.map(each => each.0), wants })
   }
 
+  District { text: (documents + profiles).join("\n"), worlds }
+}
+
+// No goals, every document, or a few papers in any order.
+fn random_wants(edit rng: Rng) -> List<Text> {
+  match rng.below(3) {
+    0 => []
+    1 => issued
+    else => {
+      var wants = copy papers
+      rng.shuffle(edit wants)
+      wants.truncate(1 + rng.below(3))
+      wants
+    }
+  }
+}
+
+fn Builder.documents(edit self) -> List<Route> {
+  @lines.extend(["condition local", "condition married", "paper Outside"])
   var routes = List<Route>()
   for document in issued {
-    builder.lines.push("document {document}")
-    common = builder.extend(Route { document, name: document, is_open: true, needs: [] })
-    if builder.rng.below(3) > 0 {
+    @lines.push("document {document}")
+    common = @extend(Route { document, name: document, is_open: true, needs: [] })
+    if @rng.below(3) > 0 {
       routes.push(common)
       continue
     }
 
     for way in ["one", "two"] {
-      builder.lines.push(" way {way}")
-      routes.push(builder.extend(Route { ..common, name: "{document} ({way})" }))
+      @lines.push(" way {way}")
+      routes.push(@extend(Route { ..common, name: "{document} ({way})" }))
     }
   }
 
-  builder.lines.extend(["profile P", "is local", "wants {issued.join(", ")}"])
-  holds = papers.filter(_ => builder.rng.below(6) == 0)
-  for paper in holds { builder.lines.push("holds {paper}") }
-  present = witness_lines.filter(_ => builder.rng.below(2) == 0)
-  for (name, description) in present { builder.lines.push("{name} {description}") }
-  World { text: builder.lines.join("\n"), routes, holds, witnesses: present.map(each => each.0) }
+  routes
+}
+
+// A condition, and whether the applicant meets it.
+fn Builder.condition(edit self) -> (Text, Bool) {
+  Applicant { is_local, is_married } = @applicant
+  conditions: List<(Text, Bool)> = [
+    ("local", is_local),
+    ("married", is_married),
+    ("not married", not is_married),
+    ("married or local", is_married or is_local),
+    ("local and married", is_local and is_married),
+    ("local or not married", is_local or not is_married),
+    ("not local and married", not is_local and is_married),
+  ]
+
+  @pick(conditions)
 }
 
 fn Builder.pick<T: Copy>(edit self, from: [T]) -> T { from[@rng.below(from.size)] }
@@ -119,7 +185,7 @@ fn Builder.pick<T: Copy>(edit self, from: [T]) -> T { from[@rng.below(from.size)
 // Adds a few random lines to the file, and to the route.
 fn Builder.extend(edit self, take route: Route) -> Route {
   if @rng.below(6) == 0 {
-    (words, is_met) = @pick(tests_of_applicant)
+    (words, is_met) = @condition()
     @lines.push("  only if {words}")
     route.is_open = route.is_open and is_met
   }
@@ -131,7 +197,7 @@ fn Builder.extend(edit self, take route: Route) -> Route {
 fn Builder.need(edit self) -> Need {
   var prefix = "", is_asked = true
   if @rng.below(5) == 0 {
-    (words, is_met) = @pick(tests_of_applicant)
+    (words, is_met) = @condition()
     prefix = "if {words}, "
     is_asked = is_met
   }
