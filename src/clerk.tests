@@ -1,24 +1,82 @@
-// Reads the printed report back as a clerk would, and holds it against the model.
-import ./model { World, issued }
+// Reads the printed report back as a clerk would, and holds every line of it against the model.
+import ./model { Need, Wait, World, distance, issued, papers }
 
-fn line_number_after(prefix: Str, text: Str) -> Int? {
-  (try text.strip_prefix(prefix)).cut(',').0.to_int()
+// The lines that are still to be read, with their indentation.
+type Page { lines: List<Text> }
+
+// Reads the next line if it begins so, and returns the rest of it.
+fn Page.after(edit self, prefix: Str) -> Text? {
+  rest: Text = try (try @lines.first()).strip_prefix(prefix)
+  @lines.remove(0)
+  rest
 }
 
-// Follows the numbered steps at the start of `lines`, bringing only what each says to bring.
-fn follow_order(world: World, lines: [Text], goal: Str, waived: Int?) {
+fn Page.skip(edit self, line: Str) {
+  expect @lines.first() == line
+  @lines.remove(0)
+}
+
+pub fn check_profile(world: World, text: Str) {
+  var page = Page { lines: text.lines().map(line => "{line}") }
+  page.skip("Profile: {world.name}")
+  page.holdings(world)
+  for goal in world.goals() {
+    page.skip("")
+    page.goal(world, goal)
+  }
+
+  expect page.lines == []
+}
+
+fn listed(names: [Text]) -> Text {
+  if names.is_empty() { "nothing" } else { names.join(", ") }
+}
+
+fn Page.holdings(edit self, world: World) {
+  things = world.reach(issued, none)
+  gained = issued.filter(document => things.has(document) and not world.holds.has(document))
+  missing = issued.filter(document => not things.has(document))
+  @skip("  Starts with: {listed(world.holds)}")
+  @skip("  Can obtain: {listed(gained)}")
+  if not missing.is_empty() { @skip("  Cannot obtain: {listed(missing)}") }
+}
+
+fn Page.goal(edit self, world: World, goal: Text) {
+  if world.holds.has(goal) { return @skip("  {goal}: already held") }
+  if world.reach(issued, none).has(goal) {
+    @skip("  {goal}: obtainable")
+    return @order("    ", world, goal, none)
+  }
+
+  @skip("  {goal}: {headline(world, goal)}")
+  circle_lines = @circles(world, goal)
+  @obstacles(world, goal, circle_lines)
+  @waivers(world, goal, circle_lines)
+}
+
+// What a blocked goal should be called.
+fn headline(world: World, goal: Str) -> Text {
+  has_circle = not lines_on_circles(waits_behind(world, goal)).is_empty()
+  if world.could_vouch_for(goal) {
+    expect has_circle
+    return "TRAPPED in a circle"
+  }
+
+  "BLOCKED by a dead end{if has_circle { " and a circle" } else { "" }}"
+}
+
+// Follows the numbered steps, bringing only what each says to bring.
+fn Page.order(edit self, indent: Str, world: World, goal: Str, waived: Int?) {
   var things = world.holds + world.witnesses, obtained = List<Text>()
-  for at, line in lines {
-    step = line.strip_prefix("{at + 1}. Apply for ") else break
+  while @after("{indent}{obtained.size + 1}. Apply for ") is some(step) {
     (title, list) = step.cut_text(", with ")
-    brought =
-      (list else "").split_text(", ").filter(thing => not thing.is_empty()).map(thing => "{thing}")
-    expect brought.all(
-      thing => things.has(thing)
-        or line_number_after("the waiver of line ", thing) == (waived else 0)
-    )
+    brought = split_names(list else "")
+    waiver = waived.map(line => "the waiver of line {line}")
+    expect brought.all(thing => things.has(thing) or thing == waiver)
     route = world.routes.first_where(route => route.name == title) else panic("no way is {title}")
-    expect route.works(brought, waived) and not things.has(route.document)
+    is_waiver_brought = brought.any(thing => thing == waiver)
+    expect route.works(brought, if is_waiver_brought { waived } else { none })
+    expect not things.has(route.document)
     things.push(route.document)
     obtained.push(route.document)
   }
@@ -29,63 +87,104 @@ fn follow_order(world: World, lines: [Text], goal: Str, waived: Int?) {
   }
 }
 
-fn check_waivers(world: World, lines: [Text], goal: Str) {
-  var printed = List<Int>()
-  for at, line in lines {
-    waived = line_number_after("Waive line ", line) else continue
-    follow_order(world, lines[at + 1..], goal, waived)
-    printed.push(waived)
-  }
-
-  expect printed.sorted() == world.waivers_for([copy goal])
+fn split_names(list: Str) -> List<Text> {
+  list.split_text(", ").filter(name => not name.is_empty()).map(name => "{name}")
 }
 
-// Each document on a circle is blocked, and has an open way with an unmet line that names the next.
-fn check_circles(world: World, lines: [Text]) {
-  things = world.reach(issued, none)
-  for at, line in lines {
-    stops = (line.strip_prefix("Circle: ") else continue).split_text(" -> ").list()
+// The waits that a goal leads to. If it's trapped, those on hopeless routes don't count.
+fn waits_behind(world: World, goal: Str) -> List<Wait> {
+  waits = if world.could_vouch_for(goal) {
+    vouched = issued.filter(document => world.could_vouch_for(document))
+    world.waits(trusted: world.holds + world.witnesses + vouched)
+  } else {
+    world.waits()
+  }
+
+  waits.filter(wait => distance(waits, goal, wait.document) is not none)
+}
+
+fn lines_on_circles(waits: [Wait]) -> Set<Int> {
+  circular = waits.filter(wait => distance(waits, wait.paper, wait.document) is not none)
+  Set.of(circular.map(wait => wait.line))
+}
+
+// Each circle is real, and the shortest through its first link. Together they show each line that's
+// on any circle, and each shows a new one. Returns those lines.
+fn Page.circles(edit self, world: World, goal: Str) -> Set<Int> {
+  waits = waits_behind(world, goal)
+  var shown = Set<Int>()
+  while @after("    Circle: ") is some(trace) {
+    stops = trace.split_text(" -> ").map(stop => "{stop}")
     expect stops.size >= 2 and stops.first() == stops.last()
-    for link in 1..stops.size {
-      number = line_number_after("line ", lines[at + link])
-      expect not things.has(stops[link])
-      expect world.routes.any(route => {
-        route.document == stops[link - 1] and route.is_open and route.needs.any(need => {
-          need.line == number
-            and not need.is_met(things)
-            and need.choices.any(choice => choice.entries.any(entry => entry.has(stops[link])))
-        })
-      })
+    expect distance(waits, stops[1], stops[0]) == stops.size - 2
+    shown_before = shown.size
+    for at in 1..stops.size {
+      quote = @obstacle(world) else panic("a circle's line is missing")
+      line = line_of(quote)
+      expect quote == world.need(line).quote
+      expect waits.has(Wait { document: stops[at - 1], line, paper: stops[at] })
+      shown.add(line)
     }
+
+    expect shown.size > shown_before
   }
+
+  expect shown == lines_on_circles(waits)
+  shown
 }
 
-// Checks all that's printed about each goal, and returns the verdicts.
-pub fn check_profile(world: World, text: Str) -> List<Text> {
-  paragraphs = text.split_text("\n\n").map(part => part.lines().map(line => "{line.trim()}"))
-  expect paragraphs.size == 1 + world.goals().size
-  var seen = List<Text>()
-  for at, goal in world.goals() {
-    lines = paragraphs[1 + at]
-    has_circle = lines.any(line => line.starts_with("Circle: "))
-    var verdict = "BLOCKED by a dead end{if has_circle { " and a circle" } else { "" }}"
-    if world.holds.has(goal) {
-      verdict = "already held"
-    } else if world.reach(issued, none).has(goal) {
-      verdict = "obtainable"
-      follow_order(world, lines[1..], goal, none)
-    } else {
-      check_waivers(world, lines, goal)
-      check_circles(world, lines)
-      if world.could_vouch_for(goal) {
-        verdict = "TRAPPED in a circle"
-        expect has_circle
-      }
+// All else that's unmet behind the goal is listed, once.
+fn Page.obstacles(edit self, world: World, goal: Str, circle_lines: Set<Int>) {
+  things = world.reach(issued, none)
+  waits = world.waits()
+  behind = papers.filter(paper => distance(waits, goal, paper) is not none)
+  var expected = Set<Text>()
+  if behind.has("Outside") { expected.add("Outside: not held, and not issued here") }
+  for route in world.routes.filter(route => behind.has(route.document)) {
+    expected.extend(route.bars)
+    if not route.is_open() { continue }
+    for need in route.needs {
+      if not need.is_met(things) and not circle_lines.has(need.line) { expected.add(need.quote) }
     }
-
-    expect lines[0] == "{goal}: {verdict}"
-    seen.push(verdict)
   }
 
-  seen
+  if expected.is_empty() { return }
+  @skip(if circle_lines.is_empty() { "    In the way:" } else { "    Also in the way:" })
+  var printed = List<Text>()
+  while @obstacle(world) is some(quote) { printed.push(quote) }
+  expect printed.sorted() == expected.keys().sorted()
+}
+
+// Reads a line that's in the way, checks its "(has only ...)", and returns the rest.
+fn Page.obstacle(edit self, world: World) -> Text? {
+  printed = try @after("      ")
+  if not printed.contains("needs ") { return printed }
+  (quote, rest) = printed.cut_text(" (has only ")
+  has_only = if rest is some(list) { split_names(try list.strip_suffix(")")) } else { [] }
+  check_has_only(world, world.need(line_of(quote)), has_only)
+  quote
+}
+
+// The applicant has those things, they all count toward one alternative, and none takes more.
+fn check_has_only(world: World, need: Need, has_only: [Text]) {
+  things = world.reach(issued, none)
+  expect has_only.all(thing => things.has(thing))
+  expect need.choices.any(choice => choice.filled_by(has_only) == has_only.size)
+  expect need.choices.all(choice => choice.filled_by(things) <= has_only.size)
+}
+
+fn line_of(quote: Str) -> Int {
+  quote.trim_prefix("line ").cut(',').0.to_int() else panic("'{quote}' cites no line")
+}
+
+// Each waiver that works is given, and those on a circle come first and say so.
+fn Page.waivers(edit self, world: World, goal: Text, circle_lines: Set<Int>) {
+  lines = world.waivers_for([goal])
+  if lines.is_empty() { return @skip("    No single waiver makes it obtainable.") }
+  @skip("    Any one of these waivers makes it obtainable:")
+  for line in lines.sorted_by(line => not circle_lines.has(line)) {
+    mark = if circle_lines.has(line) { " (breaks a circle)" } else { "" }
+    @skip("      Waive {world.need(line).quote}{mark}")
+    @order("        ", world, goal, line)
+  }
 }

@@ -8,8 +8,14 @@ pub const papers: List<Text> = ["Outside", "A", "B", "C", "D", "E"]  // As they'
 // A line is met if `count` entries of one alternative can each have a different paper or witness.
 pub data Choice { count: Int, entries: List<List<Text>> }
 
-pub data Need { line: Int, is_asked: Bool, choices: List<Choice> }
-pub data Route { document: Text, name: Text, is_open: Bool, needs: List<Need> }
+// `quote` is how a report should cite the line.
+pub data Need { line: Int, quote: Text, is_asked: Bool, choices: List<Choice> }
+
+// `bars` cites each `only if` line that the applicant doesn't meet.
+pub data Route { document: Text, name: Text, bars: List<Text>, needs: List<Need> }
+
+// An unmet line of a blocked document, and a missing paper that would count toward it.
+pub data Wait { document: Text, line: Int, paper: Text }
 
 // A procedures file, and what it means for each of its profiles.
 pub data District { text: Text, worlds: List<World> }
@@ -30,12 +36,23 @@ fn can_fill(count: Int, entries: [List<Text>], things: [Text]) -> Bool {
   })
 }
 
-pub fn Need.is_met(self, things: [Text]) -> Bool {
-  not @is_asked or @choices.any(choice => can_fill(choice.count, choice.entries, things))
+// How many of its entries these things can fill, up to the number that's asked for.
+pub fn Choice.filled_by(self, things: [Text]) -> Int {
+  var count = @count
+  while not can_fill(count, @entries, things) { count -= 1 }
+  count
 }
 
+fn Choice.is_met(self, things: [Text]) -> Bool { can_fill(@count, @entries, things) }
+
+pub fn Need.is_met(self, things: [Text]) -> Bool {
+  not @is_asked or @choices.any(choice => choice.is_met(things))
+}
+
+pub fn Route.is_open(self) -> Bool { @bars.is_empty() }
+
 pub fn Route.works(self, things: [Text], waived: Int?) -> Bool {
-  @is_open and @needs.all(need => need.line == waived or need.is_met(things))
+  @is_open() and @needs.all(need => need.line == waived or need.is_met(things))
 }
 
 fn World.grants(self, document: Str, things: [Text], waived: Int?) -> Bool {
@@ -57,8 +74,15 @@ pub fn World.reach(self, allowed: [Text], waived: Int?) -> List<Text> {
 pub fn World.goals(self) -> List<Text> {
   if not @wants.is_empty() { return @wants }
   issued.filter(document => {
-    not @holds.has(document) and @routes.any(route => route.document == document and route.is_open)
+    not @holds.has(document)
+      and @routes.any(route => route.document == document and route.is_open())
   })
+}
+
+// The `needs` line with this number.
+pub fn World.need(self, line: Int) -> Need {
+  @routes.flat_map(route => route.needs).first_where(need => need.line == line)
+    else panic("line {line} needs nothing")
 }
 
 // The lines whose waiver would leave none of these goals blocked.
@@ -83,6 +107,42 @@ pub fn World.could_vouch_for(self, goal: Str) -> Bool {
   }
 
   false
+}
+
+// Every wait. Given all that could be had on trust, it's just those of the routes, alternatives
+// and papers that would then work.
+pub fn World.waits(self, trusted: List<Text>? = none) -> List<Wait> {
+  things = @reach(issued, none)
+  var found = List<Wait>()
+  for route in @routes {
+    if things.has(route.document) or not route.is_open() { continue }
+    for need in route.needs.filter(need => not need.is_met(things)) {
+      for choice in need.choices {
+        for paper in papers {
+          if choice.filled_by(things + [copy paper]) == choice.filled_by(things) { continue }
+          is_hopeless = trusted is some(all)
+            and not (route.works(all, none) and choice.is_met(all) and all.has(paper))
+          if not is_hopeless {
+            found.push(Wait { document: route.document, line: need.line, paper })
+          }
+        }
+      }
+    }
+  }
+
+  found
+}
+
+// The fewest waits that lead from one paper to another, if any do.
+pub fn distance(waits: [Wait], from: Str, to: Str) -> Int? {
+  var ends: List<Text> = [copy from]
+  for steps in 0..papers.size {
+    if ends.has(to) { return steps }
+    ends =
+      papers.filter(paper => waits.any(wait => ends.has(wait.document) and wait.paper == paper))
+  }
+
+  none
 }
 
 // The witnesses are the same in every world, apart from which of them are there.
@@ -149,7 +209,7 @@ fn Builder.documents(edit self) -> List<Route> {
   var routes = List<Route>()
   for document in issued {
     @lines.push("document {document}")
-    common = @extend(Route { document, name: document, is_open: true, needs: [] })
+    common = @extend(Route { document, name: document, bars: [], needs: [] })
     if @rng.below(3) > 0 {
       routes.push(common)
       continue
@@ -187,14 +247,16 @@ fn Builder.extend(edit self, take route: Route) -> Route {
   if @rng.below(6) == 0 {
     (words, is_met) = @condition()
     @lines.push("  only if {words}")
-    route.is_open = route.is_open and is_met
+    if not is_met {
+      route.bars.push("line {@lines.size}, {route.name}: only if {words}")
+    }
   }
 
-  for _ in 0..@pick([0, 1, 1, 1, 2, 2]) { route.needs.push(@need()) }
+  for _ in 0..@pick([0, 1, 1, 1, 2, 2]) { route.needs.push(@need(route.name)) }
   route
 }
 
-fn Builder.need(edit self) -> Need {
+fn Builder.need(edit self, title: Str) -> Need {
   var prefix = "", is_asked = true
   if @rng.below(5) == 0 {
     (words, is_met) = @condition()
@@ -203,7 +265,7 @@ fn Builder.need(edit self) -> Need {
   }
 
   shape = @rng.below(6)
-  var words = List<Text>(), choices = List<Choice>(), entry_lines = List<Text>()
+  var words = List<Text>(), choices = List<Choice>(), entries = List<Text>()
   for _ in 0..@rng.below(2) + if shape < 3 { 1 } else { 0 } {
     paper = @pick(papers)
     words.push(paper)
@@ -219,24 +281,26 @@ fn Builder.need(edit self) -> Need {
     var list = Choice { count: 2 + @rng.below(2), entries: [] }
     words.push("any {list.count} of")
     for _ in 0..list.count + @rng.below(2) {
-      (line, entry) = @entry()
-      entry_lines.push(line)
+      (written, entry) = @entry()
+      entries.push(written)
       list.entries.push(entry)
     }
 
     choices.push(list)
   }
 
-  @lines.push("  {prefix}needs {words.join(" or ")}")
+  text = "{prefix}needs {words.join(" or ")}"
+  @lines.push("  {text}")
   line = @lines.size
-  @lines.append(entry_lines)
-  Need { line, is_asked, choices }
+  for entry in entries { @lines.push("   - {entry}") }
+  listed = if entries.is_empty() { "" } else { " [{entries.join("; ")}]" }
+  Need { line, quote: "line {line}, {title}: {text}{listed}", is_asked, choices }
 }
 
-// A list's line, and all that could fill it.
+// A list's entry as it's written, and all that could fill it.
 fn Builder.entry(edit self) -> (Text, List<Text>) {
   named = List.filled_by(1 + @rng.below(3), _ => @pick(papers))
-  if @rng.below(3) > 0 { return ("   - {named.join(" or ")}", named) }
+  if @rng.below(3) > 0 { return (named.join(" or "), named) }
   (description, who) = @pick(witness_kinds)
-  ("   - {named.join(" or ")} or witness{description}", named + who)
+  ("{named.join(" or ")} or witness{description}", named + who)
 }

@@ -2,29 +2,44 @@ import ./clerk
 import ./model { District }
 import ./parser
 
-// Has the clerk check the report on each profile, and returns the verdicts.
-fn check(district: District) -> List<Text> {
+// Has the clerk check the report, and returns it.
+fn check(district: District) -> Text {
   parsed = parser.parse(district.text) catch e {
     panic("line {e.line}: {e.message}\n{district.text}")
   }
 
   expect parsed.profiles.size == district.worlds.size
-  var verdicts = List<Text>()
+  var report = ""
   for at, profile in parsed.profiles {
     text = for_profile(parsed.documents, findings.examine(parsed.documents, profile))
-    verdicts.append(clerk.check_profile(district.worlds[at], text))
+    clerk.check_profile(district.worlds[at], text)
+    report.add(text)
   }
 
-  verdicts
+  report
 }
 
 test "the report agrees with the model" (seed: u64) { _ = check(model.random_district(seed)) }
 
-test "the model's offices lead to every kind of verdict" {
-  var counts = Map<Text, Int>()
-  for seed in 0..300 {
-    for verdict in check(model.random_district(u64(seed))) { counts.increment(verdict) }
-  }
+const kinds_of_line: List<Text> = [
+  ": already held\n",
+  ": obtainable\n",
+  ": TRAPPED in a circle\n",
+  ": BLOCKED by a dead end\n",
+  ": BLOCKED by a dead end and a circle\n",
+  "Can obtain: nothing",
+  "Cannot obtain: ",
+  "In the way:",
+  "Also in the way:",
+  ": only if ",
+  "(has only ",
+  "not issued here",
+  "(breaks a circle)",
+  "No single waiver makes",
+]
 
-  expect counts.size == 5 and counts.all((_, count) => count >= 50)
+test "the model's offices lead to every kind of line" {
+  var reports = ""
+  for seed in 0..300 { reports.add(check(model.random_district(u64(seed)))) }
+  expect kinds_of_line.filter(kind => reports.count(kind) < 50) == []
 }
