@@ -16,16 +16,27 @@ fn Page.skip(edit self, line: Str) {
   @lines.remove(0)
 }
 
-pub fn check_profile(world: World, text: Str) {
-  var page = Page { lines: text.lines().map(line => "{line}") }
-  page.skip("Profile: {world.name}")
-  page.holdings(world)
-  for goal in world.goals() {
+// Checks a whole report on these profiles.
+pub fn check(worlds: [World], report: Str) {
+  var page = Page { lines: report.lines().map(line => "{line}") }
+  for world in worlds {
+    page.profile(world)
     page.skip("")
-    page.goal(world, goal)
   }
 
+  page.skip("Summary")
+  for world in worlds { page.skip("  {world.name}: {standing(world)}") }
+  page.ranking(worlds)
   expect page.lines == []
+}
+
+fn Page.profile(edit self, world: World) {
+  @skip("Profile: {world.name}")
+  @holdings(world)
+  for goal in world.goals() {
+    @skip("")
+    @goal(world, goal)
+  }
 }
 
 fn listed(names: [Text]) -> Text {
@@ -186,5 +197,42 @@ fn Page.waivers(edit self, world: World, goal: Text, circle_lines: Set<Int>) {
     mark = if circle_lines.has(line) { " (breaks a circle)" } else { "" }
     @skip("      Waive {world.need(line).quote}{mark}")
     @order("        ", world, goal, line)
+  }
+}
+
+// What the summary should say of one profile.
+fn standing(world: World) -> Text {
+  if world.goals().is_empty() { return "has nothing to apply for" }
+  blocked = world.blocked_goals()
+  if blocked.is_empty() { return "can obtain every goal" }
+  var parts = Set.of(blocked.map(goal => headline(world, goal))).map(words => {
+    "{words} for {listed(blocked.filter(goal => headline(world, goal) == words))}"
+  })
+
+  if freeing_lines(world).is_empty() { parts.push("no single waiver is enough") }
+  parts.join("; ")
+}
+
+// The lines whose waiver gets a blocked profile all of its goals, blocked or not.
+fn freeing_lines(world: World) -> List<Int> {
+  if world.blocked_goals().is_empty() { [] } else { world.waivers_for(world.goals()) }
+}
+
+// Each waiver that frees anyone is given with all whom it frees, and those that free most are
+// first.
+fn Page.ranking(edit self, worlds: [World]) {
+  var freed = Map<Int, List<Text>>()
+  for world in worlds {
+    for line in freeing_lines(world) { freed.get_or_insert(line, []).push(world.name) }
+  }
+
+  if freed.is_empty() { return }
+  @skip("")
+  @skip("Single waivers that free a whole profile")
+  for count in reverse 1..=worlds.size {
+    for line in freed.keys().sorted().filter(line => freed[line].size == count) {
+      @skip("  {worlds[0].need(line).quote}")
+      @skip("    frees: {freed[line].join("; ")}")
+    }
   }
 }

@@ -1,5 +1,7 @@
 // These tests run the real main on a simulated machine.
 import server/scenarios { CommandResult, run_command, write_file }
+import ./clerk
+import ./model { World }
 
 const two_documents = """
   condition adult
@@ -163,6 +165,21 @@ test "a profile with no goals is checked for all that it may apply for" with sce
   with_file(two_documents + "\nprofile Child", () => {
     stdout = run_command("in -p Child").stdout
     expect stdout.contains("\n  Recommendation: ") and not stdout.contains("\n  Citizenship: ")
+  })
+}
+
+fn check_command(arguments: Str, worlds: [World]) {
+  outcome = run_command(arguments)
+  clerk.check(worlds, outcome.stdout)
+  is_anyone_blocked = worlds.any(world => not world.blocked_goals().is_empty())
+  expect outcome.exit_code == (if is_anyone_blocked { 1 } else { 0 }) and outcome.stderr == ""
+}
+
+test "the command's report and exit code agree with the model" (seed: u64) with scenarios {
+  district = model.random_district(seed)
+  with_file(district.text, () => {
+    check_command("in", district.worlds)
+    for world in district.worlds { check_command("in -p {world.name}", [world]) }
   })
 }
 

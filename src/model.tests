@@ -79,6 +79,11 @@ pub fn World.goals(self) -> List<Text> {
   })
 }
 
+pub fn World.blocked_goals(self) -> List<Text> {
+  things = @reach(issued, none)
+  @goals().filter(goal => not things.has(goal))
+}
+
 // The `needs` line with this number.
 pub fn World.need(self, line: Int) -> Need {
   @routes.flat_map(route => route.needs).first_where(need => need.line == line)
@@ -178,7 +183,8 @@ pub fn random_district(seed: u64) -> District {
     profiles.push("profile {name}")
     if applicant.is_local { profiles.push("is local") }
     if applicant.is_married { profiles.push("is married") }
-    holds = papers.filter(_ => rng.below(6) == 0)
+    sixths_held = if rng.below(6) == 0 { 5 } else { 1 }
+    holds = papers.filter(_ => rng.below(6) < sixths_held)
     for paper in holds { profiles.push("holds {paper}") }
     present = witness_lines.filter(_ => rng.below(2) == 0)
     for (witness, description) in present { profiles.push("{witness} {description}") }

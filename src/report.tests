@@ -8,14 +8,10 @@ fn check(district: District) -> Text {
     panic("line {e.line}: {e.message}\n{district.text}")
   }
 
-  expect parsed.profiles.size == district.worlds.size
-  var report = ""
-  for at, profile in parsed.profiles {
-    text = for_profile(parsed.documents, findings.examine(parsed.documents, profile))
-    clerk.check_profile(district.worlds[at], text)
-    report.add(text)
-  }
-
+  all = parsed.profiles.map(profile => findings.examine(parsed.documents, profile))
+  parts = all.map(found => for_profile(parsed.documents, found)) + [summary(parsed.documents, all)]
+  report = parts.join("\n")
+  clerk.check(district.worlds, report)
   report
 }
 
@@ -36,10 +32,15 @@ const kinds_of_line: List<Text> = [
   "not issued here",
   "(breaks a circle)",
   "No single waiver makes",
+  "can obtain every goal",
+  "has nothing to apply for",
+  "no single waiver is enough",
+  "; TRAPPED in a circle for ",
+  "frees: P; ",
 ]
 
 test "the model's offices lead to every kind of line" {
   var reports = ""
-  for seed in 0..300 { reports.add(check(model.random_district(u64(seed)))) }
+  for seed in 0..1000 { reports.add(check(model.random_district(u64(seed)))) }
   expect kinds_of_line.filter(kind => reports.count(kind) < 50) == []
 }
