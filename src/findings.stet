@@ -17,7 +17,26 @@ pub data Blockage {
   remedies: List<Remedy>,
 }
 
+// The findings cover just the profile's goals, and are right about each.
+pub spec fn are_right(documents: [Document], found: Findings) -> Bool {
+  rules.is_all_within_reach(documents, found.profile, found.held)
+    and (every goal in found.goals { is_right(documents, found.profile, goal) })
+    and every id: Size {
+      rules.is_goal(documents, found.profile, id) == any goal in found.goals { goal.document == id }
+    }
+}
+
+pub spec fn is_right(documents: [Document], profile: Profile, goal: Goal) -> Bool {
+  match goal.status {
+    :obtainable(order) => verdicts.is_right(documents, profile, goal.document, :obtainable(order))
+    :blocked(blockage) =>
+      verdicts.is_right(documents, profile, goal.document, :blocked(blockage.remedies))
+  }
+}
+
 pub fn examine(documents: [Document], profile: Profile) -> Findings {
+  claim identical(result.profile, profile) and are_right(documents, result)
+
   assessment = verdicts.assess(documents, profile, profile.goals(documents))
   all_obstacles = obstacles.find_all(documents, profile, assessment.held)
   tangle = Tangle(documents, profile, assessment.held, all_obstacles)
@@ -42,7 +61,13 @@ pub fn examine(documents: [Document], profile: Profile) -> Findings {
   Findings { profile, held: assessment.held, goals }
 }
 
-pub fn Findings.is_blocked(self) -> Bool { @goals.any(goal => goal.status is :blocked(_)) }
+pub fn Findings.is_blocked(self) -> Bool {
+  claim every documents: List<Document> {
+    if are_right(documents, self) { result != rules.is_free(documents, @profile, none) }
+  }
+
+  @goals.any(goal => goal.status is :blocked(_))
+}
 
 // The waivers that would each, alone, let the applicant obtain every goal that's blocked.
 pub fn Findings.freeing_waivers(self) -> Set<Waiver> {

@@ -4,9 +4,10 @@ import io
 import system
 import unicode
 import ./findings
-import ./office { Office, Profile }
+import ./office { Document, Office, Profile }
 import ./parser
 import ./report
+import ./rules
 
 // Checks whether each kind of applicant can obtain the documents that they want. Exits with 0 if
 // they all can, 1 if any is blocked, 2 if the file can't be used, and 3 if output was lost.
@@ -39,16 +40,23 @@ fn choose_profiles(office: Office, name: Text?) -> List<Profile> {
 }
 
 // Prints the report, and returns whether every goal can be obtained.
-fn run(options: Options) -> Bool {
-  office = load(options.file)
-  profiles = choose_profiles(office, options.profile)
-  all = profiles.map(profile => findings.examine(office.documents, profile))
+fn check(documents: [Document], profiles: [Profile]) -> Bool {
+  claim if succeeds {
+    result == every profile in profiles { rules.is_free(documents, profile, none) }
+  }
+
+  all = profiles.map(profile => findings.examine(documents, profile))
   io.with_stdout(add => {
-    for found in all { add("{report.for_profile(office.documents, found)}\n") }
-    add("{report.summary(office.documents, all)}\n")
+    for found in all { add("{report.for_profile(documents, found)}\n") }
+    add("{report.summary(documents, all)}\n")
   })
 
   not all.any(found => found.is_blocked())
+}
+
+fn run(options: Options) -> Bool {
+  office = load(options.file)
+  check(office.documents, choose_profiles(office, options.profile))
 }
 
 fn main() -> u8 {

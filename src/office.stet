@@ -1,5 +1,6 @@
 // What the staff write: the office's documents, and the kinds of applicant to check. A document or
 // a condition is known by its position among those that were declared.
+import ./rules
 
 pub data Office { documents: List<Document>, profiles: List<Profile> }
 
@@ -66,6 +67,8 @@ pub fn Demand.count(self) -> Size {
 
 // A profile that names no goals is checked for each document that it lacks and may apply for.
 pub fn Profile.goals(self, documents: [Document]) -> List<Size> {
+  claim every id: Size { result.has(id) == rules.is_goal(documents, self, id) }
+
   if not @wants.is_empty() { return @wants }
   ids(documents).filter(id => {
     not @applicant.papers.has(id) and documents[id].ways.any(way => way.is_open_to(@applicant))

@@ -11,6 +11,8 @@ import ./verdicts { Remedy }
 data Writer { documents: [Document], profile: read Profile, text: Text = "" }
 
 pub fn for_profile(documents: [Document], found: Findings) -> Text {
+  proved require findings.are_right(documents, found)
+
   var writer = Writer { documents, profile: found.profile }
   writer.line(0, "Profile: {found.profile.name}")
   writer.holdings(found.held)
@@ -20,6 +22,8 @@ pub fn for_profile(documents: [Document], found: Findings) -> Text {
 
 // Says who is blocked, and which single exception would free them.
 pub fn summary(documents: [Document], all: [Findings]) -> Text {
+  proved require every found in all { findings.are_right(documents, found) }
+
   var lines: List<Text> = ["Summary"]
   for found in all {
     lines.push("  {found.profile.name}: {standing(documents, found)}")

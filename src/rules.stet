@@ -73,6 +73,10 @@ pub spec fn waives(waiver: Waiver?, document: Size, requirement: Requirement) ->
   waiver is some(granted) and granted.document == document and granted.line == requirement.line
 }
 
+pub spec fn may_use(profile: Profile, way: Way) -> Bool {
+  every restriction in way.restrictions { qualifies(profile.applicant, restriction.criteria) }
+}
+
 pub spec fn follows_way(
   profile: Profile,
   waiver: Waiver?,
@@ -80,7 +84,7 @@ pub spec fn follows_way(
   way: Way,
   answers: [Answer],
 ) -> Bool {
-  (every restriction in way.restrictions { qualifies(profile.applicant, restriction.criteria) })
+  may_use(profile, way)
     and answers.size == way.requirements.size
     and every at, requirement in way.requirements {
       is_accepted(profile, requirement, waives(waiver, document, requirement), answers[at])
@@ -175,4 +179,26 @@ pub spec fn is_out_of_reach(
   goal: Size,
 ) -> Bool {
   every order: List<Application> { not leads_to(documents, profile, waiver, order, goal) }
+}
+
+// `held` is just what the applicant starts with or can obtain without a waiver.
+pub spec fn is_all_within_reach(documents: [Document], profile: Profile, held: Set<Size>) -> Bool {
+  every paper: Size {
+    held.has(paper) != is_out_of_reach(documents, profile, none, paper)
+  }
+}
+
+// A profile that names no goals wants each document that it lacks and may apply for.
+pub spec fn is_goal(documents: [Document], profile: Profile, paper: Size) -> Bool {
+  if not profile.wants.is_empty() { return profile.wants.has(paper) }
+  paper < documents.size
+    and not profile.applicant.papers.has(paper)
+    and any way in documents[paper].ways { may_use(profile, way) }
+}
+
+// Every one of the profile's goals can be obtained.
+pub spec fn is_free(documents: [Document], profile: Profile, waiver: Waiver?) -> Bool {
+  every goal: Size {
+    if is_goal(documents, profile, goal) { not is_out_of_reach(documents, profile, waiver, goal) }
+  }
 }

@@ -23,9 +23,7 @@ pub fn assess(documents: [Document], profile: Profile, goals: [Size]) -> Assessm
     outcome.goal == goals[at] and is_right(documents, profile, outcome.goal, outcome.verdict)
   }
 
-  claim every paper: Size {
-    result.held.has(paper) != rules.is_out_of_reach(documents, profile, none, paper)
-  }
+  claim rules.is_all_within_reach(documents, profile, result.held)
 
   progress = planning.obtain_all(documents, profile, none, planning.start(profile))
   openings = find_openings(documents, profile, progress)
