@@ -61,38 +61,131 @@ pub fn examine(documents: [Document], profile: Profile) -> Findings {
   Findings { profile, held: assessment.held, goals }
 }
 
-pub fn Findings.is_blocked(self) -> Bool {
-  claim every documents: List<Document> {
-    if are_right(documents, self) { result != rules.is_free(documents, @profile, none) }
-  }
+// Here and below, `documents` is only there for the claims.
+pub fn Findings.is_blocked(self, documents: [Document]) -> Bool {
+  proved require are_right(documents, self)
+  claim result != rules.is_free(documents, @profile, none)
 
   @goals.any(goal => goal.status is :blocked(_))
 }
 
 // The waivers that would each, alone, let the applicant obtain every goal that's blocked.
-pub fn Findings.freeing_waivers(self) -> Set<Waiver> {
+pub fn Findings.freeing_waivers(self, documents: [Document]) -> Set<Waiver> {
+  proved require are_right(documents, self)
+  claim every waiver: Waiver {
+    result.has(waiver) == rules.frees(documents, @profile, waiver)
+  }
+
   var common: Set<Waiver>? = none
-  for goal in @goals {
+  for at, goal in @goals {
+    invariant (common is none) == every done in @goals[..at] { done.status is :obtainable(_) }
+    invariant if common is some(so_far) {
+      every waiver: Waiver {
+        so_far.has(waiver) == every done in @goals[..at] { is_met_with(done, waiver) }
+      }
+    }
+
     :blocked(blockage) = goal.status else continue
     waivers = Set.of(blockage.remedies.map(remedy => remedy.waiver))
     common = if common is some(so_far) { so_far.intersection(waivers) } else { waivers }
   }
 
+  prove every waiver: Waiver {
+    is_common_remedy(@goals, waiver) == rules.frees(documents, @profile, waiver)
+  } by {
+    a_common_remedy_frees(documents, self, waiver)
+  }
+
   common else Set()
+}
+
+spec fn is_met_with(goal: Goal, waiver: Waiver) -> Bool {
+  match goal.status {
+    :obtainable(_) => true
+    :blocked(blockage) => any remedy in blockage.remedies { remedy.waiver == waiver }
+  }
+}
+
+spec fn is_common_remedy(goals: [Goal], waiver: Waiver) -> Bool {
+  (any goal in goals { goal.status is :blocked(_) })
+    and every goal in goals { is_met_with(goal, waiver) }
+}
+
+// A waiver that's suggested for every blocked goal costs the applicant none of the others.
+proof fn a_common_remedy_frees(documents: [Document], found: Findings, waiver: Waiver) {
+  require are_right(documents, found)
+  claim is_common_remedy(found.goals, waiver) == rules.frees(documents, found.profile, waiver)
+
+  prove every goal in found.goals {
+    is_met_with(goal, waiver)
+      != rules.is_out_of_reach(documents, found.profile, waiver, goal.document)
+  } by {
+    if goal.status is :obtainable(order) {
+      prove rules.leads_to(documents, found.profile, waiver, order, goal.document)
+    }
+  }
+
+  prove every goal in found.goals {
+    (goal.status is :blocked(_))
+      == rules.is_out_of_reach(documents, found.profile, none, goal.document)
+  }
 }
 
 // A waiver, and the names of the profiles that it frees completely.
 pub data Exception { waiver: Waiver, frees: List<Text> }
 
 // The waivers that free any profile completely, with those that free the most first.
-pub fn rank_exceptions(all: [Findings]) -> List<Exception> {
+pub fn rank_exceptions(documents: [Document], all: [Findings]) -> List<Exception> {
+  proved require every found in all { are_right(documents, found) }
+  claim every exception in result { is_accurate(documents, all, exception) }
+  claim every waiver: Waiver {
+    freed_by(documents, all, waiver).size == 0
+      or any exception in result { exception.waiver == waiver }
+  }
+
+  claim every later in 0..result.size {
+    every at in 0..later {
+      result[at].frees.size >= result[later].frees.size
+        and result[at].waiver != result[later].waiver
+    }
+  }
+
   var by_waiver = Map<Waiver, Exception>()
-  for found in all {
-    for waiver in found.freeing_waivers() {
+  for at, found in all {
+    invariant every waiver: Waiver {
+      is_tallied(by_waiver, waiver, freed_by(documents, all[..at], waiver))
+    }
+
+    waivers = found.freeing_waivers(documents).keys()
+    for done, waiver in waivers {
+      invariant every other: Waiver {
+        counted = if waivers[..done].has(other) { at + 1 } else { at }
+        is_tallied(by_waiver, other, freed_by(documents, all[..counted], other))
+      }
+
       by_waiver.get_or_insert(waiver, Exception { waiver, frees: [] }).frees
         .push(found.profile.name)
     }
   }
 
   by_waiver.values().sorted_by(exception => (-exception.frees.size, exception.waiver.line))
+}
+
+// The names of the profiles that this waiver frees.
+pub spec fn freed_by(documents: [Document], all: [Findings], waiver: Waiver) -> [Text] {
+  all
+    .filter(found => rules.frees(documents, found.profile, waiver))
+    .map(found => found.profile.name)
+}
+
+pub spec fn is_accurate(documents: [Document], all: [Findings], exception: Exception) -> Bool {
+  exception.frees.size > 0 and exception.frees == freed_by(documents, all, exception.waiver)
+}
+
+spec fn is_tallied(by_waiver: Map<Waiver, Exception>, waiver: Waiver, names: [Text]) -> Bool {
+  if by_waiver.get(waiver) is some(exception) {
+    exception.waiver == waiver and names.size > 0 and exception.frees == names
+  } else {
+    names.size == 0
+  }
 }

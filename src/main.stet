@@ -51,7 +51,7 @@ fn check(documents: [Document], profiles: [Profile]) -> Bool {
     add("{report.summary(documents, all)}\n")
   })
 
-  not all.any(found => found.is_blocked())
+  not all.any(found => found.is_blocked(documents))
 }
 
 fn run(options: Options) -> Bool {

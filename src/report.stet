@@ -29,7 +29,7 @@ pub fn summary(documents: [Document], all: [Findings]) -> Text {
     lines.push("  {found.profile.name}: {standing(documents, found)}")
   }
 
-  exceptions = findings.rank_exceptions(all)
+  exceptions = findings.rank_exceptions(documents, all)
   if not exceptions.is_empty() {
     lines.extend(["", "Single waivers that free a whole profile"])
   }
@@ -43,8 +43,10 @@ pub fn summary(documents: [Document], all: [Findings]) -> Text {
 }
 
 fn standing(documents: [Document], found: Findings) -> Text {
+  proved require findings.are_right(documents, found)
+
   if found.goals.is_empty() { return "has nothing to apply for" }
-  if not found.is_blocked() { return "can obtain every goal" }
+  if not found.is_blocked(documents) { return "can obtain every goal" }
   var by_headline = Map<Text, List<Size>>()
   for goal in found.goals {
     :blocked(blockage) = goal.status else continue
@@ -52,7 +54,7 @@ fn standing(documents: [Document], found: Findings) -> Text {
   }
 
   var parts = by_headline.map((words, goals) => "{words} for {names(documents, goals)}")
-  if found.freeing_waivers().is_empty() { parts.push("no single waiver is enough") }
+  if found.freeing_waivers(documents).is_empty() { parts.push("no single waiver is enough") }
   parts.join("; ")
 }
 

@@ -202,3 +202,8 @@ pub spec fn is_free(documents: [Document], profile: Profile, waiver: Waiver?) ->
     if is_goal(documents, profile, goal) { not is_out_of_reach(documents, profile, waiver, goal) }
   }
 }
+
+// The profile is blocked, and with this one waiver it can obtain every one of its goals.
+pub spec fn frees(documents: [Document], profile: Profile, waiver: Waiver) -> Bool {
+  not is_free(documents, profile, none) and is_free(documents, profile, waiver)
+}
