@@ -77,11 +77,7 @@ pub fn meet(profile: Profile, held: Set<Size>, requirement: Requirement) -> Answ
     rules.is_accepted(profile, requirement, false, answer) and rules.shows_only(held, answer)
   }
 
-  claim if result is none {
-    every other: Answer {
-      not (rules.is_accepted(profile, requirement, false, other) and rules.shows_only(held, other))
-    }
-  }
+  claim if result is none { rules.is_unmet(profile, held, requirement) }
 
   if not profile.applicant.meets(requirement.asked_of) { return :not_asked }
   for alternative, demand in requirement.alternatives {
@@ -100,6 +96,9 @@ pub fn gather(profile: Profile, held: Set<Size>, demand: Demand) -> List<Pick> {
   } else {
     is_beyond(profile, held, demand)
   }
+
+  claim rules.can_show(profile, held, demand, result) and result.size <= demand.count()
+  claim result.size == demand.count() or rules.shows_fewer(profile, held, demand, result.size + 1)
 
   matching.fill(offers_for(profile, held, demand), demand.count())
 }

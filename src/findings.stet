@@ -21,6 +21,11 @@ pub data Blockage {
 pub spec fn are_right(documents: [Document], found: Findings) -> Bool {
   rules.is_all_within_reach(documents, found.profile, found.held)
     and (every goal in found.goals { is_right(documents, found.profile, goal) })
+    and (every goal in found.goals {
+      if goal.status is :blocked(blockage) {
+        is_explained(documents, found.profile, found.held, blockage)
+      }
+    })
     and every id: Size {
       rules.is_goal(documents, found.profile, id) == any goal in found.goals { goal.document == id }
     }
@@ -31,6 +36,18 @@ pub spec fn is_right(documents: [Document], profile: Profile, goal: Goal) -> Boo
     :obtainable(order) => verdicts.is_right(documents, profile, goal.document, :obtainable(order))
     :blocked(blockage) =>
       verdicts.is_right(documents, profile, goal.document, :blocked(blockage.remedies))
+  }
+}
+
+// The reasons that are given for a blocked goal are real.
+pub spec fn is_explained(
+  documents: [Document],
+  profile: Profile,
+  held: Set<Size>,
+  blockage: Blockage,
+) -> Bool {
+  every obstacle in blockage.obstacles {
+    obstacles.is_real(documents, profile, held, obstacle.document, obstacle)
   }
 }
 

@@ -3,6 +3,7 @@ import graph
 import ./counter
 import ./matching { Evidence }
 import ./office { Demand, Document, Profile, Requirement }
+import ./rules
 
 // A line that can't be met, even with all that the applicant can obtain.
 pub data Obstacle {
@@ -12,8 +13,39 @@ pub data Obstacle {
   waits_for: List<Size> = [],     // The blocked documents that would bring it closer.
 }
 
+// The line does hold up this document, and each paper that it waits for would count toward it.
+pub spec fn is_real(
+  documents: [Document],
+  profile: Profile,
+  held: Set<Size>,
+  id: Int,
+  obstacle: Obstacle,
+) -> Bool {
+  Obstacle { document, line, waits_for, .. } = obstacle
+  document == id
+    and document < documents.size
+    and not held.has(document)
+    and rules.is_in_the_way(profile, held, documents[document], line)
+    and every paper in waits_for {
+      rules.waits_for(profile, held, documents[document], line, paper)
+    }
+}
+
+pub spec fn are_real(
+  documents: [Document],
+  profile: Profile,
+  held: Set<Size>,
+  obstacles: [List<Obstacle>],
+) -> Bool {
+  every id, found in obstacles {
+    every obstacle in found { is_real(documents, profile, held, id, obstacle) }
+  }
+}
+
 // The obstacles of each document. `held` is all that can be obtained, and those have none.
 pub fn find_all(documents: [Document], profile: Profile, held: Set<Size>) -> List<List<Obstacle>> {
+  claim are_real(documents, profile, held, result)
+
   office.ids(documents)
     .map(id => if held.has(id) { [] } else { find(documents, profile, held, id) })
 }
@@ -29,9 +61,18 @@ fn find(
   held: Set<Size>,
   document: Size,
 ) -> List<Obstacle> {
+  proved require not held.has(document)
+  claim every obstacle in result { is_real(documents, profile, held, document, obstacle) }
+
   var by_line = Map<Int, Obstacle>()  // A line that several ways share is one obstacle.
   for way in documents[document].ways {
+    invariant every _, obstacle in by_line { is_real(documents, profile, held, document, obstacle) }
+
     for restriction in way.restrictions {
+      invariant every _, obstacle in by_line {
+        is_real(documents, profile, held, document, obstacle)
+      }
+
       if not profile.applicant.meets(restriction.criteria) {
         by_line[restriction.line] = Obstacle { document, line: restriction.line }
       }
@@ -40,6 +81,10 @@ fn find(
     // What a closed way asks for makes no difference to this applicant.
     if not way.is_open_to(profile.applicant) { continue }
     for requirement in way.requirements {
+      invariant every _, obstacle in by_line {
+        is_real(documents, profile, held, document, obstacle)
+      }
+
       if counter.meet(profile, held, requirement) is none {
         by_line[requirement.line] = unmet(profile, held, document, requirement)
       }
@@ -50,6 +95,11 @@ fn find(
 }
 
 fn unmet(profile: Profile, held: Set<Size>, document: Size, requirement: Requirement) -> Obstacle {
+  claim result.document == document and result.line == requirement.line
+  claim every paper in result.waits_for {
+    any demand in requirement.alternatives { rules.would_help(profile, held, demand, paper) }
+  }
+
   var obstacle = Obstacle { document, line: requirement.line }
   for demand in requirement.alternatives {
     picks = counter.gather(profile, held, demand)
@@ -64,10 +114,14 @@ fn unmet(profile: Profile, held: Set<Size>, document: Size, requirement: Require
 // for. A paper that doesn't help alone doesn't help with others either, as matchings form a
 // matroid.
 pub fn helpful_papers(profile: Profile, held: Set<Size>, demand: Demand) -> List<Size> {
+  claim every paper in result { rules.would_help(profile, held, demand, paper) }
+
   shown = counter.gather(profile, held, demand).size
   named = Set.of(papers_in(demand))
   var at_hand = named.intersection(held), helpful = List<Size>()
   for paper in named {
+    invariant every other: Size { at_hand.has(other) == (named.has(other) and held.has(other)) }
+
     if not at_hand.add(paper) { continue }
     if counter.gather(profile, at_hand, demand).size > shown { helpful.push(paper) }
     at_hand.swap_remove(paper)

@@ -207,3 +207,84 @@ pub spec fn is_free(documents: [Document], profile: Profile, waiver: Waiver?) ->
 pub spec fn frees(documents: [Document], profile: Profile, waiver: Waiver) -> Bool {
   not is_free(documents, profile, none) and is_free(documents, profile, waiver)
 }
+
+// These picks all count toward the demand, whether or not they're enough.
+pub spec fn counts_toward(profile: Profile, demand: Demand, picks: [Pick]) -> Bool {
+  counts_nothing_twice(picks)
+    and every pick in picks { fits(profile, demand, pick.entry, pick.evidence) }
+}
+
+pub spec fn can_show(profile: Profile, held: Set<Size>, demand: Demand, picks: [Pick]) -> Bool {
+  counts_toward(profile, demand, picks) and every pick in picks { is_at_hand(held, pick.evidence) }
+}
+
+// Whoever holds these papers can show fewer than `count` things toward the demand.
+pub spec fn shows_fewer(profile: Profile, held: Set<Size>, demand: Demand, count: Int) -> Bool {
+  every picks: List<Pick> {
+    if can_show(profile, held, demand, picks) { picks.size < count }
+  }
+}
+
+// With this one paper more, the applicant could show more toward the demand than they can now.
+pub spec fn would_help(profile: Profile, held: Set<Size>, demand: Demand, paper: Size) -> Bool {
+  not held.has(paper) and any picks: List<Pick> {
+    counts_toward(profile, demand, picks)
+      and (every pick in picks {
+        is_at_hand(held, pick.evidence) or pick.evidence == :paper(paper)
+      })
+      and shows_fewer(profile, held, demand, picks.size)
+  }
+}
+
+// The requirement is asked of the applicant, and nothing that they could show would meet it.
+pub spec fn is_unmet(profile: Profile, held: Set<Size>, requirement: Requirement) -> Bool {
+  every answer: Answer {
+    not (is_accepted(profile, requirement, false, answer) and shows_only(held, answer))
+  }
+}
+
+pub spec fn lacks(
+  profile: Profile,
+  held: Set<Size>,
+  requirement: Requirement,
+  paper: Size,
+) -> Bool {
+  is_unmet(profile, held, requirement)
+    and any demand in requirement.alternatives { would_help(profile, held, demand, paper) }
+}
+
+// The applicant can't meet this line of the document, on a way that they may use, and the paper
+// would count toward it.
+pub spec fn waits_for(
+  profile: Profile,
+  held: Set<Size>,
+  document: Document,
+  line: Int,
+  paper: Size,
+) -> Bool {
+  any way in document.ways {
+    may_use(profile, way) and any requirement in way.requirements {
+      requirement.line == line and lacks(profile, held, requirement, paper)
+    }
+  }
+}
+
+// This line of the document closes a way to the applicant, or can't be met on a way that's open.
+pub spec fn is_in_the_way(
+  profile: Profile,
+  held: Set<Size>,
+  document: Document,
+  line: Int,
+) -> Bool {
+  any way in document.ways {
+    if may_use(profile, way) {
+      any requirement in way.requirements {
+        requirement.line == line and is_unmet(profile, held, requirement)
+      }
+    } else {
+      any restriction in way.restrictions {
+        restriction.line == line and not qualifies(profile.applicant, restriction.criteria)
+      }
+    }
+  }
+}
