@@ -3,6 +3,7 @@ import graph
 import ./counter
 import ./obstacles { Obstacle }
 import ./office { Document, Profile, Way }
+import ./rules
 
 // A line of one blocked document that waits for another, or for itself.
 pub data Link { document: Size, line: Int, waits_for: Size }
@@ -10,12 +11,71 @@ pub data Link { document: Size, line: Int, waits_for: Size }
 // Each link waits for the next one's document, and the last for the first's.
 pub data Circle { links: List<Link> }
 
+// Both documents are missing, and the second would count toward an unmet line of the first.
+pub spec fn is_real_link(
+  documents: [Document],
+  profile: Profile,
+  held: Set<Size>,
+  link: Link,
+) -> Bool {
+  Link { document, line, waits_for } = link
+  document < documents.size
+    and not held.has(document)
+    and not held.has(waits_for)
+    and rules.waits_for(profile, held, documents[document], line, waits_for)
+}
+
+pub spec fn is_chain(links: [Link]) -> Bool {
+  links.size > 0 and every at in 1..links.size { links[at - 1].waits_for == links[at].document }
+}
+
+pub spec fn is_closed(links: [Link]) -> Bool {
+  is_chain(links) and links[links.size - 1].waits_for == links[0].document
+}
+
+pub spec fn is_real(
+  documents: [Document],
+  profile: Profile,
+  held: Set<Size>,
+  circle: Circle,
+) -> Bool {
+  opaque
+  is_closed(circle.links)
+    and every link in circle.links { is_real_link(documents, profile, held, link) }
+}
+
 // A goal has no dead end if only circles are in its way: it could be had if documents were allowed
 // to vouch for each other.
 pub data Cause { has_dead_end: Bool, circles: List<Circle> }
 
 // How one profile's blocked documents wait for each other. Each list has an item for each document.
 pub type Tangle { on_trust: Set<Size>, links: List<List<Link>>, links_on_trust: List<List<Link>> }
+  claim is_by_document(@links) and is_by_document(@links_on_trust)
+
+spec fn is_by_document(links: [List<Link>]) -> Bool {
+  every id, found in links {
+    every link in found { link.document == id }
+  }
+}
+
+spec fn is_among(links: [List<Link>], link: Link) -> Bool {
+  link.document < links.size and links[link.document].has(link)
+}
+
+pub spec fn Tangle.has(self, link: Link) -> Bool {
+  is_among(@links, link) or is_among(@links_on_trust, link)
+}
+
+pub spec fn Tangle.describes(
+  self,
+  documents: [Document],
+  profile: Profile,
+  held: Set<Size>,
+) -> Bool {
+  every link: Link {
+    if @has(link) { is_real_link(documents, profile, held, link) }
+  }
+}
 
 pub fn Tangle.new(
   documents: [Document],
@@ -23,6 +83,9 @@ pub fn Tangle.new(
   held: Set<Size>,
   all_obstacles: [List<Obstacle>],
 ) -> Tangle {
+  proved require obstacles.are_real(documents, profile, held, all_obstacles)
+  claim result.describes(documents, profile, held)
+
   on_trust = obtainable_on_trust(documents, profile, held)
   links = all_obstacles.map(found => found.flat_map(links_of))
   links_on_trust = office.ids(documents).map(id => {
@@ -35,6 +98,10 @@ pub fn Tangle.new(
 
 // If only circles are in the way, this leaves out those on routes that are hopeless anyway.
 pub fn Tangle.cause(self, goal: Size) -> Cause {
+  claim every circle in result.circles {
+    is_closed(circle.links) and every link in circle.links { @has(link) }
+  }
+
   if @on_trust.has(goal) {
     Cause { has_dead_end: false, circles: circles_behind(@links_on_trust, goal) }
   } else {
@@ -75,6 +142,14 @@ fn links_in_way(
   document: Size,
   way: Way,
 ) -> List<Link> {
+  claim every link in result {
+    link.document == document
+      and rules.may_use(profile, way)
+      and any requirement in way.requirements {
+        requirement.line == link.line and rules.lacks(profile, held, requirement, link.waits_for)
+      }
+  }
+
   would_work = way.is_open_to(profile.applicant)
     and way.requirements.all(
       requirement => counter.meet(profile, on_trust, requirement) is not none
@@ -100,6 +175,9 @@ fn links_in_way(
 // There can be exponentially many circles, so this gives just enough short ones to show each line
 // that's on any, starting with those nearest the goal.
 fn circles_behind(links: [List<Link>], goal: Size) -> List<Circle> {
+  proved require is_by_document(links)
+  claim every circle in result { is_circle_of(links, circle) }
+
   waits = graph.Graph.of(links, (edges, found) => {
     for link in found { edges.add(link.waits_for) }
   })
@@ -118,12 +196,29 @@ fn circles_behind(links: [List<Link>], goal: Size) -> List<Circle> {
   circles
 }
 
+spec fn is_circle_of(links: [List<Link>], circle: Circle) -> Bool {
+  is_closed(circle.links) and every link in circle.links { is_among(links, link) }
+}
+
 fn circle_through(links: [List<Link>], waits: graph.Graph, first: Link) -> Circle {
+  proved require is_by_document(links) and is_among(links, first)
+  claim is_circle_of(links, result)
+
   var circle = Circle { links: [first] }
   if first.waits_for == first.document { return circle }
   way_back = waits.shortest_path(first.waits_for, id => id == first.document)
     else panic("the link's ends are in one component")
+
+  // The library claims nothing about its path, so the proof rests on this check and the one below.
+  if way_back.first() != first.waits_for or way_back.last() != first.document {
+    panic("the path joins the link's ends")
+  }
+
   for at in 1..way_back.size {
+    invariant circle.links.size == at and circle.links[0] == first and is_chain(circle.links)
+    invariant circle.links[at - 1].waits_for == way_back[at - 1]
+    invariant every link in circle.links { is_among(links, link) }
+
     next = links[way_back[at - 1]].first_where(link => link.waits_for == way_back[at])
     circle.links.push(next else panic("each edge comes from a link"))
   }

@@ -3,7 +3,7 @@ import ./circles { Cause, Tangle }
 import ./obstacles { Obstacle }
 import ./office { Document, Profile, Waiver }
 import ./rules { Application }
-import ./verdicts { Remedy }
+import ./verdicts { Assessment, Remedy }
 
 // `held` is all that the applicant starts with or can obtain.
 pub data Findings { profile: Profile, held: Set<Size>, goals: List<Goal> }
@@ -20,22 +20,21 @@ pub data Blockage {
 // The findings cover just the profile's goals, and are right about each.
 pub spec fn are_right(documents: [Document], found: Findings) -> Bool {
   rules.is_all_within_reach(documents, found.profile, found.held)
-    and (every goal in found.goals { is_right(documents, found.profile, goal) })
-    and (every goal in found.goals {
-      if goal.status is :blocked(blockage) {
-        is_explained(documents, found.profile, found.held, blockage)
-      }
-    })
+    and (every goal in found.goals { is_right(documents, found.profile, found.held, goal) })
     and every id: Size {
       rules.is_goal(documents, found.profile, id) == any goal in found.goals { goal.document == id }
     }
 }
 
-pub spec fn is_right(documents: [Document], profile: Profile, goal: Goal) -> Bool {
+pub spec fn is_right(documents: [Document], profile: Profile, held: Set<Size>, goal: Goal) -> Bool {
   match goal.status {
     :obtainable(order) => verdicts.is_right(documents, profile, goal.document, :obtainable(order))
-    :blocked(blockage) =>
-      verdicts.is_right(documents, profile, goal.document, :blocked(blockage.remedies))
+    :blocked(blockage) => verdicts.is_right(
+      documents,
+      profile,
+      goal.document,
+      :blocked(blockage.remedies),
+    ) and is_explained(documents, profile, held, blockage)
   }
 }
 
@@ -46,36 +45,62 @@ pub spec fn is_explained(
   held: Set<Size>,
   blockage: Blockage,
 ) -> Bool {
-  every obstacle in blockage.obstacles {
-    obstacles.is_real(documents, profile, held, obstacle.document, obstacle)
-  }
+  opaque
+  (every circle in blockage.cause.circles { circles.is_real(documents, profile, held, circle) })
+    and every obstacle in blockage.obstacles {
+      obstacles.is_real(documents, profile, held, obstacle.document, obstacle)
+    }
 }
 
 pub fn examine(documents: [Document], profile: Profile) -> Findings {
   claim identical(result.profile, profile) and are_right(documents, result)
 
-  assessment = verdicts.assess(documents, profile, profile.goals(documents))
-  all_obstacles = obstacles.find_all(documents, profile, assessment.held)
-  tangle = Tangle(documents, profile, assessment.held, all_obstacles)
+  Assessment { held, outcomes } = verdicts.assess(documents, profile, profile.goals(documents))
+  all_obstacles = obstacles.find_all(documents, profile, held)
+  tangle = Tangle(documents, profile, held, all_obstacles)
+  spec all_outcomes = outcomes
   var goals = List<Goal>()
-  for outcome in take assessment.outcomes {
+  for at, outcome in take outcomes {
+    invariant goals.size == at and every done, goal in goals {
+      goal.document == all_outcomes[done].goal and is_right(documents, profile, held, goal)
+    }
+
     status: Status = match take outcome.verdict {
       :obtainable(order) => :obtainable(order)
-      :blocked(remedies) => {
-        behind = obstacles.blocked_behind(all_obstacles, outcome.goal)
-        :blocked(Blockage {
-          cause: tangle.cause(outcome.goal),
-          obstacles: behind.flat_map(id => all_obstacles[id]),
-          outside_papers: behind.filter(id => documents[id].ways.is_empty()),
-          remedies,
-        })
-      }
+      :blocked(remedies) =>
+        :blocked(explain(documents, all_obstacles, tangle, outcome.goal, remedies))
     }
 
     goals.push(Goal { document: outcome.goal, status })
   }
 
-  Findings { profile, held: assessment.held, goals }
+  Findings { profile, held, goals }
+}
+
+fn explain(
+  documents: [Document],
+  all_obstacles: [List<Obstacle>],
+  tangle: Tangle,
+  goal: Size,
+  take remedies: List<Remedy>,
+) -> Blockage {
+  claim identical(result.remedies, old remedies)
+  claim every profile: Profile {
+    every held: Set<Size> {
+      if obstacles.are_real(documents, profile, held, all_obstacles)
+          and tangle.describes(documents, profile, held) {
+        is_explained(documents, profile, held, result)
+      }
+    }
+  }
+
+  behind = obstacles.blocked_behind(all_obstacles, goal)
+  Blockage {
+    cause: tangle.cause(goal),
+    obstacles: behind.flat_map(id => all_obstacles[id]),
+    outside_papers: behind.filter(id => documents[id].ways.is_empty()),
+    remedies,
+  }
 }
 
 // Here and below, `documents` is only there for the claims.

@@ -21,6 +21,7 @@ pub spec fn is_real(
   id: Int,
   obstacle: Obstacle,
 ) -> Bool {
+  opaque
   Obstacle { document, line, waits_for, .. } = obstacle
   document == id
     and document < documents.size
