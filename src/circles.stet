@@ -66,15 +66,20 @@ pub spec fn Tangle.has(self, link: Link) -> Bool {
   is_among(@links, link) or is_among(@links_on_trust, link)
 }
 
+pub spec fn Tangle.trusts(self, id: Size) -> Bool { @on_trust.has(id) }
+
 pub spec fn Tangle.describes(
   self,
   documents: [Document],
   profile: Profile,
   held: Set<Size>,
 ) -> Bool {
-  every link: Link {
+  (every link: Link {
     if @has(link) { is_real_link(documents, profile, held, link) }
-  }
+  })
+    and every id: Size {
+      @trusts(id) == rules.could_be_vouched_for(documents, profile, held, id)
+    }
 }
 
 pub fn Tangle.new(
@@ -98,6 +103,7 @@ pub fn Tangle.new(
 
 // If only circles are in the way, this leaves out those on routes that are hopeless anyway.
 pub fn Tangle.cause(self, goal: Size) -> Cause {
+  claim result.has_dead_end != @trusts(goal)
   claim every circle in result.circles {
     is_closed(circle.links) and every link in circle.links { @has(link) }
   }
@@ -116,16 +122,49 @@ pub fn Cause.is_on_circle(self, line: Int) -> Bool {
 // What could be had if a document could help to establish its own prerequisites. This only ever
 // explains a verdict. It starts from every document, and drops those that would still be refused.
 fn obtainable_on_trust(documents: [Document], profile: Profile, held: Set<Size>) -> Set<Size> {
+  claim every id: Size {
+    result.has(id) == rules.could_be_vouched_for(documents, profile, held, id)
+  }
+
   all = office.ids(documents)
   var trusted = Set.of(all)
+  prove every id: Size { trusted.has(id) == (id < documents.size) }
+
   loop {
+    invariant has_every_group(documents, profile, held, trusted)
+
     size_before = trusted.size
-    for id in all {
+    for at, id in all {
+      invariant has_every_group(documents, profile, held, trusted) and trusted.size <= size_before
+      invariant trusted.size < size_before or every done in all[..at] {
+        held.has(done)
+          or not trusted.has(done)
+          or not counter.is_refused(documents, profile, none, trusted, done)
+      }
+
       if held.has(id) or not trusted.has(id) { continue }
       if counter.apply(documents, profile, none, trusted, id) is none { trusted.swap_remove(id) }
     }
 
+    prove if trusted.size == size_before {
+      rules.vouch_for_each_other(documents, profile, held, trusted)
+    }
+
     if trusted.size == size_before { return trusted }
+  }
+}
+
+// No document has been dropped that belongs to a group which vouches for itself.
+spec fn has_every_group(
+  documents: [Document],
+  profile: Profile,
+  held: Set<Size>,
+  trusted: Set<Size>,
+) -> Bool {
+  (every id in trusted { id < documents.size }) and every group: Set<Size> {
+    if rules.vouch_for_each_other(documents, profile, held, group) {
+      every id in group { trusted.has(id) }
+    }
   }
 }
 

@@ -34,7 +34,7 @@ pub spec fn is_right(documents: [Document], profile: Profile, held: Set<Size>, g
       profile,
       goal.document,
       :blocked(blockage.remedies),
-    ) and is_explained(documents, profile, held, blockage)
+    ) and is_explained(documents, profile, held, goal.document, blockage)
   }
 }
 
@@ -43,10 +43,14 @@ pub spec fn is_explained(
   documents: [Document],
   profile: Profile,
   held: Set<Size>,
+  goal: Size,
   blockage: Blockage,
 ) -> Bool {
   opaque
-  (every circle in blockage.cause.circles { circles.is_real(documents, profile, held, circle) })
+  blockage.cause.has_dead_end != rules.could_be_vouched_for(documents, profile, held, goal)
+    and (every circle in blockage.cause.circles {
+      circles.is_real(documents, profile, held, circle)
+    })
     and every obstacle in blockage.obstacles {
       obstacles.is_real(documents, profile, held, obstacle.document, obstacle)
     }
@@ -89,7 +93,7 @@ fn explain(
     every held: Set<Size> {
       if obstacles.are_real(documents, profile, held, all_obstacles)
           and tangle.describes(documents, profile, held) {
-        is_explained(documents, profile, held, result)
+        is_explained(documents, profile, held, goal, result)
       }
     }
   }

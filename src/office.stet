@@ -75,4 +75,8 @@ pub fn Profile.goals(self, documents: [Document]) -> List<Size> {
   })
 }
 
-pub fn ids(documents: [Document]) -> List<Size> { List.filled_by(documents.size, id => Size(id)) }
+pub fn ids(documents: [Document]) -> List<Size> {
+  claim every id: Size { result.has(id) == (id < documents.size) }
+
+  List.filled_by(documents.size, id => Size(id))
+}

@@ -288,3 +288,30 @@ pub spec fn is_in_the_way(
     }
   }
 }
+
+// Each of these documents is held, or would be granted to someone who had them all.
+pub spec fn vouch_for_each_other(
+  documents: [Document],
+  profile: Profile,
+  held: Set<Size>,
+  group: Set<Size>,
+) -> Bool {
+  every id in group {
+    id < documents.size
+      and (held.has(id) or any application: Application {
+        application.document == id and is_granted(documents, profile, none, group, application)
+      })
+  }
+}
+
+// The goal could be had if documents were allowed to vouch for each other.
+pub spec fn could_be_vouched_for(
+  documents: [Document],
+  profile: Profile,
+  held: Set<Size>,
+  goal: Size,
+) -> Bool {
+  any group: Set<Size> {
+    group.has(goal) and vouch_for_each_other(documents, profile, held, group)
+  }
+}
