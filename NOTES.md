@@ -24,3 +24,4 @@
 - A waiver frees a profile, in the summary, only if it frees all of that profile's blocked goals.
 - Reading stops at one mistake, and gives its line. A name that isn't declared, a name declared twice, and a list with fewer entries than it asks for are mistakes, and so is a file with no profile.
 - Wording that could be read two ways is refused: `needs A and B`, `not A or B`, a list on one line, a line after a way that isn't indented under it, and a line indented under a witness.
+- A line below a way, or just below a witness, is refused if it's indented with tabs where that one has spaces, or the other way round.

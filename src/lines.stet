@@ -5,7 +5,7 @@ pub data Mistake { line: Int, message: Text }
 
 type Token = word(Text) | quoted(Text) | comma
 
-pub type Line { pub readonly number: Int, pub readonly indent: Size, tokens: List<Token>, at: Size }
+pub type Line { pub readonly number: Int, indent: Text, tokens: List<Token>, at: Size }
   where at <= tokens.size
 
 // These end a name, so a name that has one of them has to be quoted.
@@ -18,7 +18,9 @@ pub fn split(text: Str) -> List<Line> {
     number = index + 1
     tokens = tokenize(source, number)
     if tokens.is_empty() { continue }
-    lines.push(Line { number, indent: source.size - source.trim_start().size, tokens, at: 0 })
+    var input = scan.new(source)
+    indent: Text = input.eat_chars_while(char => char.is_space())
+    lines.push(Line { number, indent, tokens, at: 0 })
   }
 
   lines
@@ -56,6 +58,14 @@ pub fn Line.mistake(self, message: Str) -> Mistake { Mistake { line: @number, me
 pub fn Line.expected(self, wanted: Str) -> Mistake {
   found = @tokens.get(@at) else return @mistake("expected {wanted} at the end of the line")
   @mistake("expected {wanted}, but found '{found.text()}'")
+}
+
+// Whether this line is indented further than the heading. Editors differ on how wide a tab is, so
+// one indentation has to begin with the other.
+pub fn Line.is_under(self, heading: Line) -> Bool {
+  if heading.indent.starts_with(@indent) { return false }
+  if @indent.starts_with(heading.indent) { return true }
+  fail @mistake("indent this with the same tabs or spaces as line {heading.number}")
 }
 
 // Returns an unquoted word that's still to be read, where 0 is the next one.

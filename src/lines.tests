@@ -1,6 +1,7 @@
 test "comments and blank lines are left out, and the rest keep their numbers" {
   lines = split("\u{feff}# a note\r\n\r\n  needs  Form#2,B # why\r\n")
-  expect lines.map(line => (line.number, line.indent, line.rest())) == [(3, 2, "needs Form#2, B")]
+  expect lines.map(line => (line.number, line.indent, line.rest()))
+    == [(3, "  ", "needs Form#2, B")]
 }
 
 test "a name runs up to a reserved word or a comma, unless it's quoted" {

@@ -86,16 +86,16 @@ fn declare(edit positions: Map<Text, Size>, name: Str, line: Line) {
 
 fn read_ways(names: Names, body: [Line]) -> List<Way> {
   var common = Way { name: none, restrictions: [], requirements: [] }
-  var ways = List<Way>(), way_indent = 0
+  var ways = List<Way>(), last_heading: Line? = none
   for (line, entries) in with_entries(body) {
     if line.peek() == "way" {
       phrases.refuse_entries(entries)
       var heading = copy line
       heading.skip("way")
       ways.push(Way { ..common, name: title(heading) })
-      way_indent = line.indent
+      last_heading = line
     } else if edit ways.last() is some(way) {
-      if line.indent <= way_indent {
+      if last_heading is some(above) and not line.is_under(above) {
         fail line.mistake(
           "indent this under its way, or move it above the first way if all need it"
         )
@@ -155,14 +155,14 @@ fn add_rule(names: Names, take line: Line, entries: [Line], edit way: Way) {
 
 fn read_profile(names: Names, take section: Section) -> Profile {
   var profile = Profile { name: section.name, applicant: Person {}, witnesses: [], wants: [] }
-  var witness_names = Map<Text, Size>(), witness_indent: Size? = none
+  var witness_names = Map<Text, Size>(), witness_above: Line? = none
   for edit line in section.body {
     // Such a line would look as if it were about the witness, and be taken for the applicant.
-    if witness_indent is some(indent) and line.indent > indent {
+    if witness_above is some(above) and line.is_under(above) {
       fail line.mistake("describe a witness on one line, as in 'witness Hari who is A and holds B'")
     }
 
-    witness_indent = if line.peek() == "witness" { line.indent } else { none }
+    witness_above = if line.peek() == "witness" { line } else { none }
     if line.eat("wants") {
       profile.wants.push_unique(names.document(edit line))
       while line.eat_comma() { profile.wants.push_unique(names.document(edit line)) }

@@ -75,6 +75,15 @@ test "a paper indented under a witness doesn't silently go to the applicant" {
   expect mistake_in("paper A\nprofile P\n witness Hari\n  holds A").starts_with("4: describe a")
 }
 
+test "a tab or a no-break space doesn't hide what a line is indented under" {
+  witness = "paper A\nprofile P\n  witness Hari\n"
+  expect mistake_in(witness + "\tholds A")
+    == "4: indent this with the same tabs or spaces as line 3"
+  expect mistake_in(witness + "  \u{a0}holds A").starts_with("4: describe a")
+  expect mistake_in("document A\n\tway one\n  needs A").starts_with("3: indent this with the same")
+  expect mistake_in("document A\n\tway one\n\t{each("\t", " ", "\u{a0}")}needs A") == "none"
+}
+
 test "a reserved word in a name needs quotes" {
   expect mistake_in("paper Land and house tax").contains("put the name in quotes")
   expect mistake_in("paper \"Land and house tax\"") == "none"
