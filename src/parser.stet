@@ -86,13 +86,19 @@ fn declare(edit positions: Map<Text, Size>, name: Str, line: Line) {
 
 fn read_ways(names: Names, body: [Line]) -> List<Way> {
   var common = Way { name: none, restrictions: [], requirements: [] }
-  var ways = List<Way>(), last_heading: Line? = none
+  var ways = List<Way>(), way_names = Map<Text, Size>(), last_heading: Line? = none
   for (line, entries) in with_entries(body) {
     if line.peek() == "way" {
       phrases.refuse_entries(entries)
+      if last_heading is some(above) and line.is_under(above) {
+        fail line.mistake("a way can't be inside another, so give each route all of its lines")
+      }
+
       var heading = copy line
       heading.skip("way")
-      ways.push(Way { ..common, name: title(heading) })
+      name = title(heading)
+      declare(edit way_names, name, line)  // An order says which way to take by its name alone.
+      ways.push(Way { ..common, name })
       last_heading = line
     } else if edit ways.last() is some(way) {
       if last_heading is some(above) and not line.is_under(above) {

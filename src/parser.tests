@@ -71,6 +71,15 @@ test "a line after the ways doesn't silently join the last one" {
   expect mistake_in("document A\n way one\n  needs A\n needs A").starts_with("4: indent this")
 }
 
+test "a way inside another doesn't silently drop the outer one's lines" {
+  expect mistake_in("document A\n way one\n  needs A\n  way two").starts_with("4: a way can't be")
+}
+
+test "a document's ways have different names, but another document may use them too" {
+  expect mistake_in("document A\n way one\n  needs A\n way One") == "4: 'One' is declared twice"
+  expect mistake_in("document A\n way one\ndocument B\n way one") == "none"
+}
+
 test "a paper indented under a witness doesn't silently go to the applicant" {
   expect mistake_in("paper A\nprofile P\n witness Hari\n  holds A").starts_with("4: describe a")
 }
