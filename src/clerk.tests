@@ -76,7 +76,8 @@ fn headline(world: World, goal: Str) -> Text {
   "BLOCKED by a dead end{if has_circle { " and a circle" } else { "" }}"
 }
 
-// Follows the numbered steps, bringing only what each says to bring.
+// Follows the numbered steps, bringing only what each says to bring. Each takes the first way that
+// works.
 fn Page.order(edit self, indent: Str, world: World, goal: Str, waived: Int?) {
   var things = world.holds + world.witnesses, obtained = List<Text>()
   while @after("{indent}{obtained.size + 1}. Apply for ") is some(step) {
@@ -88,6 +89,8 @@ fn Page.order(edit self, indent: Str, world: World, goal: Str, waived: Int?) {
     is_waiver_brought = brought.any(thing => thing == waiver)
     expect route.works(brought, if is_waiver_brought { waived } else { none })
     expect not things.has(route.document)
+    ways = world.routes.filter(other => other.document == route.document)
+    expect ways.first_where(way => way.works(things, waived))?.name == title
     things.push(route.document)
     obtained.push(route.document)
   }

@@ -26,6 +26,11 @@ test "one alternative is enough" {
   expect not can_meet([3], [:paper(1), :paper(2)])
 }
 
+test "the first alternative that works is taken" {
+  expect meet(sita(), Set.of([2, 3]), needs([:paper(1), :paper(3), :paper(2)]))
+    == :shown(1, [Pick { entry: 0, evidence: :paper(3) }])
+}
+
 test "a witness's paper isn't the applicant's, nor the other way round" {
   expect not can_meet([], [:paper(1)])
   expect can_meet([], [:witnesses(1, Criteria { groups: [[:holds(1)]] })])

@@ -67,6 +67,13 @@ test "a line that's out of place is refused" {
   expect mistake_in("document A\nprofile P\n needs A").starts_with("3: expected 'is'")
 }
 
+test "a line with a part missing or left over is refused" {
+  expect mistake_in("profile") == "1: expected a name at the end of the line"
+  expect mistake_in("paper A, B") == "1: expected the end of the line, but found ','"
+  expect mistake_in("condition c\ndocument A\n if c")
+    == "3: expected ', needs' at the end of the line"
+}
+
 test "a line after the ways doesn't silently join the last one" {
   expect mistake_in("document A\n way one\n  needs A\n needs A").starts_with("4: indent this")
 }
