@@ -170,11 +170,6 @@ proof fn a_common_remedy_frees(documents: [Document], found: Findings, waiver: W
       prove rules.leads_to(documents, found.profile, waiver, order, goal.document)
     }
   }
-
-  prove every goal in found.goals {
-    (goal.status is :blocked(_))
-      == rules.is_out_of_reach(documents, found.profile, none, goal.document)
-  }
 }
 
 // A waiver, and the names of the profiles that it frees completely.

@@ -70,10 +70,6 @@ fn find(
     invariant every _, obstacle in by_line { is_real(documents, profile, held, document, obstacle) }
 
     for restriction in way.restrictions {
-      invariant every _, obstacle in by_line {
-        is_real(documents, profile, held, document, obstacle)
-      }
-
       if not profile.applicant.meets(restriction.criteria) {
         by_line[restriction.line] = Obstacle { document, line: restriction.line }
       }
