@@ -14,6 +14,7 @@
 5. I'm never told that a document is out of reach when some order of applications would get it.
 6. No single waiver that would free me is left out.
 7. A printed circle is real: each document on it is blocked, and waits for the next.
+8. If the summary says that a waiver frees me, then with that waiver alone I can get all of my goals.
 
 ## Other rules that a user would notice
 - A paper is never used up and never expires, and a document that's held is never applied for again.

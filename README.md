@@ -88,18 +88,42 @@ Under a profile:
 
 ## What's proved, and what's tested
 
-These are proved of the answers that are worked out, for every office and profile. src/rules.stet
-says what a clerk would accept, and `assess` in src/verdicts.stet has the main claims.
+These are proved of the findings that the report is written from, for every office and profile.
+src/rules.stet says what a clerk would accept, and `examine` and `rank_exceptions` in
+src/findings.stet have the main claims.
 
+- A profile is checked for the goals that it names, or else for each document that it lacks and may
+  apply for.
+- What it can obtain, with what it starts with, is just what some order of applications would get.
 - Each order reaches its goal, and meets every requirement with papers that are held by then.
 - No document is shown in its own application, or in an earlier one.
 - No paper or witness counts twice toward a list.
 - Each suggested waiver, with no other, makes the order that's given with it workable.
 - A goal is only called blocked if no order of applications could obtain it.
 - Every single waiver that would make a blocked goal obtainable is suggested.
+- A blocked goal is trapped if it could be had were documents allowed to vouch for each other, and
+  otherwise has a dead end.
+- Each line that's given as in the way belongs to a document that's out of reach. It closes a way to
+  the applicant, or can't be met with all that they can obtain.
+- Each document on a circle is out of reach, and has an unmet line that the next would count toward.
+- The summary lists a waiver with just those blocked profiles that it lets obtain every one of their
+  goals. No waiver that frees a profile is left out, and those that free the most come first.
+- The yes or no behind exit codes 0 and 1 is whether every goal of the profiles checked can be
+  obtained.
 
-The rest is only tested: reading the file, choosing the goals of a profile that names none, passing
-the answers on and printing them, the circles and other obstacles, telling a trap from a dead end,
-that an order has no spare application, the summary, and that the program always finishes with an
-answer. One test reads the printed report back, and compares it with a brute-force model on random
-offices.
+That a circle's links join up and return to its start is checked on every call, since the graph
+library doesn't prove the path that it finds. The program would stop rather than print a broken one.
+
+The proofs start after the file is read and stop before the report is worded. These are only tested:
+
+- Reading the file, which gives each paper, witness and line its own number, and choosing a profile.
+- Wording and printing the report, including "(breaks a circle)", and returning the exit code.
+- That the explanation is complete and to the point: a trapped goal has a circle, every line on a
+  circle or otherwise in the way is shown, and all of them lie behind that goal.
+- "(has only ...)", and the outside papers that are missing.
+- That an order has no spare application, and takes the first way and alternative that work.
+- That the program always finishes with an answer.
+
+The main test reads every line of the report back, with the summary and the exit code, and compares
+it with a brute-force model. Its random offices have five documents and up to four profiles, and
+test/run.sh runs a few very large ones.
