@@ -58,6 +58,12 @@ test "a paper or a witness can't be declared twice under two spellings" {
   expect mistake_in("profile P\nprofile p") == "2: 'p' is declared twice"
 }
 
+test "a character that can't be seen doesn't make one witness into two" {
+  expect mistake_in("profile P\nwitness सूर्य\nwitness सूर्\u{200d}य").ends_with("declared twice")
+  expect mistake_in("profile P\nwitness Hari Lal\nwitness \"Hari\u{a0}Lal\"").starts_with("3: ")
+  expect mistake_in("profile P\nwitness \u{200b}") == "2: this name has nothing that can be seen"
+}
+
 test "a line that's out of place is refused" {
   expect mistake_in("needs A").starts_with("1: expected 'document'")
   expect mistake_in("paper A\n needs A").starts_with("2: expected 'document'")
