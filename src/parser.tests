@@ -1,3 +1,5 @@
+import unicode
+
 const sample = """
   document Citizenship
     only if adult
@@ -62,6 +64,42 @@ test "a character that can't be seen doesn't make one witness into two" {
   expect mistake_in("profile P\nwitness सूर्य\nwitness सूर्\u{200d}य").ends_with("declared twice")
   expect mistake_in("profile P\nwitness Hari Lal\nwitness \"Hari\u{a0}Lal\"").starts_with("3: ")
   expect mistake_in("profile P\nwitness \u{200b}") == "2: this name has nothing that can be seen"
+}
+
+// "Hari Lal" with each of Unicode's spaces and invisible characters that a file may have.
+fn look_alikes() -> List<Text> {
+  var spellings = List<Text>()
+  for code in 0..=0x10ffff {
+    char = Char.of(u32(code)) else continue
+    if char.is_unsafe_to_print() { continue }
+    if char.is_space() {
+      spellings.extend(["Hari{char}Lal", "{char}Hari {char}Lal{char}"])
+    }
+
+    if unicode.is_default_ignorable(char) {
+      spellings.extend(["Ha{char}ri Lal", "{char} Hari {char} Lal{char}"])
+    }
+  }
+
+  spellings + spellings.map(spelling => "\"{spelling}\"")
+}
+
+test "names that look the same are one name, wherever they're declared or used" {
+  for spelling in look_alikes() {
+    for (above, keyword) in [
+      ("", "paper"),
+      ("", "condition"),
+      ("", "profile"),
+      ("profile P", "witness"),
+      ("document A", "way"),
+    ] {
+      expect mistake_in("{above}\n{keyword} Hari Lal\n{keyword} {spelling}").ends_with("twice")
+      expect mistake_in("{above}\n{keyword} Hari Pal\n{keyword} {spelling}") == "none"
+    }
+
+    declared = "paper Hari Lal\ncondition Hari Lal\nprofile P"
+    expect mistake_in("{declared}\nis {spelling} and holds {spelling}") == "none"
+  }
 }
 
 test "a line that's out of place is refused" {
