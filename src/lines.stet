@@ -1,5 +1,6 @@
 // Splits a procedures file into lines of words, which are then read from left to right.
 import scan
+import unicode
 
 pub data Mistake { line: Int, message: Text }
 
@@ -10,6 +11,17 @@ pub type Line { pub readonly number: Int, indent: Text, tokens: List<Token>, at:
 
 // These end a name, so a name that has one of them has to be quoted.
 const reserved: List<Text> = ["and", "any", "not", "or", "who", "witness", "witnesses"]
+
+// Two spellings are the same name if they have the same key. Case, spacing and invisible characters
+// don't count, since keyboards differ over Nepali's joiners and a reader can't tell them apart.
+pub fn name_key(name: Str) -> Text {
+  var visible = ""
+  for char in name.chars {
+    if not unicode.is_default_ignorable(char) { visible.push_char(char) }
+  }
+
+  unicode.name_key(unicode.words(visible).join(" "))
+}
 
 // Leaves out comments and blank lines.
 pub fn split(text: Str) -> List<Line> {

@@ -2,8 +2,8 @@
 import cli
 import io
 import system
-import unicode
 import ./findings
+import ./lines
 import ./office { Document, Office, Profile }
 import ./parser
 import ./report
@@ -33,8 +33,8 @@ fn choose_profiles(office: Office, name: Text?) -> List<Profile> {
   }
 
   wanted = name else return office.profiles
-  key = unicode.name_key(wanted)
-  profile = office.profiles.first_where(each => unicode.name_key(each.name) == key)
+  key = lines.name_key(wanted)
+  profile = office.profiles.first_where(each => lines.name_key(each.name) == key)
     else fail BadInput { message: "no profile is named '{wanted}'" }
   [profile]
 }

@@ -1,5 +1,4 @@
 // Reads a procedures file, whose format README.md describes. It stops at the first mistake.
-import unicode
 import ./lines { Line }
 import ./office {
   Criteria, Document, Office, Person, Profile, Requirement, Restriction, Way, Witness,
@@ -79,7 +78,8 @@ fn title(line: Line) -> Text {
 
 // Refuses a second spelling of a name too, which would let one paper or person count twice.
 fn declare(edit positions: Map<Text, Size>, name: Str, line: Line) {
-  key = unicode.name_key(name)
+  key = lines.name_key(name)
+  if key.is_empty() { fail line.mistake("this name has nothing that can be seen") }
   if positions.has(key) { fail line.mistake("'{name}' is declared twice") }
   positions[key] = positions.size
 }

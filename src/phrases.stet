@@ -1,21 +1,20 @@
 // Reads the phrases within a line: what's demanded, who it's demanded of, and what a person has.
 // Wherever staff could take a phrase to mean two things, it's refused.
-import unicode
 import ./lines { Line }
 import ./office { Criteria, Demand, Item, Person, Trait }
 
-// The position of each declared name, by its `unicode.name_key`.
+// The position of each declared name, by its `lines.name_key`.
 pub data Names { documents: Map<Text, Size> = Map(), conditions: Map<Text, Size> = Map() }
 
 pub fn Names.document(self, edit line: Line) -> Size {
   name = line.name()
-  @documents.get(unicode.name_key(name))
+  @documents.get(lines.name_key(name))
     else fail line.mistake("no document or paper is named '{name}'")
 }
 
 fn Names.condition(self, edit line: Line) -> Size {
   name = line.name()
-  @conditions.get(unicode.name_key(name)) else fail line.mistake("no condition is named '{name}'")
+  @conditions.get(lines.name_key(name)) else fail line.mistake("no condition is named '{name}'")
 }
 
 // Reads "A or 2 witnesses or any 2 of". A list has to end the line, and takes `entries` as its own.
