@@ -149,6 +149,14 @@ test "a reserved word in a name needs quotes" {
   expect mistake_in("paper \"Land and house tax\"") == "none"
 }
 
+test "a rule on the same line as a name doesn't silently become part of it" {
+  expect mistake_in("document A\n way by descent, needs A")
+    == "2: start a new line for the rule, or put the name in quotes if 'needs' is part of it"
+  expect mistake_in("document A needs B\ndocument B needs A").starts_with("1: start a new line")
+  expect mistake_in("condition related\nprofile P\n witness Hari is related")
+    == "3: describe the witness after 'who', or put the name in quotes if 'is' is part of it"
+}
+
 test "a damaged file is read or refused, without a panic" (position: u16, new_byte: u8?) {
   var input = copy sample.bytes
   index = Int(position) % input.size
