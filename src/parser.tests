@@ -1,4 +1,5 @@
 import unicode
+import ./model
 
 const sample = """
   document Citizenship
@@ -155,6 +156,41 @@ test "a rule on the same line as a name doesn't silently become part of it" {
   expect mistake_in("document A needs B\ndocument B needs A").starts_with("1: start a new line")
   expect mistake_in("condition related\nprofile P\n witness Hari is related")
     == "3: describe the witness after 'who', or put the name in quotes if 'is' is part of it"
+}
+
+test "no rule is lost along with a line break or a 'who'" (seed: u64) {
+  all = model.random_district(seed).text.lines().map(line => "{line}")
+  for at in 1..all.size {
+    // A profile's name is a description, which may well have such words.
+    if all[at - 1].starts_with("profile ") { continue }
+    if all[at].words().first() is not some("needs" | "if" | "only" | "is" | "holds" | "wants") {
+      continue
+    }
+
+    for gap in [" ", ", ", ": "] {
+      expect mistake_in("{all[..at].join("\n")}{gap}{all[at..].join("\n")}") != "none"
+    }
+  }
+
+  for at, line in all {
+    if not line.contains(" who ") { continue }
+    for gap in [" ", ", ", " Who ", " that "] {
+      var damaged = copy all
+      damaged[at] = line.replace(" who ", gap)
+      expect mistake_in(damaged.join("\n")).starts_with("{at + 1}: ")
+    }
+  }
+}
+
+test "a name may have a rule's words in quotes, or where they can't be a rule" {
+  expect mistake_in(
+    each(
+      "document \"Special needs card\"\nprofile P\n wants Special needs card",
+      "document A\n way \"if the father is dead\"",
+      "profile P\n witness \"Whoever is at home\"",
+      "condition father is a citizen\npaper Special needs card\nprofile Widow who is poor",
+    )
+  ) == "none"
 }
 
 test "a damaged file is read or refused, without a panic" (position: u16, new_byte: u8?) {
