@@ -56,7 +56,11 @@ condition, a witness or an outside paper is missing.
 
 The file is UTF-8 text, and `#` begins a comment. Keywords are in lower case. Names can be in any
 script, and their case doesn't matter. Put a name in double quotes if it has a comma, or one of the
-words `and`, `any`, `not`, `or`, `who`, `witness` and `witnesses`. Declare these, in any order:
+words `and`, `any`, `not`, `or`, `who`, `witness` and `witnesses`. Where it's declared, the name of
+a document or a way also needs quotes if it has `needs` or `if`, and a witness's if it has `is`,
+`are`, `holds`, `hold` or `wants`. A profile's name is only a label, whatever it says.
+
+Declare these, in any order:
 
 | Line | Declares |
 |-|-|

@@ -129,6 +129,25 @@ pub fn Line.name(edit self) -> Text {
   words.join(" ")
 }
 
+// Reads the rest of the line as a name. No other line refers to a profile or a way, so reserved
+// words needn't end theirs.
+pub fn Line.title(edit self) -> Text {
+  if @is_finished() { fail @expected("a name") }
+  title = @rest()
+  @at = @tokens.size
+  title
+}
+
+// Refuses the name that was just read if one of these words, outside quotes, suggests that it has
+// swallowed a rule.
+pub fn Line.refuse_in_name(self, keywords: [Text], advice: Str) {
+  for token in @tokens[..@at] {
+    if token is :word(word) and keywords.has(word) {
+      fail @mistake("{advice}, or put the name in quotes if '{word}' is part of it")
+    }
+  }
+}
+
 pub fn Line.count(edit self) -> Size {
   number = @peek()?.to_int() else fail @expected("a number")
   count = Size.of(number) else fail @mistake("{number} can't be a count")

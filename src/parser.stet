@@ -45,7 +45,8 @@ fn into_sections(take all: List<Line>) -> List<Section> {
   for edit line in all {
     if Kind.all.first_where(kind => line.peek() == kind.name) is some(kind) {
       line.skip(kind.name)
-      name = if kind is :profile { title(line) } else { declared_name(edit line) }
+      name = if kind is :profile { line.title() } else { declared_name(edit line) }
+      if kind is :document { refuse_rule_in_name(line) }
       sections.push(Section { kind, name, heading: line })
     } else {
       edit section = sections.last() else fail expected_declaration(line)
@@ -70,10 +71,8 @@ fn declared_name(edit line: Line) -> Text {
   name
 }
 
-// No other line refers to a profile or a way, so its name can be any words at all.
-fn title(line: Line) -> Text {
-  if line.is_finished() { fail line.expected("a name") }
-  line.rest()
+fn refuse_rule_in_name(heading: Line) {
+  heading.refuse_in_name(["needs", "if"], "start a new line for the rule")
 }
 
 // Refuses a second spelling of a name too, which would let one paper or person count twice.
@@ -96,7 +95,8 @@ fn read_ways(names: Names, body: [Line]) -> List<Way> {
 
       var heading = copy line
       heading.skip("way")
-      name = title(heading)
+      name = heading.title()
+      refuse_rule_in_name(heading)
       declare(edit way_names, name, line)  // An order says which way to take by its name alone.
       ways.push(Way { ..common, name })
       last_heading = line
@@ -174,6 +174,8 @@ fn read_profile(names: Names, take section: Section) -> Profile {
       while line.eat_comma() { profile.wants.push_unique(names.document(edit line)) }
     } else if line.eat("witness") {
       var witness = Witness { name: line.name(), person: Person {} }
+      line.refuse_in_name(["is", "are", "holds", "hold"], "describe the witness after 'who'")
+      line.refuse_in_name(["wants"], "start a new line for the goals")
       declare(edit witness_names, witness.name, line)
       if line.eat("who") { phrases.describe(names, edit line, edit witness.person) }
       profile.witnesses.push(witness)
