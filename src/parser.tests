@@ -145,6 +145,13 @@ test "a tab or a no-break space doesn't hide what a line is indented under" {
   expect mistake_in("document A\n\tway one\n\t{each("\t", " ", "\u{a0}")}needs A") == "none"
 }
 
+test "a line isn't read as the equal of the one that it's indented under" {
+  list = "paper X\npaper Y\ndocument A\n needs any 2 of\n  - X\n    - Y\n  - a witness"
+  expect mistake_in(list) == "6: this is indented under line 5, but can't be part of it"
+  expect mistake_in("document A\n condition adult").starts_with("2: this is indented under line 1")
+  expect mistake_in("condition c\ndocument A\n if c, needs A\n  needs a witness").starts_with("4: ")
+}
+
 test "a reserved word in a name needs quotes" {
   expect mistake_in("paper Land and house tax").contains("put the name in quotes")
   expect mistake_in("paper \"Land and house tax\"") == "none"
