@@ -152,6 +152,62 @@ test "a line isn't read as the equal of the one that it's indented under" {
   expect mistake_in("condition c\ndocument A\n if c, needs A\n  needs a witness").starts_with("4: ")
 }
 
+// Every kind of line, with its depth.
+const outline: List<(Int, Text)> = [
+  (0, "condition c"),
+  (0, "paper X"),
+  (0, "document A"),
+  (1, "only if c"),
+  (1, "needs any 1 of"),
+  (2, "- X"),
+  (2, "- A"),
+  (1, "if c, needs X"),
+  (1, "way one"),
+  (2, "needs any 1 of"),
+  (3, "- X"),
+  (3, "- a witness"),
+  (2, "needs X"),
+  (2, "only if c"),
+  (1, "way two"),
+  (2, "needs A"),
+  (0, "document B"),
+  (0, "profile P"),
+  (1, "is c"),
+  (1, "witness Hari"),
+  (1, "holds X"),
+  (1, "wants A"),
+  (0, "paper Y"),
+  (0, "condition d"),
+]
+
+// The lines that a reader would take this one to be part of.
+fn owners(indents: [Int], at: Int) -> List<Int> {
+  List
+    .filled_by(at, above => Int(above))
+    .filter(above => indents[above + 1..at + 1].all(indent => indent > indents[above]))
+}
+
+test "however a file is indented, it's refused unless it means what it looks like" {
+  tidy = outline.map(((depth, _)) => 2 * depth)
+  shift = each(-6, -2, -1, 1, 2, 3, 7)
+  for first in 0..outline.size {
+    for last in first..outline.size {
+      var indents = copy tidy, text = "", is_clear = true
+      for at in first..=last { indents[at] = max(tidy[at] + shift, 0) }
+      for at, (_, words) in outline {
+        text.add("{" ".repeat(indents[at])}{words}\n")
+        (real, apparent) = (owners(tidy, at), owners(indents, at))
+        ways = real.filter(owner => outline[owner].1.starts_with("way "))
+        if apparent.any(owner => not real.has(owner)) or ways.any(way => not apparent.has(way)) {
+          is_clear = false
+        }
+      }
+
+      expect (text, mistake_in(text) == "none") == (text, is_clear)
+    }
+  }
+}
+
 test "a reserved word in a name needs quotes" {
   expect mistake_in("paper Land and house tax").contains("put the name in quotes")
   expect mistake_in("paper \"Land and house tax\"") == "none"
