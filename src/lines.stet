@@ -6,8 +6,13 @@ pub data Mistake { line: Int, message: Text }
 
 type Token = word(Text) | quoted(Text) | comma
 
-pub type Line { pub readonly number: Int, indent: Text, tokens: List<Token>, at: Size }
-  where at <= tokens.size
+pub type Line {
+  pub readonly number: Int,
+  indent: Text,
+  under: Int? = none,  // The number of the nearest line above that's indented less.
+  tokens: List<Token>,
+  at: Size,
+} where at <= tokens.size
 
 // These end a name, so a name that has one of them has to be quoted.
 const reserved: List<Text> = ["and", "any", "not", "or", "who", "witness", "witnesses"]
@@ -25,14 +30,18 @@ pub fn name_key(name: Str) -> Text {
 
 // Leaves out comments and blank lines.
 pub fn split(text: Str) -> List<Line> {
-  var lines = List<Line>()
+  var lines = List<Line>(), enclosing = List<Line>()
   for index, source in text.trim_prefix("\u{feff}").lines() {
     number = index + 1
     tokens = tokenize(source, number)
     if tokens.is_empty() { continue }
     var input = scan.new(source)
     indent: Text = input.eat_chars_while(char => char.is_space())
-    lines.push(Line { number, indent, tokens, at: 0 })
+    var line = Line { number, indent, tokens, at: 0 }
+    while enclosing.last() is some(above) and not line.is_under(above) { _ = enclosing.pop() }
+    line.under = enclosing.last()?.number
+    enclosing.push(line)
+    lines.push(line)
   }
 
   lines
@@ -78,6 +87,14 @@ pub fn Line.is_under(self, heading: Line) -> Bool {
   if heading.indent.starts_with(@indent) { return false }
   if @indent.starts_with(heading.indent) { return true }
   fail @mistake("indent this with the same tabs or spaces as line {heading.number}")
+}
+
+// Refuses this line if it looks like part of one that it doesn't belong to. `owner` is the line
+// that it does belong to, and a declaration has none.
+pub fn Line.refuse_nesting(self, owner: read Line?) {
+  under = @under else return
+  if owner is some(heading) and under <= heading.number { return }
+  fail @mistake("this is indented under line {under}, but can't be part of it")
 }
 
 // Returns an unquoted word that's still to be read, where 0 is the next one.

@@ -31,8 +31,7 @@ pub fn parse(text: Str) -> Office {
         refuse_body(section)
         documents.push(Document { name: section.name, ways: [] })
       }
-      :document =>
-        documents.push(Document { name: section.name, ways: read_ways(names, section.body) })
+      :document => documents.push(Document { name: section.name, ways: read_ways(names, section) })
       :profile => profiles.push(read_profile(names, section))
     }
   }
@@ -44,6 +43,7 @@ fn into_sections(take all: List<Line>) -> List<Section> {
   var sections = List<Section>()
   for edit line in all {
     if Kind.all.first_where(kind => line.peek() == kind.name) is some(kind) {
+      line.refuse_nesting(none)
       line.skip(kind.name)
       name = if kind is :profile { line.title() } else { declared_name(edit line) }
       if kind is :document { refuse_rule_in_name(line) }
@@ -83,16 +83,17 @@ fn declare(edit positions: Map<Text, Size>, name: Str, line: Line) {
   positions[key] = positions.size
 }
 
-fn read_ways(names: Names, body: [Line]) -> List<Way> {
+fn read_ways(names: Names, section: Section) -> List<Way> {
   var common = Way { name: none, restrictions: [], requirements: [] }
   var ways = List<Way>(), way_names = Map<Text, Size>(), last_heading: Line? = none
-  for (line, entries) in with_entries(body) {
+  for (line, entries) in with_entries(section.body) {
     if line.peek() == "way" {
       phrases.refuse_entries(entries)
       if last_heading is some(above) and line.is_under(above) {
         fail line.mistake("a way can't be inside another, so give each route all of its lines")
       }
 
+      line.refuse_nesting(section.heading)
       var heading = copy line
       heading.skip("way")
       name = heading.title()
@@ -100,20 +101,24 @@ fn read_ways(names: Names, body: [Line]) -> List<Way> {
       declare(edit way_names, name, line)  // An order says which way to take by its name alone.
       ways.push(Way { ..common, name })
       last_heading = line
-    } else if edit ways.last() is some(way) {
-      if last_heading is some(above) and not line.is_under(above) {
-        fail line.mistake(
-          "indent this under its way, or move it above the first way if all need it"
-        )
-      }
-
-      add_rule(names, line, entries, edit way)
+    } else if last_heading is some(heading) {
+      refuse_outside_way(line, heading)
+      for entry in entries { refuse_outside_way(entry, heading) }
+      line.refuse_nesting(heading)
+      add_rule(names, line, entries, edit ways[ways.size - 1])
     } else {
+      line.refuse_nesting(section.heading)
       add_rule(names, line, entries, edit common)
     }
   }
 
   if ways.is_empty() { [common] } else { ways }
+}
+
+fn refuse_outside_way(line: Line, heading: Line) {
+  if not line.is_under(heading) {
+    fail line.mistake("indent this under its way, or move it above the first way if all need it")
+  }
 }
 
 // Pairs each line with the list entries that follow it, from which the dashes are removed.
@@ -131,6 +136,7 @@ fn with_entries(take body: List<Line>) -> List<(Line, List<Line>)> {
 }
 
 fn add_rule(names: Names, take line: Line, entries: [Line], edit way: Way) {
+  for entry in entries { entry.refuse_nesting(line) }
   text = if entries.is_empty() {
     line.rest()
   } else {
@@ -168,6 +174,7 @@ fn read_profile(names: Names, take section: Section) -> Profile {
       fail line.mistake("describe a witness on one line, as in 'witness Hari who is A and holds B'")
     }
 
+    line.refuse_nesting(section.heading)
     witness_above = if line.peek() == "witness" { line } else { none }
     if line.eat("wants") {
       profile.wants.push_unique(names.document(edit line))
