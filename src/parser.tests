@@ -256,6 +256,12 @@ test "a name may have a rule's words in quotes, or where they can't be a rule" {
   ) == "none"
 }
 
+test "a '#' doesn't silently cut a name short, or join a remark to it" {
+  expect mistake_in("paper Form #2\nprofile P\n holds Form #1")
+    == "1: put a space on each side of a comment's '#', or put the name in quotes"
+  expect mistake_in("profile P\n witness Hari# next door\n witness Hari").starts_with("2: put a")
+}
+
 test "a damaged file is read or refused, without a panic" (position: u16, new_byte: u8?) {
   var input = copy sample.bytes
   index = Int(position) % input.size
