@@ -262,6 +262,30 @@ test "a '#' doesn't silently cut a name short, or join a remark to it" {
   expect mistake_in("profile P\n witness Hari# next door\n witness Hari").starts_with("2: put a")
 }
 
+test "papers with different numbers are never taken for each other" {
+  (form, quote) = ("Form{each("", " ", "\t", "\u{a0}")}#", each("", "\""))
+  (one, two) = each(("1", "2"), ("१", "२"), ("A", "B"), ("क", "ख"))
+  declared = "paper {quote}{form}{one}{quote}\nprofile P"
+  expect mistake_in("{declared}\n holds {quote}{form}{two}{quote}") != "none"
+  if quote != "" {
+    expect mistake_in("{declared}\n holds \"{form}{one}\"") == "none"
+  }
+}
+
+test "a remark at the end of a line never changes what the file means" {
+  remark = each("#", "# a remark", "#\ta remark", "## a remark")
+  all = sample.lines().map(line => "{line}")
+  for at in 0..all.size {
+    for gap in ["", " ", "\t"] {
+      var remarked = copy all
+      remarked[at] += "{gap}{remark}"
+      text = remarked.join("\n")
+      if gap == "" and mistake_in(text) != "none" { continue }
+      expect parse(text) == parse(sample)
+    }
+  }
+}
+
 test "a damaged file is read or refused, without a panic" (position: u16, new_byte: u8?) {
   var input = copy sample.bytes
   index = Int(position) % input.size
