@@ -54,11 +54,13 @@ condition, a witness or an outside paper is missing.
 
 ## Writing the file
 
-The file is UTF-8 text, and `#` begins a comment. Keywords are in lower case. Names can be in any
-script, and their case doesn't matter. Put a name in double quotes if it has a comma, or one of the
-words `and`, `any`, `not`, `or`, `who`, `witness` and `witnesses`. Where it's declared, the name of
-a document or a way also needs quotes if it has `needs` or `if`, and a witness's if it has `is`,
-`are`, `holds`, `hold` or `wants`. A profile's name is only a label, whatever it says.
+The file is UTF-8 text. A `#` begins a comment at the start of a line, or with a space on each side.
+Keywords are in lower case. Names can be in any script, and their case doesn't matter.
+
+Put a name in double quotes if it has a comma, a word like `#2`, or one of the words `and`, `any`,
+`not`, `or`, `who`, `witness` and `witnesses`. Where it's declared, the name of a document or a way
+also needs quotes if it has `needs` or `if`, and a witness's if it has `is`, `are`, `holds`, `hold`
+or `wants`. A profile's name is only a label, whatever it says.
 
 Declare these, in any order:
 

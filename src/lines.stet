@@ -56,7 +56,7 @@ fn tokenize(source: Str, line: Int) -> List<Token> {
   var input = scan.new(source), tokens = List<Token>()
   loop {
     _ = input.eat_chars_while(char => char.is_space())
-    if input.is_at_end() or input.eat("#") { return tokens }
+    if input.is_at_end() or (tokens.is_empty() and input.eat("#")) { return tokens }
     if input.eat(",") {
       tokens.push(:comma)
     } else if input.eat("\"") {
@@ -68,7 +68,14 @@ fn tokenize(source: Str, line: Int) -> List<Token> {
 
       tokens.push(:quoted(name))
     } else {
-      tokens.push(:word(input.eat_chars_while(char => not (char.is_space() or char is ',' | '"'))))
+      word = input.eat_chars_while(char => not (char.is_space() or char is ',' | '"'))
+      if word.trim_chars("#").is_empty() { return tokens }
+      if word.starts_with("#") or word.ends_with("#") {
+        message = "put a space on each side of a comment's '#', or put the name in quotes"
+        fail Mistake { line, message }
+      }
+
+      tokens.push(:word(word))
     }
   }
 }
