@@ -183,6 +183,28 @@ test "the command's report and exit code agree with the model" (seed: u64) with 
   })
 }
 
+test "names are printed and chosen as they were written" with scenarios {
+  text = """
+    paper Deed
+    paper "Deed or lease"
+    paper "witness Hari"
+    document A
+      needs "Deed or lease"
+      needs "witness Hari"
+      needs a witness
+    profile Earns under 50,000
+      holds Deed, "witness Hari"
+      witness Hari
+    """
+  with_file(text, () => {
+    stdout = run_command("in").stdout
+    expect stdout.contains(`line 5, A: needs "Deed or lease"`)
+    expect stdout.contains(`with the waiver of line 5, "witness Hari", witness Hari`)
+    expect stdout.starts_with("Profile: Earns under 50,000\n")
+    expect run_command("in -p 'Earns under 50,000'").stdout == stdout
+  })
+}
+
 fn refusal(message: Str) -> CommandResult {
   CommandResult { exit_code: 2, stderr: "kagaj: {message}\n" }
 }
