@@ -1,4 +1,5 @@
 // These tests run the real main on a simulated machine.
+import random
 import server/scenarios { CommandResult, run_command, write_file }
 import ./clerk
 import ./model { World }
@@ -202,6 +203,22 @@ test "names are printed and chosen as they were written" with scenarios {
     expect stdout.contains(`with the waiver of line 5, "witness Hari", witness Hari`)
     expect stdout.starts_with("Profile: Earns under 50,000\n")
     expect run_command("in -p 'Earns under 50,000'").stdout == stdout
+  })
+}
+
+const awkward_parts: List<Text> = [",", ", ", " ,", " or ", " and ", " witness ", " #", " is ", " "]
+
+test "renaming a paper and a profile changes only their names" (seed: u64) with scenarios {
+  var rng = random.new(seed), name = "1"
+  for _ in 0..=rng.below(3) { name.add("{awkward_parts[rng.below(awkward_parts.size)]}क") }
+  paper = "\"{name}\""
+  profile = "{name.replace("#", "")} {paper}"
+  text = model.random_district(seed).text.replace("profile P", "profile Someone")
+  with_file(text, () => {
+    plain = run_command("in -p Someone")
+    stdout = plain.stdout.replace("Outside", paper).replace("Someone", profile)
+    write_file("in", text.replace("Outside", paper).replace("Someone", profile))
+    expect run_command("in -p '{profile}'") == CommandResult { exit_code: plain.exit_code, stdout }
   })
 }
 
