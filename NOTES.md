@@ -24,6 +24,7 @@
 - A way that's closed to the applicant is reported by its `only if` line alone.
 - A waiver frees a profile, in the summary, only if it frees all of that profile's blocked goals.
 - Reading stops at one mistake, and gives its line. A name that isn't declared, a name declared twice, two ways of one document with the same name, and a list with fewer entries than it asks for are mistakes, and so is a file with no profile.
-- Names that differ only in case, in spacing or by invisible characters, such as a zero-width joiner, are the same name. A name has to have something that can be seen.
+- Names that differ only in case, in spacing, in quotes or by invisible characters, such as a zero-width joiner, are the same name. A name has to have something that can be seen.
+- A name is printed as it was declared, and a line as it was written, with their quotes.
 - Wording that could be read two ways is refused: `needs A and B`, `not A or B`, a list on one line, a line after a way that isn't indented under it, and any line indented under one that it isn't part of, such as an entry under an entry, a way under a way, or a declaration under anything. Outside a way, indenting is optional.
 - A line is refused if it's indented with tabs where the one above it has spaces, or the other way round.

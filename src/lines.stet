@@ -4,7 +4,9 @@ import unicode
 
 pub data Mistake { line: Int, message: Text }
 
-type Token = word(Text) | quoted(Text) | comma
+// `text` is as it was written, with any quotes.
+data Token { kind: Kind, text: Text, follows_space: Bool }
+type Kind = word | quoted | comma
 
 pub type Line {
   pub readonly number: Int,
@@ -17,12 +19,12 @@ pub type Line {
 // These end a name, so a name that has one of them has to be quoted.
 const reserved: List<Text> = ["and", "any", "not", "or", "who", "witness", "witnesses"]
 
-// Two spellings are the same name if they have the same key. Case, spacing and invisible characters
-// don't count, since keyboards differ over Nepali's joiners and a reader can't tell them apart.
+// Two spellings are the same name if they have the same key. Case, spacing and quotes don't count.
+// Nor do invisible characters, since keyboards differ over Nepali's joiners.
 pub fn name_key(name: Str) -> Text {
   var visible = ""
   for char in name.chars {
-    if not unicode.is_default_ignorable(char) { visible.push_char(char) }
+    if char != '"' and not unicode.is_default_ignorable(char) { visible.push_char(char) }
   }
 
   unicode.name_key(unicode.words(visible).join(" "))
@@ -55,18 +57,18 @@ fn tokenize(source: Str, line: Int) -> List<Token> {
 
   var input = scan.new(source), tokens = List<Token>()
   loop {
-    _ = input.eat_chars_while(char => char.is_space())
+    follows_space = not input.eat_chars_while(char => char.is_space()).is_empty()
     if input.is_at_end() or (tokens.is_empty() and input.eat("#")) { return tokens }
     if input.eat(",") {
-      tokens.push(:comma)
+      tokens.push(Token { kind: :comma, text: ",", follows_space })
     } else if input.eat("\"") {
-      name = input.eat_until('"').words().list().join(" ")
+      name = unicode.words(input.eat_until('"')).join(" ")
       if not input.eat("\"") { fail Mistake { line, message: "a quote isn't closed" } }
       if name.is_empty() {
         fail Mistake { line, message: "there's no name between the quotes" }
       }
 
-      tokens.push(:quoted(name))
+      tokens.push(Token { kind: :quoted, text: "\"{name}\"", follows_space })
     } else {
       word = input.eat_chars_while(char => not (char.is_space() or char is ',' | '"'))
       if word.trim_chars("#").is_empty() { return tokens }
@@ -75,7 +77,7 @@ fn tokenize(source: Str, line: Int) -> List<Token> {
         fail Mistake { line, message }
       }
 
-      tokens.push(:word(word))
+      tokens.push(Token { kind: :word, text: word, follows_space })
     }
   }
 }
@@ -85,7 +87,7 @@ pub fn Line.mistake(self, message: Str) -> Mistake { Mistake { line: @number, me
 // The mistake of finding something else where `wanted` should come.
 pub fn Line.expected(self, wanted: Str) -> Mistake {
   found = @tokens.get(@at) else return @mistake("expected {wanted} at the end of the line")
-  @mistake("expected {wanted}, but found '{found.text()}'")
+  @mistake("expected {wanted}, but found '{found.text}'")
 }
 
 // Whether this line is indented further than the heading. Editors differ on how wide a tab is, so
@@ -106,8 +108,8 @@ pub fn Line.refuse_nesting(self, owner: read Line?) {
 
 // Returns an unquoted word that's still to be read, where 0 is the next one.
 pub fn Line.peek(self, ahead: Size = 0) -> Str? {
-  :word(word) = try @tokens.get(@at + ahead) else return none
-  word
+  token = try @tokens.get(@at + ahead)
+  if token.kind is :word { token.text } else { none }
 }
 
 pub fn Line.eat(edit self, keyword: Str) -> Bool {
@@ -117,7 +119,7 @@ pub fn Line.eat(edit self, keyword: Str) -> Bool {
 }
 
 pub fn Line.eat_comma(edit self) -> Bool {
-  if @tokens.get(@at) is not some(:comma) { return false }
+  if @tokens.get(@at)?.kind is not some(:comma) { return false }
   @at += 1
   true
 }
@@ -136,11 +138,12 @@ pub fn Line.finish(self) {
   if not @is_finished() { fail @expected("the end of the line") }
 }
 
-// Reads a name in quotes, or else the words up to a comma or a reserved word.
+// Reads a name in quotes, or else the words up to a comma or a reserved word. The quotes are kept,
+// since a report would be as unclear without them as the file.
 pub fn Line.name(edit self) -> Text {
-  if @tokens.get(@at) is some(:quoted(name)) {
+  if @tokens.get(@at) is some(token) and token.kind is :quoted {
     @at += 1
-    return name
+    return token.text
   }
 
   var words = List<Text>()
@@ -166,8 +169,8 @@ pub fn Line.title(edit self) -> Text {
 // swallowed a rule.
 pub fn Line.refuse_in_name(self, keywords: [Text], advice: Str) {
   for token in @tokens[..@at] {
-    if token is :word(word) and keywords.has(word) {
-      fail @mistake("{advice}, or put the name in quotes if '{word}' is part of it")
+    if keywords.has(token.text) {
+      fail @mistake("{advice}, or put the name in quotes if '{token.text}' is part of it")
     }
   }
 }
@@ -180,20 +183,13 @@ pub fn Line.count(edit self) -> Size {
   count
 }
 
-// The words that are still to be read, without their quotes, as they'd be shown in a report.
+// The words that are still to be read, as they were written, but with single spaces.
 pub fn Line.rest(self) -> Text {
   var text = ""
   for token in @tokens[@at..] {
-    if not text.is_empty() and token is not :comma { text.push(' ') }
-    text.add(token.text())
+    if not text.is_empty() and token.follows_space { text.push(' ') }
+    text.add(token.text)
   }
 
   text
-}
-
-fn Token.text(self) -> Str {
-  match self {
-    :word(text) | :quoted(text) => text
-    :comma => ","
-  }
 }

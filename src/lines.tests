@@ -1,13 +1,12 @@
 test "comments and blank lines are left out, and the rest keep their numbers" {
   lines = split("\u{feff}# a note\r\n\r\n  needs  Form#2,B # why\r\n")
-  expect lines.map(line => (line.number, line.indent, line.rest()))
-    == [(3, "  ", "needs Form#2, B")]
+  expect lines.map(line => (line.number, line.indent, line.rest())) == [(3, "  ", "needs Form#2,B")]
 }
 
 test "a name runs up to a reserved word or a comma, unless it's quoted" {
   var line = copy split(`नागरिकता प्रमाणपत्र or "Land and  house # tax", Witness statement`)[0]
   expect line.name() == "नागरिकता प्रमाणपत्र" and line.eat("or")
-  expect line.name() == "Land and house # tax" and line.eat_comma()
+  expect line.name() == `"Land and house # tax"` and line.eat_comma()
   expect line.name() == "Witness statement" and line.is_finished()
   expect line.name() fails Mistake { line: 1, message: "expected a name at the end of the line" }
 }
