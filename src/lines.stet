@@ -71,7 +71,7 @@ fn tokenize(source: Str, line: Int) -> List<Token> {
       tokens.push(Token { kind: :quoted, text: "\"{name}\"", follows_space })
     } else {
       word = input.eat_chars_while(char => not (char.is_space() or char is ',' | '"'))
-      if word.trim_chars("#").is_empty() { return tokens }
+      if word.trim_chars("#").is_empty() and input.peek() is not some(',' | '"') { return tokens }
       if word.starts_with("#") or word.ends_with("#") {
         message = "put a space on each side of a comment's '#', or put the name in quotes"
         fail Mistake { line, message }

@@ -260,6 +260,7 @@ test "a '#' doesn't silently cut a name short, or join a remark to it" {
   expect mistake_in("paper Form #2\nprofile P\n holds Form #1")
     == "1: put a space on each side of a comment's '#', or put the name in quotes"
   expect mistake_in("profile P\n witness Hari# next door\n witness Hari").starts_with("2: put a")
+  expect mistake_in("paper Bill\nprofile P\n holds Bill #, Bill").starts_with("3: put a")
 }
 
 test "papers with different numbers are never taken for each other" {
