@@ -237,3 +237,10 @@ test "input that can't be used exits with 2" with scenarios {
     expect run_command("").exit_code == 2
   })
 }
+
+test "a second --profile doesn't silently replace the first" with scenarios {
+  with_file(two_documents, () => {
+    outcome = run_command("in -p Alone --profile 'Has neighbours'")
+    expect outcome.exit_code == 2 and outcome.stdout == ""
+  })
+}
