@@ -60,7 +60,7 @@ fn run(options: Options) -> Bool {
 }
 
 fn main() -> u8 {
-  options = cli.read<Options>("kagaj") catch e { return cli.report(e) }
+  options = cli.read<Options>("kagaj", reject_repeats: true) catch e { return cli.report(e) }
   is_all_obtainable = run(options) catch e {
     return match e {
       BadInput(bad) => io.report(2, "kagaj: {system.unquoted_line(bad.message)}")
