@@ -46,6 +46,14 @@ expect_exit 1 circle
 expect_count 1 'Circle: '
 expect_count 300 '(breaks a circle)'
 
+# Someone who needs no waiver isn't kept waiting by a circle of 3,000 other documents.
+awk 'BEGIN {
+  for (i = 0; i < 3000; i++) print "document D" i "\n needs D" (i + 1) % 3000
+  print "document Goal\nprofile P\n wants Goal"
+}' > unrelated
+timeout 30 "$PROGRAM" unrelated > out || { echo "unrelated: expected exit 0, got $?"; exit 1; }
+expect_count 1 '1. Apply for Goal'
+
 # A chain of 2,000 documents, listed in the opposite order to the one that works.
 awk 'BEGIN {
   for (i = 0; i < 1999; i++) print "document D" i "\n needs D" i + 1
