@@ -25,6 +25,9 @@ pub fn assess(documents: [Document], profile: Profile, goals: [Size]) -> Assessm
 
   claim rules.is_all_within_reach(documents, profile, result.held)
 
+  // The search for waivers is slow, so it's only made for someone who needs one.
+  claim if (every goal in goals { result.held.has(goal) }) { find_openings never called }
+
   progress = planning.obtain_all(documents, profile, none, planning.start(profile))
   openings = find_openings(documents, profile, progress)
   var outcomes = List<Outcome>()
