@@ -29,7 +29,13 @@ pub fn assess(documents: [Document], profile: Profile, goals: [Size]) -> Assessm
   claim if (every goal in goals { result.held.has(goal) }) { find_openings never called }
 
   progress = planning.obtain_all(documents, profile, none, planning.start(profile))
-  openings = find_openings(documents, profile, progress)
+  is_blocked = goals.any(goal => not progress.held.has(goal))
+  openings: List<Opening> = if is_blocked {
+    find_openings(documents, profile, progress)
+  } else {
+    []
+  }
+
   var outcomes = List<Outcome>()
   for goal in goals {
     outcomes.push(Outcome { goal, verdict: decide(documents, profile, progress, openings, goal) })
@@ -85,7 +91,8 @@ fn decide(
 ) -> Verdict {
   proved require planning.is_honest(documents, profile, none, progress)
   proved require planning.is_settled(documents, profile, none, progress.held)
-  proved require are_all_openings(documents, profile, progress.held, openings)
+  proved require progress.held.has(goal)
+    or are_all_openings(documents, profile, progress.held, openings)
   claim is_right(documents, profile, goal, result)
 
   if progress.held.has(goal) {
