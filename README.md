@@ -111,7 +111,8 @@ src/findings.stet have the main claims.
   otherwise has a dead end.
 - Each line that's given as in the way belongs to a document that's out of reach. It closes a way to
   the applicant, or can't be met with all that they can obtain.
-- Each document on a circle is out of reach, and has an unmet line that the next would count toward.
+- No such line is left out for a blocked goal, or for any other document that has one given.
+ of reach, and has an unmet line that the next would count toward.
 - The summary lists a waiver with just those blocked profiles that it lets obtain every one of their
   goals. No waiver that frees a profile is left out, and those that free the most come first.
 - The yes or no behind exit codes 0 and 1 is whether every goal of the profiles checked can be
@@ -124,8 +125,8 @@ The proofs start after the file is read and stop before the report is worded. Th
 
 - Reading the file, which gives each paper, witness and line its own number, and choosing a profile.
 - Wording and printing the report, including "(breaks a circle)", and returning the exit code.
-- That the explanation is complete and to the point: a trapped goal has a circle, every line on a
-  circle or otherwise in the way is shown, and all of them lie behind that goal.
+- That a trapped goal has a circle, that every line on a circle is shown on one, and that the
+  explanation covers just those documents that lie behind the goal.
 - "(has only ...)", and the outside papers that are missing.
 - That an order has no spare application, and takes the first way and alternative that work.
 - That the program always finishes with an answer.

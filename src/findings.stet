@@ -38,7 +38,8 @@ pub spec fn is_right(documents: [Document], profile: Profile, held: Set<Size>, g
   }
 }
 
-// The reasons that are given for a blocked goal are real.
+// The reasons that are given for a blocked goal are real, and none is left out for the goal or for
+// any other document that they cite.
 pub spec fn is_explained(
   documents: [Document],
   profile: Profile,
@@ -51,8 +52,12 @@ pub spec fn is_explained(
     and (every circle in blockage.cause.circles {
       circles.is_real(documents, profile, held, circle)
     })
+    and obstacles.leaves_none_out(documents, profile, held, goal, blockage.obstacles)
     and every obstacle in blockage.obstacles {
       obstacles.is_real(documents, profile, held, obstacle.document, obstacle)
+        and obstacles.leaves_none_out(
+          documents, profile, held, obstacle.document, blockage.obstacles,
+        )
     }
 }
 
@@ -92,6 +97,7 @@ fn explain(
   claim every profile: Profile {
     every held: Set<Size> {
       if obstacles.are_real(documents, profile, held, all_obstacles)
+          and obstacles.are_complete(documents, profile, held, all_obstacles)
           and tangle.describes(documents, profile, held) {
         is_explained(documents, profile, held, goal, result)
       }
@@ -99,9 +105,18 @@ fn explain(
   }
 
   behind = obstacles.blocked_behind(all_obstacles, goal)
+  cited = behind.flat_map(id => all_obstacles[id])
+  prove every id in behind {
+    id < all_obstacles.size and every obstacle in all_obstacles[id] { cited.has(obstacle) }
+  }
+
+  prove every obstacle in cited {
+    any id in behind { all_obstacles[id].has(obstacle) }
+  }
+
   Blockage {
     cause: tangle.cause(goal),
-    obstacles: behind.flat_map(id => all_obstacles[id]),
+    obstacles: cited,
     outside_papers: behind.filter(id => documents[id].ways.is_empty()),
     remedies,
   }

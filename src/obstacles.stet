@@ -2,7 +2,7 @@
 import graph
 import ./counter
 import ./matching { Evidence }
-import ./office { Demand, Document, Profile, Requirement }
+import ./office { Demand, Document, Profile, Requirement, Way }
 import ./rules
 
 // A line that can't be met, even with all that the applicant can obtain.
@@ -43,9 +43,36 @@ pub spec fn are_real(
   }
 }
 
+// Each line that holds up this document is among those found.
+pub spec fn leaves_none_out(
+  documents: [Document],
+  profile: Profile,
+  held: Set<Size>,
+  id: Int,
+  found: [Obstacle],
+) -> Bool {
+  every line: Int {
+    if 0 <= id < documents.size
+        and not held.has(id)
+        and rules.is_in_the_way(profile, held, documents[id], line) {
+      any obstacle in found { obstacle.document == id and obstacle.line == line }
+    }
+  }
+}
+
+pub spec fn are_complete(
+  documents: [Document],
+  profile: Profile,
+  held: Set<Size>,
+  obstacles: [List<Obstacle>],
+) -> Bool {
+  every id, found in obstacles { leaves_none_out(documents, profile, held, id, found) }
+}
+
 // The obstacles of each document. `held` is all that can be obtained, and those have none.
 pub fn find_all(documents: [Document], profile: Profile, held: Set<Size>) -> List<List<Obstacle>> {
   claim are_real(documents, profile, held, result)
+  claim are_complete(documents, profile, held, result)
 
   office.ids(documents)
     .map(id => if held.has(id) { [] } else { find(documents, profile, held, id) })
@@ -53,6 +80,8 @@ pub fn find_all(documents: [Document], profile: Profile, held: Set<Size>) -> Lis
 
 // The goal, and the blocked documents that it waits for in turn, nearest first.
 pub fn blocked_behind(obstacles: [List<Obstacle>], goal: Size) -> List<Size> {
+  claim result.has(goal)
+
   graph.reachable([goal], id => obstacles[id].flat_map(obstacle => obstacle.waits_for)).keys()
 }
 
@@ -64,12 +93,26 @@ fn find(
 ) -> List<Obstacle> {
   proved require not held.has(document)
   claim every obstacle in result { is_real(documents, profile, held, document, obstacle) }
+  claim leaves_none_out(documents, profile, held, document, result)
 
   var by_line = Map<Int, Obstacle>()  // A line that several ways share is one obstacle.
-  for way in documents[document].ways {
+  for at, way in documents[document].ways {
     invariant every _, obstacle in by_line { is_real(documents, profile, held, document, obstacle) }
+    invariant every line, obstacle in by_line {
+      obstacle.line == line and obstacle.document == document
+    }
 
-    for restriction in way.restrictions {
+    invariant every done in documents[document].ways[..at] { covers(profile, held, by_line, done) }
+
+    for next, restriction in way.restrictions {
+      invariant every done in way.restrictions[..next] {
+        rules.qualifies(profile.applicant, done.criteria) or by_line.has(done.line)
+      }
+
+      invariant every done in documents[document].ways[..at] {
+        covers(profile, held, by_line, done)
+      }
+
       if not profile.applicant.meets(restriction.criteria) {
         by_line[restriction.line] = Obstacle { document, line: restriction.line }
       }
@@ -77,7 +120,15 @@ fn find(
 
     // What a closed way asks for makes no difference to this applicant.
     if not way.is_open_to(profile.applicant) { continue }
-    for requirement in way.requirements {
+    for next, requirement in way.requirements {
+      invariant every done in documents[document].ways[..at] {
+        covers(profile, held, by_line, done)
+      }
+
+      invariant every done in way.requirements[..next] {
+        if rules.is_unmet(profile, held, done) { by_line.has(done.line) }
+      }
+
       invariant every _, obstacle in by_line {
         is_real(documents, profile, held, document, obstacle)
       }
@@ -89,6 +140,18 @@ fn find(
   }
 
   by_line.values()
+}
+
+spec fn covers(profile: Profile, held: Set<Size>, by_line: Map<Int, Obstacle>, way: Way) -> Bool {
+  if rules.may_use(profile, way) {
+    every requirement in way.requirements {
+      if rules.is_unmet(profile, held, requirement) { by_line.has(requirement.line) }
+    }
+  } else {
+    every restriction in way.restrictions {
+      rules.qualifies(profile.applicant, restriction.criteria) or by_line.has(restriction.line)
+    }
+  }
 }
 
 fn unmet(profile: Profile, held: Set<Size>, document: Size, requirement: Requirement) -> Obstacle {
@@ -112,11 +175,22 @@ fn unmet(profile: Profile, held: Set<Size>, document: Size, requirement: Require
 // matroid.
 pub fn helpful_papers(profile: Profile, held: Set<Size>, demand: Demand) -> List<Size> {
   claim every paper in result { rules.would_help(profile, held, demand, paper) }
+  claim every paper: Size {
+    if counter.is_beyond(profile, held, demand) and rules.would_help(profile, held, demand, paper) {
+      result.has(paper)
+    }
+  }
 
   shown = counter.gather(profile, held, demand).size
   named = Set.of(papers_in(demand))
   var at_hand = named.intersection(held), helpful = List<Size>()
   for paper in named {
+    invariant every done in named {
+      if shown < demand.count() and rules.would_help(profile, held, demand, done) {
+        _rest.has(done) or helpful.has(done)
+      }
+    }
+
     invariant every other: Size { at_hand.has(other) == (named.has(other) and held.has(other)) }
 
     if not at_hand.add(paper) { continue }
@@ -128,6 +202,14 @@ pub fn helpful_papers(profile: Profile, held: Set<Size>, demand: Demand) -> List
 }
 
 fn papers_in(demand: Demand) -> List<Size> {
+  claim every profile: Profile {
+    every entry: Size {
+      every paper: Size {
+        if rules.fits(profile, demand, entry, :paper(paper)) { result.has(paper) }
+      }
+    }
+  }
+
   match demand {
     :paper(paper) => [paper]
     :witnesses(_, _) => []
