@@ -5,6 +5,8 @@
 - **May a condition on the applicant be waived?** We say no. An office can excuse paperwork, but not who someone is, so an `only if` line is never suggested.
 - **May a witness apply for papers too?** We say no. A witness brings only the papers that the profile lists. To check a witness's own case, write a profile for them.
 - **May one paper meet two different requirements?** We say yes, since the spec only forbids counting it twice toward a list. To demand different papers, put them in one list. The same goes for witnesses.
+- **Does a profile's name say anything about the applicant?** We say no. `profile Sita who is married` is unmarried until an `is married` line says otherwise. Refusing such names would catch that slip, but would refuse many natural ones too.
+- **Are names the same if different letters make them look alike?** We say no, so a Latin and a Cyrillic `A`, or `आ` and `अ` with `ा`, could declare one paper or witness twice. Catching that would take a table of look-alikes.
 
 ## Rules that must always hold
 1. If I follow a printed order, I have what each application asks for before I make it.
@@ -25,6 +27,8 @@
 - A waiver frees a profile, in the summary, only if it frees all of that profile's blocked goals.
 - Reading stops at one mistake, and gives its line. A name that isn't declared, a name declared twice, two ways of one document with the same name, and a list with fewer entries than it asks for are mistakes, and so is a file with no profile.
 - Names that differ only in case, in spacing, in quotes or by invisible characters, such as a zero-width joiner, are the same name. A name has to have something that can be seen.
+- `--profile` may be given only once.
+- After other words, a `#` that begins or ends a word is refused, and one inside a word is part of the name.
 - A name is printed as it was declared, and a line as it was written, with their quotes.
 - Wording that could be read two ways is refused: `needs A and B`, `not A or B`, a list on one line, a line after a way that isn't indented under it, and any line indented under one that it isn't part of, such as an entry under an entry, a way under a way, or a declaration under anything. Outside a way, indenting is optional.
 - A line is refused if it's indented with tabs where the one above it has spaces, or the other way round.

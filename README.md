@@ -9,7 +9,11 @@ of applications, or else the circle or dead end in the way and every single waiv
     tmp/main examples/district.txt --profile "Student living at home"
 
 It exits with 0 if every goal can be obtained, 1 if any is blocked, 2 if the file can't be used, and
-3 if the report couldn't be written.
+3 if the report couldn't be written. A pipe that's closed early, as by `| head`, ends it with 141.
+
+The work grows much faster than the file, since each blocked goal gets an order for each of its
+waivers. Checking every document for 20 profiles took a second with 200 tangled documents, and half
+a minute with 500, whose report was 150 MB. In a large office, give each profile a `wants` line.
 
 ## An example
 
