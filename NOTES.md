@@ -1,24 +1,28 @@
 # Notes
 
 ## Open questions about the spec
-- **What is a single waiver?** We take it to be one `needs` line of one document, dropped whole. For a list, accepting fewer items might be enough, but that milder exception isn't searched for.
-- **May a condition on the applicant be waived?** We say no. An office can excuse paperwork, but not who someone is, so an `only if` line is never suggested.
-- **May a witness apply for papers too?** We say no. A witness brings only the papers that the profile lists. To check a witness's own case, write a profile for them.
-- **May one paper meet two different requirements?** We say yes, since the spec only forbids counting it twice toward a list. To demand different papers, put them in one list. The same goes for witnesses.
-- **Does a profile's name say anything about the applicant?** We say no. `profile Sita who is married` is unmarried until an `is married` line says otherwise. Refusing such names would catch that slip, but would refuse many natural ones too.
-- **Are names the same if different letters make them look alike?** We say no, so a Latin and a Cyrillic `A`, or `आ` and `अ` with `ा`, could declare one paper or witness twice. Catching that would take a table of look-alikes.
+None.
 
 ## Rules that must always hold
 1. If I follow a printed order, I have what each application asks for before I make it.
 2. A document never helps to establish its own prerequisites.
 3. One paper, or one witness, never counts twice toward a list.
-4. If the office grants a suggested waiver, and no other, I can get the document that I want.
+4. If the office grants a suggested waiver, and nothing else but what I gave to `--waive`, I can get the document that I want.
 5. I'm never told that a document is out of reach when some order of applications would get it.
-6. No single waiver that would free me is left out.
+6. No single waiver that is allowed, and would free me, is left out.
 7. A printed circle is real: each document on it is blocked, and waits for the next.
-8. If the summary says that a waiver frees me, then with that waiver alone I can get all of my goals.
+8. If the summary says that a waiver frees me, then with it and what I gave to `--waive` I can get all of my goals.
+9. If the office grants a printed choice, and nothing else but what I gave to `--waive`, its order gets me every goal, with each other requirement met before it's needed.
+10. When I'm told the fewest waivers, no smaller set would free me. When I'm told that none are enough, none are.
+11. A strict line is never waived, in any suggestion or order.
 
 ## Other rules that a user would notice
+- A waiver drops one whole `needs` line. It never just accepts fewer items of a list.
+- An `only if` line is never waived.
+- Witnesses don't apply for papers. They bring only those that the profile lists.
+- One paper or witness may meet two separate lines.
+- A profile's name is only a label.
+- Look-alike letters make different names, and counts keep to the digits 0 to 9.
 - A paper is never used up and never expires, and a document that's held is never applied for again.
 - No application can be left out of a printed order, but another route may be shorter. The first way and alternative that work at the time are taken.
 - Every waiver that frees a goal is listed. Those on a circle come first and say so, and the others go around it or clear a dead end.
@@ -28,6 +32,8 @@
 - Reading stops at one mistake, and gives its line. A name that isn't declared, a name declared twice, two ways of one document with the same name, and a list with fewer entries than it asks for are mistakes, and so is a file with no profile.
 - Names that differ only in case, in spacing, in quotes or by invisible characters, such as a zero-width joiner, are the same name. A name has to have something that can be seen.
 - `--profile` may be given only once.
+- `--waive` takes only digits and commas, so a space, a sign or a stray comma is refused. `04` is line 4.
+- A step doesn't mention a granted line that isn't asked of the applicant, or is on another way.
 - After other words, a `#` that begins or ends a word is refused, and one inside a word is part of the name.
 - A name is printed as it was declared, and a line as it was written, with their quotes.
 - Wording that could be read two ways is refused: `needs A and B`, `not A or B`, a list on one line, a line after a way that isn't indented under it, and any line indented under one that it isn't part of, such as an entry under an entry, a way under a way, or a declaration under anything. Outside a way, indenting is optional.
