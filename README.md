@@ -61,6 +61,10 @@ condition, a witness or an outside paper is missing.
 The file is UTF-8 text. A `#` begins a comment at the start of a line, or with a space on each side.
 Keywords are in lower case. Names can be in any script, and their case doesn't matter.
 
+Letters that only look alike make different names, such as a Latin and a Cyrillic `A`, or `आ` and
+`अ` followed by `ा`. A paper or a witness that's declared under both spellings counts as two. Counts
+take only the digits 0 to 9, so `needs २ witnesses` is refused.
+
 Put a name in double quotes if it has a comma, a word like `#2`, or one of the words `and`, `any`,
 `not`, `or`, `who`, `witness` and `witnesses`. Where it's declared, the name of a document or a way
 also needs quotes if it has `needs` or `if`, and a witness's if it has `is`, `are`, `holds`, `hold`
@@ -116,7 +120,7 @@ src/findings.stet have the main claims.
 - Each line that's given as in the way belongs to a document that's out of reach. It closes a way to
   the applicant, or can't be met with all that they can obtain.
 - No such line is left out for a blocked goal, or for any other document that has one given.
- of reach, and has an unmet line that the next would count toward.
+- Each document on a circle is out of reach, and has an unmet line that the next would count toward.
 - The summary lists a waiver with just those blocked profiles that it lets obtain every one of their
   goals. No waiver that frees a profile is left out, and those that free the most come first.
 - The yes or no behind exit codes 0 and 1 is whether every goal of the profiles checked can be

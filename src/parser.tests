@@ -293,3 +293,8 @@ test "a damaged file is read or refused, without a panic" (position: u16, new_by
   if new_byte is some(byte) { input[index] = byte } else { input.truncate(index) }
   _ = mistake_in(input.utf8_lossy())
 }
+
+test "look-alike letters make different names, and counts keep to the digits 0 to 9" {
+  expect mistake_in("paper A\npaper \u{410}\npaper \u{906}\npaper \u{905}\u{93e}") == "none"
+  expect mistake_in("document A\n needs २ witnesses") == "2: expected a number, but found '२'"
+}
