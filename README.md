@@ -88,6 +88,7 @@ Under a document, every line has to be met:
 | `needs 2 witnesses who are local and hold A or B` | Each witness is local, and has their own A or B. An `or` after `who` is about the witness, so name the applicant's papers first. |
 | `needs any 2 of`, and below it lines such as `- A or B` and `- a witness who is local` | Two entries are filled, each by a different paper or witness. A list can be the last alternative, as in `needs A or any 2 of`. |
 | `if married and not local, needs A` | It's only asked of those applicants. Join conditions with `and` or with `or`, but not both. |
+| `strictly needs A`, or `if married, strictly needs A` | The same as `needs`, but this line is never waived. A's own lines still may be. |
 | `only if adult` | Nobody else may apply. This is never waived. |
 | `way by descent` | The lines indented below are one route, and any one route is enough. Lines above the first way apply to all of them. |
 

@@ -38,7 +38,7 @@ document "Land and house tax receipt"
   needs Citizenship certificate
 
 document Passport
-  needs Citizenship certificate
+  strictly needs Citizenship certificate
 
 profile Student living at home
   is adult

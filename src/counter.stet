@@ -64,7 +64,8 @@ fn answer_all(
   if not way.is_open_to(profile.applicant) { return none }
   var answers = List<Answer>()
   for requirement in way.requirements {
-    is_waived = waiver == Waiver { document, line: requirement.line }
+    is_waived = requirement.force is :waivable
+      and waiver == Waiver { document, line: requirement.line }
     answers.push(if is_waived { :waived } else { try meet(profile, held, requirement) })
   }
 

@@ -244,3 +244,12 @@ test "a second --profile doesn't silently replace the first" with scenarios {
     expect outcome.exit_code == 2 and outcome.stdout == ""
   })
 }
+
+test "a strict line is never suggested, but those of the document that it names are"
+    with scenarios {
+  with_file("document A\n strictly needs B\ndocument B\n needs A\nprofile P\n wants A", () => {
+    stdout = run_command("in").stdout
+    expect stdout.count("line 2") == 1 and stdout.contains("  line 2, A: strictly needs B\n")
+    expect stdout.contains("Waive line 4, B: needs A (breaks a circle)")
+  })
+}

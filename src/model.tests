@@ -9,7 +9,7 @@ pub const papers: List<Text> = ["Outside", "A", "B", "C", "D", "E"]  // As they'
 pub data Choice { count: Int, entries: List<List<Text>> }
 
 // `quote` is how a report should cite the line.
-pub data Need { line: Int, quote: Text, is_asked: Bool, choices: List<Choice> }
+pub data Need { line: Int, quote: Text, is_asked: Bool, is_strict: Bool, choices: List<Choice> }
 
 // `bars` cites each `only if` line that the applicant doesn't meet.
 pub data Route { document: Text, name: Text, bars: List<Text>, needs: List<Need> }
@@ -90,10 +90,15 @@ pub fn World.need(self, line: Int) -> Need {
     else panic("line {line} needs nothing")
 }
 
+// The lines that a report may suggest waiving, in ascending order.
+pub fn World.waivable_lines(self) -> List<Int> {
+  needs = @routes.flat_map(route => route.needs).filter(need => not need.is_strict)
+  Set.of(needs.map(need => need.line)).keys().sorted()
+}
+
 // The lines whose waiver would leave none of these goals blocked.
 pub fn World.waivers_for(self, goals: [Text]) -> List<Int> {
-  lines = Set.of(@routes.flat_map(route => route.needs.map(need => need.line)))
-  lines.keys().sorted().filter(line => {
+  @waivable_lines().filter(line => {
     things = @reach(issued, line)
     goals.all(goal => things.has(goal))
   })
@@ -295,12 +300,14 @@ fn Builder.need(edit self, title: Str) -> Need {
     choices.push(list)
   }
 
+  is_strict = @rng.below(5) == 0
+  if is_strict { prefix.add("strictly ") }
   text = "{prefix}needs {words.join(" or ")}"
   @lines.push("  {text}")
   line = @lines.size
   for entry in entries { @lines.push("   - {entry}") }
   listed = if entries.is_empty() { "" } else { " [{entries.join("; ")}]" }
-  Need { line, quote: "line {line}, {title}: {text}{listed}", is_asked, choices }
+  Need { line, quote: "line {line}, {title}: {text}{listed}", is_asked, is_strict, choices }
 }
 
 // A list's entry as it's written, and all that could fill it.

@@ -14,7 +14,17 @@ pub data Way { name: Text?, restrictions: List<Restriction>, requirements: List<
 pub data Restriction { line: Int, text: Text, criteria: Criteria }
 
 // A `needs` line. It's only asked of applicants who meet `asked_of`, and one alternative is enough.
-pub data Requirement { line: Int, text: Text, asked_of: Criteria, alternatives: List<Demand> }
+pub data Requirement {
+  line: Int,
+  text: Text,
+  asked_of: Criteria,
+  alternatives: List<Demand>,
+  force: Force = :waivable,
+}
+
+pub type Force =
+  | waivable
+  | strict  // No office may waive it.
 
 pub type Demand =
   | paper(Size)

@@ -1,7 +1,7 @@
 // Reads a procedures file, whose format README.md describes. It stops at the first mistake.
 import ./lines { Line }
 import ./office {
-  Criteria, Document, Office, Person, Profile, Requirement, Restriction, Way, Witness,
+  Criteria, Document, Force, Office, Person, Profile, Requirement, Restriction, Way, Witness,
 }
 import ./phrases { Names }
 
@@ -156,13 +156,14 @@ fn add_rule(names: Names, take line: Line, entries: [Line], edit way: Way) {
   if line.eat("if") {
     asked_of = phrases.conditions(names, edit line)
     if not line.eat_comma() { fail line.expected("', needs'") }
-  } else if line.peek() != "needs" {
+  } else if line.peek() is not some("needs" | "strictly") {
     fail line.expected("'needs', 'if', 'only if' or 'way'")
   }
 
+  force: Force = if line.eat("strictly") { :strict } else { :waivable }
   line.skip("needs")
   alternatives = phrases.demands(names, edit line, entries)
-  way.requirements.push(Requirement { line: line.number, text, asked_of, alternatives })
+  way.requirements.push(Requirement { line: line.number, text, asked_of, alternatives, force })
 }
 
 fn read_profile(names: Names, take section: Section) -> Profile {

@@ -226,7 +226,8 @@ test "no rule is lost along with a line break or a 'who'" (seed: u64) {
   for at in 1..all.size {
     // A profile's name is a description, which may well have such words.
     if all[at - 1].starts_with("profile ") { continue }
-    if all[at].words().first() is not some("needs" | "if" | "only" | "is" | "holds" | "wants") {
+    keyword = all[at].words().first()
+    if keyword is not some("needs" | "strictly" | "if" | "only" | "is" | "holds" | "wants") {
       continue
     }
 
@@ -297,4 +298,22 @@ test "a damaged file is read or refused, without a panic" (position: u16, new_by
 test "look-alike letters make different names, and counts keep to the digits 0 to 9" {
   expect mistake_in("paper A\npaper \u{410}\npaper \u{906}\npaper \u{905}\u{93e}") == "none"
   expect mistake_in("document A\n needs २ witnesses") == "2: expected a number, but found '२'"
+}
+
+test "'strictly' stands only before 'needs', and may still be part of a name" {
+  above = "condition c\npaper strictly private\ndocument A\n"
+  text = each("strictly needs A", "if c, strictly needs strictly private")
+  requirement = parse(above + text).documents[1].ways[0].requirements[0]
+  expect requirement.force == :strict and requirement.text == text
+  expect parse(above + "needs strictly private").documents[1].ways[0].requirements[0].force
+    == :waivable
+  for wrong in [
+    "strictly",
+    "strictly A",
+    "strictly only if c",
+    "strictly if c, needs A",
+    "if c strictly, needs A",
+  ] {
+    expect mistake_in(above + wrong).starts_with("4: ")
+  }
 }

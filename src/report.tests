@@ -28,6 +28,8 @@ const kinds_of_line: List<Text> = [
   "In the way:",
   "Also in the way:",
   ": only if ",
+  ": strictly needs ",
+  ", strictly needs ",
   "(has only ",
   "not issued here",
   "(breaks a circle)",
@@ -41,6 +43,6 @@ const kinds_of_line: List<Text> = [
 
 test "the model's offices lead to every kind of line" {
   var reports = ""
-  for seed in 0..1000 { reports.add(check(model.random_district(u64(seed)))) }
+  for seed in 0..1500 { reports.add(check(model.random_district(u64(seed)))) }
   expect kinds_of_line.filter(kind => reports.count(kind) < 50) == []
 }

@@ -22,6 +22,8 @@ expect_count 1 'Student living at home: can obtain every goal'
 expect_count 1 'Flood survivor who lost every paper: TRAPPED in a circle for Passport'
 expect_count 1 'Widow with no relatives nearby: BLOCKED by a dead end for Citizenship certificate'
 expect_count 3 '(breaks a circle)'
+expect_count 1 'line 41, Passport: strictly needs Citizenship certificate'
+expect_count 0 'Waive line 41'
 expect_exit 0 "$examples/district.txt" --profile 'Student living at home'
 expect_exit 2 missing
 
