@@ -7,9 +7,11 @@ of applications, or else the circle or dead end in the way and every single waiv
     stet build
     tmp/main examples/district.txt
     tmp/main examples/district.txt --profile "Student living at home"
+    tmp/main examples/district.txt --waive 21,30
 
-It exits with 0 if every goal can be obtained, 1 if any is blocked, 2 if the file can't be used, and
-3 if the report couldn't be written. A pipe that's closed early, as by `| head`, ends it with 141.
+It exits with 0 if every goal can be obtained, 1 if any is blocked, 2 if the file or an option can't
+be used, and 3 if the report couldn't be written. A pipe that's closed early, as by `| head`, ends
+it with 141.
 
 The work grows much faster than the file, since each blocked goal gets an order for each of its
 waivers. Checking every document for 20 profiles took a second with 200 tangled documents, and half
@@ -55,6 +57,13 @@ profiles each would free.
 A goal is **TRAPPED** if only circles are in its way: it could be had if documents were allowed to
 vouch for each other. It's **BLOCKED by a dead end** if even that wouldn't be enough, because a
 condition, a witness or an outside paper is missing.
+
+## Trying waivers
+
+`--waive 4,10` grants those lines' waivers to every profile. The whole report and the exit code take
+them as met, and any waiver that's suggested is a further one. A step says `the waiver of line 4`
+wherever that line is asked of the applicant, even if they could meet it. Give the option once, with
+the numbers of different `needs` lines that aren't strict.
 
 ## Writing the file
 

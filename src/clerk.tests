@@ -77,17 +77,17 @@ fn headline(world: World, goal: Str) -> Text {
 }
 
 // Follows the numbered steps, bringing only what each says to bring. Each takes the first way that
-// works.
+// works, and names each waiver that applies to it.
 fn Page.order(edit self, indent: Str, world: World, goal: Str, waived: Int?) {
   var things = world.holds + world.witnesses, obtained = List<Text>()
   while @after("{indent}{obtained.size + 1}. Apply for ") is some(step) {
     (title, list) = step.cut_text(", with ")
     brought = split_names(list else "")
-    waiver = waived.map(line => "the waiver of line {line}")
-    expect brought.all(thing => things.has(thing) or thing == waiver)
     route = world.routes.first_where(route => route.name == title) else panic("no way is {title}")
-    is_waiver_brought = brought.any(thing => thing == waiver)
-    expect route.works(brought, if is_waiver_brought { waived } else { none })
+    excused = route.needs.filter(need => need.is_asked and (need.is_granted or need.line == waived))
+    expect brought.filter(thing => not things.has(thing))
+      == excused.map(need => "the waiver of line {need.line}")
+    expect route.works(brought, waived)
     expect not things.has(route.document)
     ways = world.routes.filter(other => other.document == route.document)
     expect ways.first_where(way => way.works(things, waived))?.name == title

@@ -72,7 +72,7 @@ fn answer_all(
   answers
 }
 
-// Meets a requirement by the first alternative that works.
+// Meets a requirement by the first alternative that works, unless its waiver has been granted.
 pub fn meet(profile: Profile, held: Set<Size>, requirement: Requirement) -> Answer? {
   claim if result is some(answer) {
     rules.is_accepted(profile, requirement, false, answer) and rules.shows_only(held, answer)
@@ -81,6 +81,7 @@ pub fn meet(profile: Profile, held: Set<Size>, requirement: Requirement) -> Answ
   claim if result is none { rules.is_unmet(profile, held, requirement) }
 
   if not profile.applicant.meets(requirement.asked_of) { return :not_asked }
+  if requirement.force is :waived { return :waived }
   for alternative, demand in requirement.alternatives {
     picks = gather(profile, held, demand)
     if picks.size == demand.count() { return :shown(alternative, picks) }

@@ -1,8 +1,9 @@
-// kagaj FILE [--profile NAME]
+// kagaj FILE [--profile NAME] [--waive LINES]
 import cli
 import io
 import system
 import ./findings
+import ./grants
 import ./lines
 import ./office { Document, Office, Profile }
 import ./parser
@@ -10,13 +11,16 @@ import ./report
 import ./rules
 
 // Checks whether each kind of applicant can obtain the documents that they want. Exits with 0 if
-// they all can, 1 if any is blocked, 2 if the file can't be used, and 3 if output was lost.
+// they all can, 1 if any is blocked, 2 if the input can't be used, and 3 if output was lost.
 data Options {
   file: cli.File,  // the office's documents and profiles
   profile: Text?,  // check only this profile
+  waive: Text?,    // grant the waivers of these lines, as in 4,10
 }
 
-Options is cli.Cli { file as "FILE", profile as "-p --profile NAME" }
+Options is cli.Cli {
+  file as "FILE", profile as "-p --profile NAME", waive as "--waive LINES"
+}
 
 data BadInput { message: Text }
 
@@ -39,6 +43,15 @@ fn choose_profiles(office: Office, name: Text?) -> List<Profile> {
   [profile]
 }
 
+fn with_waivers(take documents: List<Document>, list: Text?) -> List<Document> {
+  given = list else return documents
+  granted = grants.read_lines(documents, given) catch e {
+    fail BadInput { message: "--waive: {e.message}" }
+  }
+
+  grants.grant(documents, granted)
+}
+
 // Prints the report, and returns whether every goal can be obtained.
 fn check(documents: [Document], profiles: [Profile]) -> Bool {
   claim if succeeds {
@@ -56,7 +69,9 @@ fn check(documents: [Document], profiles: [Profile]) -> Bool {
 
 fn run(options: Options) -> Bool {
   office = load(options.file)
-  check(office.documents, choose_profiles(office, options.profile))
+  profiles = choose_profiles(office, options.profile)
+  documents = with_waivers(office.documents, options.waive)
+  check(documents, profiles)
 }
 
 fn main() -> u8 {

@@ -2,7 +2,7 @@
 import random
 import server/scenarios { CommandResult, run_command, write_file }
 import ./clerk
-import ./model { World }
+import ./model { District, World }
 
 const two_documents = """
   condition adult
@@ -251,5 +251,148 @@ test "a strict line is never suggested, but those of the document that it names 
     stdout = run_command("in").stdout
     expect stdout.count("line 2") == 1 and stdout.contains("  line 2, A: strictly needs B\n")
     expect stdout.contains("Waive line 4, B: needs A (breaks a circle)")
+  })
+}
+
+// Grants some of the district's waivers, and returns the option that does the same.
+fn waive_some(edit district: District, seed: u64) -> Text {
+  granted = district.grant_some(seed).map(line => "{line}")
+  if granted.is_empty() { "" } else { "--waive {granted.join(",")}" }
+}
+
+test "the report takes granted lines as met, as the model does" (seed: u64) with scenarios {
+  var district = model.random_district(seed)
+  option = waive_some(edit district, seed)
+  with_file(district.text, () => check_command("in {option}", district.worlds))
+}
+
+const passport_office = """
+  paper Electricity bill
+  paper Hospital record
+  document Ward letter
+    needs any 2 of
+      - Citizenship
+      - Electricity bill
+      - a witness
+  document Citizenship
+    needs Ward letter
+    needs Hospital record
+  document Passport
+    strictly needs Citizenship
+  profile Lost every paper
+    witness Hari
+    wants Passport
+  profile Householder
+    holds Electricity bill, Hospital record
+    witness Hari
+    wants Passport
+  """
+
+test "a suggested waiver is a further one, beside those granted" with scenarios {
+  stdout = """
+    Profile: Lost every paper
+      Starts with: nothing
+      Can obtain: nothing
+      Cannot obtain: Ward letter, Citizenship, Passport
+
+      Passport: TRAPPED in a circle
+        Circle: Citizenship -> Ward letter -> Citizenship
+          line 9, Citizenship: needs Ward letter
+          line 4, Ward letter: needs any 2 of [Citizenship; Electricity bill; a witness] (has only witness Hari)
+        Also in the way:
+          line 12, Passport: strictly needs Citizenship
+          Electricity bill: not held, and not issued here
+        Any one of these waivers makes it obtainable:
+          Waive line 4, Ward letter: needs any 2 of [Citizenship; Electricity bill; a witness] (breaks a circle)
+            1. Apply for Ward letter, with the waiver of line 4
+            2. Apply for Citizenship, with Ward letter, the waiver of line 10
+            3. Apply for Passport, with Citizenship
+          Waive line 9, Citizenship: needs Ward letter (breaks a circle)
+            1. Apply for Citizenship, with the waiver of line 9, the waiver of line 10
+            2. Apply for Passport, with Citizenship
+
+    Summary
+      Lost every paper: TRAPPED in a circle for Passport
+
+    Single waivers that free a whole profile
+      line 4, Ward letter: needs any 2 of [Citizenship; Electricity bill; a witness]
+        frees: Lost every paper
+      line 9, Citizenship: needs Ward letter
+        frees: Lost every paper
+
+    """
+  with_file(passport_office, () => {
+    expect run_command("in --waive 10 --profile 'Lost every paper'")
+      == CommandResult { exit_code: 1, stdout }
+  })
+}
+
+test "a step names each granted line that's asked, even if it could be met" with scenarios {
+  text = """
+    condition married
+    paper Photo
+    paper Marriage certificate
+    document Identity card
+      needs Photo
+      if married, needs Marriage certificate
+    profile Wife
+      is married
+      wants Identity card
+    profile Student
+      holds Photo
+      wants Identity card
+    """
+  stdout = """
+    Profile: Wife
+      Starts with: nothing
+      Can obtain: Identity card
+
+      Identity card: obtainable
+        1. Apply for Identity card, with the waiver of line 5, the waiver of line 6
+
+    Profile: Student
+      Starts with: Photo
+      Can obtain: Identity card
+
+      Identity card: obtainable
+        1. Apply for Identity card, with the waiver of line 5
+
+    Summary
+      Wife: can obtain every goal
+      Student: can obtain every goal
+
+    """
+  with_file(text, () => {
+    expect run_command("in --waive 6,5") == CommandResult { stdout }
+  })
+}
+
+test "--waive refuses all but different lines that may be waived" with scenarios {
+  with_file(passport_office, () => {
+    for (list, message) in [
+      ("9,12", "line 12 is strict, and can't be waived"),
+      ("9,4,9", "line 9 is given twice"),
+      ("9,09", "line 09 is given twice"),
+      ("", "the list of lines is empty"),
+      ("4,", "'4,' has an empty item"),
+      ("4,,9", "'4,,9' has an empty item"),
+    ] {
+      expect run_command("in --waive '{list}'") == refusal("--waive: {message}")
+    }
+
+    for line in [0, 1, 3, 5, 15, 99] {
+      expect run_command("in --waive 4,{line}")
+        == refusal("--waive: line {line} isn't a 'needs' line")
+    }
+
+    for item in ["x", "-4", "+4", " 4", "4.0", "4-9", "४", "99999999999999999999"] {
+      expect run_command("in --waive '{item}'") == refusal("--waive: '{item}' isn't a line number")
+    }
+
+    second = run_command("in --waive 4 --waive 9")
+    expect second.exit_code == 2 and second.stdout == ""
+    expect second.stderr.contains("--waive was given twice")
+    write_file("in", two_documents)  // Its line 4 is an `only if`.
+    expect run_command("in --waive 4") == refusal("--waive: line 4 isn't a 'needs' line")
   })
 }

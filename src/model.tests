@@ -9,7 +9,14 @@ pub const papers: List<Text> = ["Outside", "A", "B", "C", "D", "E"]  // As they'
 pub data Choice { count: Int, entries: List<List<Text>> }
 
 // `quote` is how a report should cite the line.
-pub data Need { line: Int, quote: Text, is_asked: Bool, is_strict: Bool, choices: List<Choice> }
+pub data Need {
+  line: Int,
+  quote: Text,
+  is_asked: Bool,
+  is_strict: Bool,
+  choices: List<Choice>,
+  is_granted: Bool = false,
+}
 
 // `bars` cites each `only if` line that the applicant doesn't meet.
 pub data Route { document: Text, name: Text, bars: List<Text>, needs: List<Need> }
@@ -46,7 +53,7 @@ pub fn Choice.filled_by(self, things: [Text]) -> Int {
 fn Choice.is_met(self, things: [Text]) -> Bool { can_fill(@count, @entries, things) }
 
 pub fn Need.is_met(self, things: [Text]) -> Bool {
-  not @is_asked or @choices.any(choice => choice.is_met(things))
+  not @is_asked or @is_granted or @choices.any(choice => choice.is_met(things))
 }
 
 pub fn Route.is_open(self) -> Bool { @bars.is_empty() }
@@ -92,7 +99,8 @@ pub fn World.need(self, line: Int) -> Need {
 
 // The lines that a report may suggest waiving, in ascending order.
 pub fn World.waivable_lines(self) -> List<Int> {
-  needs = @routes.flat_map(route => route.needs).filter(need => not need.is_strict)
+  needs =
+    @routes.flat_map(route => route.needs).filter(need => not (need.is_strict or need.is_granted))
   Set.of(needs.map(need => need.line)).keys().sorted()
 }
 
@@ -199,6 +207,20 @@ pub fn random_district(seed: u64) -> District {
   }
 
   District { text: (documents + profiles).join("\n"), worlds }
+}
+
+// Grants a few random waivers to every profile, and returns their lines, in any order.
+pub fn District.grant_some(edit self, seed: u64) -> List<Int> {
+  var rng = random.new(~seed), lines = @worlds[0].waivable_lines()
+  rng.shuffle(edit lines)
+  lines.truncate(1 + rng.below(3))
+  for edit world in @worlds {
+    for edit route in world.routes {
+      for edit need in route.needs { need.is_granted = lines.has(need.line) }
+    }
+  }
+
+  lines
 }
 
 // No goals, every document, or a few papers in any order.

@@ -25,6 +25,7 @@ pub data Requirement {
 pub type Force =
   | waivable
   | strict  // No office may waive it.
+  | waived  // Its waiver has been granted to everyone.
 
 pub type Demand =
   | paper(Size)

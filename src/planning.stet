@@ -224,5 +224,6 @@ pub proof fn a_closed_circle_stays_closed(
 
 pub spec fn always_needs_one_of(circle: Set<Size>, requirement: Requirement) -> Bool {
   requirement.asked_of.groups.is_empty()
+    and requirement.force is not :waived
     and every demand in requirement.alternatives { demand is :paper(paper) and circle.has(paper) }
 }

@@ -63,7 +63,11 @@ pub spec fn is_accepted(
 ) -> Bool {
   match answer {
     :not_asked => not qualifies(profile.applicant, requirement.asked_of)
-    :waived => is_waived and requirement.force is :waivable
+    :waived => match requirement.force {
+      :waivable => is_waived
+      :strict => false
+      :waived => true
+    }
     :shown(alternative, picks) => alternative < requirement.alternatives.size
       and satisfies(profile, requirement.alternatives[alternative], picks)
   }
