@@ -139,11 +139,11 @@ fn obtainable_on_trust(documents: [Document], profile: Profile, held: Set<Size>)
       invariant trusted.size < size_before or every done in all[..at] {
         held.has(done)
           or not trusted.has(done)
-          or not counter.is_refused(documents, profile, none, trusted, done)
+          or not counter.is_refused(documents, profile, [], trusted, done)
       }
 
       if held.has(id) or not trusted.has(id) { continue }
-      if counter.apply(documents, profile, none, trusted, id) is none { trusted.swap_remove(id) }
+      if counter.apply(documents, profile, [], trusted, id) is none { trusted.swap_remove(id) }
     }
 
     prove if trusted.size == size_before {

@@ -44,7 +44,7 @@ fn listed(names: [Text]) -> Text {
 }
 
 fn Page.holdings(edit self, world: World) {
-  things = world.reach(issued, none)
+  things = world.reach(issued, [])
   gained = issued.filter(document => things.has(document) and not world.holds.has(document))
   missing = issued.filter(document => not things.has(document))
   @skip("  Starts with: {listed(world.holds)}")
@@ -54,9 +54,9 @@ fn Page.holdings(edit self, world: World) {
 
 fn Page.goal(edit self, world: World, goal: Text) {
   if world.holds.has(goal) { return @skip("  {goal}: already held") }
-  if world.reach(issued, none).has(goal) {
+  if world.reach(issued, []).has(goal) {
     @skip("  {goal}: obtainable")
-    return @order("    ", world, goal, none)
+    return @order("    ", world, goal, [])
   }
 
   @skip("  {goal}: {headline(world, goal)}")
@@ -78,13 +78,14 @@ fn headline(world: World, goal: Str) -> Text {
 
 // Follows the numbered steps, bringing only what each says to bring. Each takes the first way that
 // works, and names each waiver that applies to it.
-fn Page.order(edit self, indent: Str, world: World, goal: Str, waived: Int?) {
+fn Page.order(edit self, indent: Str, world: World, goal: Str, waived: [Int]) {
   var things = world.holds + world.witnesses, obtained = List<Text>()
   while @after("{indent}{obtained.size + 1}. Apply for ") is some(step) {
     (title, list) = step.cut_text(", with ")
     brought = split_names(list else "")
     route = world.routes.first_where(route => route.name == title) else panic("no way is {title}")
-    excused = route.needs.filter(need => need.is_asked and (need.is_granted or need.line == waived))
+    excused =
+      route.needs.filter(need => need.is_asked and (need.is_granted or waived.has(need.line)))
     expect brought.filter(thing => not things.has(thing))
       == excused.map(need => "the waiver of line {need.line}")
     expect route.works(brought, waived)
@@ -149,7 +150,7 @@ fn Page.circles(edit self, world: World, goal: Str) -> Set<Int> {
 
 // All else that's unmet behind the goal is listed, once.
 fn Page.obstacles(edit self, world: World, goal: Str, circle_lines: Set<Int>) {
-  things = world.reach(issued, none)
+  things = world.reach(issued, [])
   waits = world.waits()
   behind = papers.filter(paper => distance(waits, goal, paper) is not none)
   var expected = Set<Text>()
@@ -181,7 +182,7 @@ fn Page.obstacle(edit self, world: World) -> Text? {
 
 // The applicant has those things, they all count toward one alternative, and none takes more.
 fn check_has_only(world: World, need: Need, has_only: [Text]) {
-  things = world.reach(issued, none)
+  things = world.reach(issued, [])
   expect has_only.all(thing => things.has(thing))
   expect need.choices.any(choice => choice.filled_by(has_only) == has_only.size)
   expect need.choices.all(choice => choice.filled_by(things) <= has_only.size)
@@ -199,7 +200,7 @@ fn Page.waivers(edit self, world: World, goal: Text, circle_lines: Set<Int>) {
   for line in lines.sorted_by(line => not circle_lines.has(line)) {
     mark = if circle_lines.has(line) { " (breaks a circle)" } else { "" }
     @skip("      Waive {world.need(line).quote}{mark}")
-    @order("        ", world, goal, line)
+    @order("        ", world, goal, [line])
   }
 }
 

@@ -7,19 +7,19 @@ import ./rules { Answer, Application }
 pub fn apply(
   documents: [Document],
   profile: Profile,
-  waiver: Waiver?,
+  waivers: [Waiver],
   held: Set<Size>,
   document: Size,
 ) -> Application? {
   claim if result is some(application) {
     application.document == document
-      and rules.is_granted(documents, profile, waiver, held, application)
+      and rules.is_granted(documents, profile, waivers, held, application)
   }
 
-  claim if result is none { is_refused(documents, profile, waiver, held, document) }
+  claim if result is none { is_refused(documents, profile, waivers, held, document) }
 
   for at, way in documents[document].ways {
-    if answer_all(profile, waiver, held, document, way) is some(answers) {
+    if answer_all(profile, waivers, held, document, way) is some(answers) {
       return Application { document, way: at, answers }
     }
   }
@@ -31,32 +31,32 @@ pub fn apply(
 pub spec fn is_refused(
   documents: [Document],
   profile: Profile,
-  waiver: Waiver?,
+  waivers: [Waiver],
   held: Set<Size>,
   document: Size,
 ) -> Bool {
   every other: Application {
     if other.document == document {
-      not rules.is_granted(documents, profile, waiver, held, other)
+      not rules.is_granted(documents, profile, waivers, held, other)
     }
   }
 }
 
 fn answer_all(
   profile: Profile,
-  waiver: Waiver?,
+  waivers: [Waiver],
   held: Set<Size>,
   document: Size,
   way: Way,
 ) -> List<Answer>? {
   claim if result is some(answers) {
-    rules.follows_way(profile, waiver, document, way, answers)
+    rules.follows_way(profile, waivers, document, way, answers)
       and every answer in answers { rules.shows_only(held, answer) }
   }
 
   claim if result is none {
     every other: List<Answer> {
-      not (rules.follows_way(profile, waiver, document, way, other)
+      not (rules.follows_way(profile, waivers, document, way, other)
         and every answer in other { rules.shows_only(held, answer) })
     }
   }
@@ -64,8 +64,8 @@ fn answer_all(
   if not way.is_open_to(profile.applicant) { return none }
   var answers = List<Answer>()
   for requirement in way.requirements {
-    is_waived = requirement.force is :waivable
-      and waiver == Waiver { document, line: requirement.line }
+    is_waived =
+      requirement.force is :waivable and waivers.has(Waiver { document, line: requirement.line })
     answers.push(if is_waived { :waived } else { try meet(profile, held, requirement) })
   }
 

@@ -56,8 +56,8 @@ test "a closed way is passed over, and a waiver drops only its own line" {
   open = Way { name: none, restrictions: [], requirements: [needs([:paper(1)])] }
   documents = [Document { name: "A", ways: [closed, open] }]
 
-  expect apply(documents, sita(), none, Set(), 0) is none
-  expect apply(documents, sita(), Waiver { document: 0, line: 2 }, Set(), 0) is none
-  expect apply(documents, sita(), Waiver { document: 0, line: 1 }, Set(), 0)
+  expect apply(documents, sita(), [], Set(), 0) is none
+  expect apply(documents, sita(), [Waiver { document: 0, line: 2 }], Set(), 0) is none
+  expect apply(documents, sita(), [Waiver { document: 0, line: 1 }], Set(), 0)
     == Application { document: 0, way: 1, answers: [:waived] }
 }

@@ -125,7 +125,7 @@ fn explain(
 // Here and below, `documents` is only there for the claims.
 pub fn Findings.is_blocked(self, documents: [Document]) -> Bool {
   proved require are_right(documents, self)
-  claim result != rules.is_free(documents, @profile, none)
+  claim result != rules.is_free(documents, @profile, [])
 
   @goals.any(goal => goal.status is :blocked(_))
 }
@@ -179,10 +179,10 @@ proof fn a_common_remedy_frees(documents: [Document], found: Findings, waiver: W
 
   prove every goal in found.goals {
     is_met_with(goal, waiver)
-      != rules.is_out_of_reach(documents, found.profile, waiver, goal.document)
+      != rules.is_out_of_reach(documents, found.profile, [waiver], goal.document)
   } by {
     if goal.status is :obtainable(order) {
-      prove rules.leads_to(documents, found.profile, waiver, order, goal.document)
+      prove rules.leads_to(documents, found.profile, [waiver], order, goal.document)
     }
   }
 }

@@ -55,7 +55,7 @@ fn with_waivers(take documents: List<Document>, list: Text?) -> List<Document> {
 // Prints the report, and returns whether every goal can be obtained.
 fn check(documents: [Document], profiles: [Profile]) -> Bool {
   claim if succeeds {
-    result == every profile in profiles { rules.is_free(documents, profile, none) }
+    result == every profile in profiles { rules.is_free(documents, profile, []) }
   }
 
   all = profiles.map(profile => findings.examine(documents, profile))

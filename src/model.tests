@@ -58,16 +58,16 @@ pub fn Need.is_met(self, things: [Text]) -> Bool {
 
 pub fn Route.is_open(self) -> Bool { @bars.is_empty() }
 
-pub fn Route.works(self, things: [Text], waived: Int?) -> Bool {
-  @is_open() and @needs.all(need => need.line == waived or need.is_met(things))
+pub fn Route.works(self, things: [Text], waived: [Int]) -> Bool {
+  @is_open() and @needs.all(need => waived.has(need.line) or need.is_met(things))
 }
 
-fn World.grants(self, document: Str, things: [Text], waived: Int?) -> Bool {
+fn World.grants(self, document: Str, things: [Text], waived: [Int]) -> Bool {
   @routes.any(route => route.document == document and route.works(things, waived))
 }
 
 // All the papers and witnesses that the applicant ends up with, applying only for `allowed`.
-pub fn World.reach(self, allowed: [Text], waived: Int?) -> List<Text> {
+pub fn World.reach(self, allowed: [Text], waived: [Int]) -> List<Text> {
   var things = @holds + @witnesses
   for _ in allowed {
     for document in allowed {
@@ -87,7 +87,7 @@ pub fn World.goals(self) -> List<Text> {
 }
 
 pub fn World.blocked_goals(self) -> List<Text> {
-  things = @reach(issued, none)
+  things = @reach(issued, [])
   @goals().filter(goal => not things.has(goal))
 }
 
@@ -107,7 +107,7 @@ pub fn World.waivable_lines(self) -> List<Int> {
 // The lines whose waiver would leave none of these goals blocked.
 pub fn World.waivers_for(self, goals: [Text]) -> List<Int> {
   @waivable_lines().filter(line => {
-    things = @reach(issued, line)
+    things = @reach(issued, [line])
     goals.all(goal => things.has(goal))
   })
 }
@@ -121,7 +121,7 @@ pub fn World.could_vouch_for(self, goal: Str) -> Bool {
     }
 
     things = club + @holds + @witnesses
-    if club.has(goal) and club.all(document => @grants(document, things, none)) { return true }
+    if club.has(goal) and club.all(document => @grants(document, things, [])) { return true }
   }
 
   false
@@ -130,7 +130,7 @@ pub fn World.could_vouch_for(self, goal: Str) -> Bool {
 // Every wait. Given all that could be had on trust, it's just those of the routes, alternatives
 // and papers that would then work.
 pub fn World.waits(self, trusted: List<Text>? = none) -> List<Wait> {
-  things = @reach(issued, none)
+  things = @reach(issued, [])
   var found = List<Wait>()
   for route in @routes {
     if things.has(route.document) or not route.is_open() { continue }
@@ -139,7 +139,7 @@ pub fn World.waits(self, trusted: List<Text>? = none) -> List<Wait> {
         for paper in papers {
           if choice.filled_by(things + [copy paper]) == choice.filled_by(things) { continue }
           is_hopeless = trusted is some(all)
-            and not (route.works(all, none) and choice.is_met(all) and all.has(paper))
+            and not (route.works(all, []) and choice.is_met(all) and all.has(paper))
           if not is_hopeless {
             found.push(Wait { document: route.document, line: need.line, paper })
           }

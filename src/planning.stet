@@ -10,11 +10,12 @@ pub data Progress { order: List<Application>, held: Set<Size> }
 pub spec fn is_honest(
   documents: [Document],
   profile: Profile,
-  waiver: Waiver?,
+  waivers: [Waiver],
   progress: Progress,
 ) -> Bool {
-  rules.is_workable(documents, profile, waiver, progress.order)
+  rules.is_workable(documents, profile, waivers, progress.order)
     and rules.is_never_circular(progress.order)
+    and rules.repeats_nothing(progress.order)
     and every paper: Size {
       progress.held.has(paper)
         == rules.has_after(profile, progress.order, progress.order.size, paper)
@@ -25,12 +26,12 @@ pub spec fn is_honest(
 pub spec fn is_settled(
   documents: [Document],
   profile: Profile,
-  waiver: Waiver?,
+  waivers: [Waiver],
   held: Set<Size>,
 ) -> Bool {
   (every paper in profile.applicant.papers { held.has(paper) })
     and every document in 0..documents.size {
-      held.has(document) or counter.is_refused(documents, profile, waiver, held, document)
+      held.has(document) or counter.is_refused(documents, profile, waivers, held, document)
     }
 }
 
@@ -42,15 +43,15 @@ pub fn start(profile: Profile) -> Progress {
 pub fn obtain_all(
   documents: [Document],
   profile: Profile,
-  waiver: Waiver?,
+  waivers: [Waiver],
   take progress: Progress,
 ) -> Progress {
-  proved require is_honest(documents, profile, waiver, progress)
-  claim is_honest(documents, profile, waiver, result)
-  claim is_settled(documents, profile, waiver, result.held)
+  proved require is_honest(documents, profile, waivers, progress)
+  claim is_honest(documents, profile, waivers, result)
+  claim is_settled(documents, profile, waivers, result.held)
 
   everything = office.ids(documents)
-  obtain(documents, profile, waiver, everything, edit progress)
+  obtain(documents, profile, waivers, everything, edit progress)
   progress
 }
 
@@ -58,15 +59,15 @@ pub fn obtain_all(
 fn obtain(
   documents: [Document],
   profile: Profile,
-  waiver: Waiver?,
+  waivers: [Waiver],
   candidates: [Size],
   edit progress: Progress,
 ) {
-  proved require is_honest(documents, profile, waiver, progress)
-  claim is_honest(documents, profile, waiver, progress)
+  proved require is_honest(documents, profile, waivers, progress)
+  claim is_honest(documents, profile, waivers, progress)
   claim every document in candidates {
     progress.held.has(document)
-      or counter.is_refused(documents, profile, waiver, progress.held, document)
+      or counter.is_refused(documents, profile, waivers, progress.held, document)
   }
 
   loop {
@@ -74,12 +75,13 @@ fn obtain(
     for at, document in candidates {
       invariant has_gained or every done in candidates[..at] {
         progress.held.has(done)
-          or counter.is_refused(documents, profile, waiver, progress.held, done)
+          or counter.is_refused(documents, profile, waivers, progress.held, done)
       }
 
       if progress.held.has(document) { continue }
-      application = counter.apply(documents, profile, waiver, progress.held, document) else continue
-      record(documents, profile, waiver, application, edit progress)
+      application =
+        counter.apply(documents, profile, waivers, progress.held, document) else continue
+      record(documents, profile, waivers, application, edit progress)
       has_gained = true
     }
 
@@ -90,61 +92,62 @@ fn obtain(
 fn record(
   documents: [Document],
   profile: Profile,
-  waiver: Waiver?,
+  waivers: [Waiver],
   take application: Application,
   edit progress: Progress,
 ) {
-  proved require is_honest(documents, profile, waiver, progress)
-  proved require rules.is_granted(documents, profile, waiver, progress.held, application)
+  proved require is_honest(documents, profile, waivers, progress)
+  proved require rules.is_granted(documents, profile, waivers, progress.held, application)
   proved require not progress.held.has(application.document)
-  claim is_honest(documents, profile, waiver, progress)
+  claim is_honest(documents, profile, waivers, progress)
 
   progress.held.add(application.document)
   progress.order.push(application)
 }
 
-// Cuts an order that reaches the goal down to one from which no application can be left out.
+// Cuts an order that reaches the goals down to one from which no application can be left out.
 pub fn order_for(
   documents: [Document],
   profile: Profile,
-  waiver: Waiver?,
+  waivers: [Waiver],
   progress: Progress,
-  goal: Size,
+  goals: [Size],
 ) -> List<Application> {
-  proved require is_honest(documents, profile, waiver, progress) and progress.held.has(goal)
-  claim rules.leads_to(documents, profile, waiver, result, goal) and rules.is_never_circular(result)
+  proved require is_honest(documents, profile, waivers, progress)
+  proved require every goal in goals { progress.held.has(goal) }
+  claim rules.leads_to_all(documents, profile, waivers, result, goals)
 
-  used = documents_behind(progress.order, goal)
-  var best = reach_by(documents, profile, waiver, used, goal)
+  used = documents_behind(progress.order, goals)
+  var best = reach_by(documents, profile, waivers, used, goals)
     else panic("the documents behind a goal are enough to obtain it")
   for spare in reverse used {
     others = best.map(application => application.document).filter(document => document != spare)
-    if reach_by(documents, profile, waiver, others, goal) is some(shorter) { best = shorter }
+    if reach_by(documents, profile, waivers, others, goals) is some(shorter) { best = shorter }
   }
 
   best
 }
 
-// An order that reaches the goal by applying only for the candidates.
+// An order that reaches the goals by applying only for the candidates.
 fn reach_by(
   documents: [Document],
   profile: Profile,
-  waiver: Waiver?,
+  waivers: [Waiver],
   candidates: [Size],
-  goal: Size,
+  goals: [Size],
 ) -> List<Application>? {
   claim if result is some(order) {
-    rules.leads_to(documents, profile, waiver, order, goal) and rules.is_never_circular(order)
+    rules.leads_to_all(documents, profile, waivers, order, goals)
   }
 
   var progress = start(profile)
-  obtain(documents, profile, waiver, candidates, edit progress)
-  if progress.held.has(goal) { progress.order } else { none }
+  obtain(documents, profile, waivers, candidates, edit progress)
+  if goals.all(goal => progress.held.has(goal)) { progress.order } else { none }
 }
 
-// The goal and each document that was applied for on its account, in the order of applying.
-fn documents_behind(order: [Application], goal: Size) -> List<Size> {
-  var needed = Set.of([goal])
+// The goals and each document that was applied for on their account, in the order of applying.
+fn documents_behind(order: [Application], goals: [Size]) -> List<Size> {
+  var needed = Set.of(goals)
   for application in reverse order {
     if not needed.has(application.document) { continue }
     for answer in application.answers {
@@ -162,42 +165,42 @@ fn documents_behind(order: [Application], goal: Size) -> List<Size> {
 pub proof fn stays_out_of_reach(
   documents: [Document],
   profile: Profile,
-  waiver: Waiver?,
+  waivers: [Waiver],
   held: Set<Size>,
   goal: Size,
 ) {
-  require is_settled(documents, profile, waiver, held), not held.has(goal)
-  claim rules.is_out_of_reach(documents, profile, waiver, goal)
+  require is_settled(documents, profile, waivers, held), not held.has(goal)
+  claim rules.is_out_of_reach(documents, profile, waivers, goal)
 
   prove every order: List<Application> {
-    if rules.is_workable(documents, profile, waiver, order) {
+    if rules.is_workable(documents, profile, waivers, order) {
       not rules.has_after(profile, order, order.size, goal)
     }
   } by {
-    stays_within(documents, profile, waiver, held, order, order.size)
+    stays_within(documents, profile, waivers, held, order, order.size)
   }
 }
 
 proof fn stays_within(
   documents: [Document],
   profile: Profile,
-  waiver: Waiver?,
+  waivers: [Waiver],
   held: Set<Size>,
   order: [Application],
   done: Int,
 ) {
-  require is_settled(documents, profile, waiver, held), 0 <= done <= order.size
-  require rules.is_workable(documents, profile, waiver, order)
+  require is_settled(documents, profile, waivers, held), 0 <= done <= order.size
+  require rules.is_workable(documents, profile, waivers, order)
   claim every at in 0..done { held.has(order[at].document) }
   decreases done
 
   if done == 0 { return }
-  stays_within(documents, profile, waiver, held, order, done - 1)
+  stays_within(documents, profile, waivers, held, order, done - 1)
   prove every paper: Size {
     if rules.shows(order[done - 1], paper) { held.has(paper) }
   }
 
-  prove not counter.is_refused(documents, profile, waiver, held, order[done - 1].document)
+  prove not counter.is_refused(documents, profile, waivers, held, order[done - 1].document)
 }
 
 // Documents that each need another of their number, whichever way is tried, are never obtained by
@@ -216,7 +219,7 @@ pub proof fn a_closed_circle_stays_closed(
       }
   }
 
-  require rules.is_workable(documents, profile, none, order)
+  require rules.is_workable(documents, profile, [], order)
   claim every application in order { not circle.has(application.document) }
 
   prove every at in 0..order.size { not circle.has(order[at].document) }

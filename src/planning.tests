@@ -1,9 +1,9 @@
 import ./samples { holding, needing, outside_paper }
 
 fn steps_to(documents: [Document], profile: Profile, goal: Size) -> List<Size>? {
-  progress = obtain_all(documents, profile, none, start(profile))
+  progress = obtain_all(documents, profile, [], start(profile))
   if not progress.held.has(goal) { return none }
-  order_for(documents, profile, none, progress, goal).map(application => application.document)
+  order_for(documents, profile, [], progress, [goal]).map(application => application.document)
 }
 
 test "prerequisites come first, however the documents are listed" {
@@ -24,4 +24,12 @@ test "an application that isn't needed is left out" {
   // The goal takes 0 or 1, and then needs 1 anyway.
   documents = [needing([]), needing([]), needing([]), needing([[0, 1], [1]])]
   expect steps_to(documents, holding([]), 3) == [1, 3]
+}
+
+test "one order reaches several goals, with several waivers" {
+  documents = [needing([[2]]), needing([[2], [1]]), needing([[2]]), needing([])]
+  waivers = [Waiver { document: 1, line: 2 }, Waiver { document: 2, line: 1 }]
+  progress = obtain_all(documents, holding([]), waivers, start(holding([])))
+  order = order_for(documents, holding([]), waivers, progress, [1, 0])
+  expect order.map(application => application.document) == [2, 0, 1]
 }

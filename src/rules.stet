@@ -73,8 +73,8 @@ pub spec fn is_accepted(
   }
 }
 
-pub spec fn waives(waiver: Waiver?, document: Size, requirement: Requirement) -> Bool {
-  waiver is some(granted) and granted.document == document and granted.line == requirement.line
+pub spec fn waives(waivers: [Waiver], document: Size, requirement: Requirement) -> Bool {
+  waivers.has(Waiver { document, line: requirement.line })
 }
 
 pub spec fn may_use(profile: Profile, way: Way) -> Bool {
@@ -83,7 +83,7 @@ pub spec fn may_use(profile: Profile, way: Way) -> Bool {
 
 pub spec fn follows_way(
   profile: Profile,
-  waiver: Waiver?,
+  waivers: [Waiver],
   document: Size,
   way: Way,
   answers: [Answer],
@@ -91,7 +91,7 @@ pub spec fn follows_way(
   may_use(profile, way)
     and answers.size == way.requirements.size
     and every at, requirement in way.requirements {
-      is_accepted(profile, requirement, waives(waiver, document, requirement), answers[at])
+      is_accepted(profile, requirement, waives(waivers, document, requirement), answers[at])
     }
 }
 
@@ -99,13 +99,13 @@ pub spec fn follows_way(
 pub spec fn is_in_order(
   documents: [Document],
   profile: Profile,
-  waiver: Waiver?,
+  waivers: [Waiver],
   application: Application,
 ) -> Bool {
   Application { document, way, answers } = application
   document < documents.size
     and way < documents[document].ways.size
-    and follows_way(profile, waiver, document, documents[document].ways[way], answers)
+    and follows_way(profile, waivers, document, documents[document].ways[way], answers)
 }
 
 pub spec fn is_at_hand(held: Set<Size>, evidence: Evidence) -> Bool {
@@ -124,11 +124,11 @@ pub spec fn shows_only(held: Set<Size>, answer: Answer) -> Bool {
 pub spec fn is_granted(
   documents: [Document],
   profile: Profile,
-  waiver: Waiver?,
+  waivers: [Waiver],
   held: Set<Size>,
   application: Application,
 ) -> Bool {
-  is_in_order(documents, profile, waiver, application)
+  is_in_order(documents, profile, waivers, application)
     and every answer in application.answers { shows_only(held, answer) }
 }
 
@@ -148,11 +148,11 @@ pub spec fn has_after(profile: Profile, order: [Application], done: Int, paper: 
 pub spec fn is_workable(
   documents: [Document],
   profile: Profile,
-  waiver: Waiver?,
+  waivers: [Waiver],
   order: [Application],
 ) -> Bool {
   every at, application in order {
-    is_in_order(documents, profile, waiver, application) and every paper: Size {
+    is_in_order(documents, profile, waivers, application) and every paper: Size {
       if shows(application, paper) { has_after(profile, order, at, paper) }
     }
   }
@@ -165,30 +165,50 @@ pub spec fn is_never_circular(order: [Application]) -> Bool {
   }
 }
 
+pub spec fn repeats_nothing(order: [Application]) -> Bool {
+  every later in 0..order.size {
+    every at in 0..later { order[at].document != order[later].document }
+  }
+}
+
 pub spec fn leads_to(
   documents: [Document],
   profile: Profile,
-  waiver: Waiver?,
+  waivers: [Waiver],
   order: [Application],
   goal: Size,
 ) -> Bool {
-  is_workable(documents, profile, waiver, order) and has_after(profile, order, order.size, goal)
+  is_workable(documents, profile, waivers, order) and has_after(profile, order, order.size, goal)
+}
+
+// One order gets all of these goals, and applies for no document twice.
+pub spec fn leads_to_all(
+  documents: [Document],
+  profile: Profile,
+  waivers: [Waiver],
+  order: [Application],
+  goals: [Size],
+) -> Bool {
+  is_workable(documents, profile, waivers, order)
+    and is_never_circular(order)
+    and repeats_nothing(order)
+    and every goal in goals { has_after(profile, order, order.size, goal) }
 }
 
 // No order of applications, however long, gets this document.
 pub spec fn is_out_of_reach(
   documents: [Document],
   profile: Profile,
-  waiver: Waiver?,
+  waivers: [Waiver],
   goal: Size,
 ) -> Bool {
-  every order: List<Application> { not leads_to(documents, profile, waiver, order, goal) }
+  every order: List<Application> { not leads_to(documents, profile, waivers, order, goal) }
 }
 
 // `held` is just what the applicant starts with or can obtain without a waiver.
 pub spec fn is_all_within_reach(documents: [Document], profile: Profile, held: Set<Size>) -> Bool {
   every paper: Size {
-    held.has(paper) != is_out_of_reach(documents, profile, none, paper)
+    held.has(paper) != is_out_of_reach(documents, profile, [], paper)
   }
 }
 
@@ -201,15 +221,15 @@ pub spec fn is_goal(documents: [Document], profile: Profile, paper: Size) -> Boo
 }
 
 // Every one of the profile's goals can be obtained.
-pub spec fn is_free(documents: [Document], profile: Profile, waiver: Waiver?) -> Bool {
+pub spec fn is_free(documents: [Document], profile: Profile, waivers: [Waiver]) -> Bool {
   every goal: Size {
-    if is_goal(documents, profile, goal) { not is_out_of_reach(documents, profile, waiver, goal) }
+    if is_goal(documents, profile, goal) { not is_out_of_reach(documents, profile, waivers, goal) }
   }
 }
 
 // The profile is blocked, and with this one waiver it can obtain every one of its goals.
 pub spec fn frees(documents: [Document], profile: Profile, waiver: Waiver) -> Bool {
-  not is_free(documents, profile, none) and is_free(documents, profile, waiver)
+  not is_free(documents, profile, []) and is_free(documents, profile, [waiver])
 }
 
 // These picks all count toward the demand, whether or not they're enough.
@@ -303,7 +323,7 @@ pub spec fn vouch_for_each_other(
   every id in group {
     id < documents.size
       and (held.has(id) or any application: Application {
-        application.document == id and is_granted(documents, profile, none, group, application)
+        application.document == id and is_granted(documents, profile, [], group, application)
       })
   }
 }

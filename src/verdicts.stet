@@ -28,7 +28,7 @@ pub fn assess(documents: [Document], profile: Profile, goals: [Size]) -> Assessm
   // The search for waivers is slow, so it's only made for someone who needs one.
   claim if (every goal in goals { result.held.has(goal) }) { find_openings never called }
 
-  progress = planning.obtain_all(documents, profile, none, planning.start(profile))
+  progress = planning.obtain_all(documents, profile, [], planning.start(profile))
   is_blocked = goals.any(goal => not progress.held.has(goal))
   openings: List<Opening> = if is_blocked {
     find_openings(documents, profile, progress)
@@ -42,9 +42,9 @@ pub fn assess(documents: [Document], profile: Profile, goals: [Size]) -> Assessm
   }
 
   prove every paper: Size {
-    if not progress.held.has(paper) { rules.is_out_of_reach(documents, profile, none, paper) }
+    if not progress.held.has(paper) { rules.is_out_of_reach(documents, profile, [], paper) }
   } by {
-    planning.stays_out_of_reach(documents, profile, none, progress.held, paper)
+    planning.stays_out_of_reach(documents, profile, [], progress.held, paper)
   }
 
   Assessment { held: progress.held, outcomes }
@@ -58,15 +58,15 @@ pub spec fn is_right(
 ) -> Bool {
   match verdict {
     :obtainable(order) =>
-      rules.leads_to(documents, profile, none, order, goal) and rules.is_never_circular(order)
-    :blocked(remedies) => rules.is_out_of_reach(documents, profile, none, goal)
+      rules.leads_to(documents, profile, [], order, goal) and rules.is_never_circular(order)
+    :blocked(remedies) => rules.is_out_of_reach(documents, profile, [], goal)
       and (every remedy in remedies { works(documents, profile, goal, remedy) })
       and leaves_none_out(documents, profile, goal, remedies)
   }
 }
 
 pub spec fn works(documents: [Document], profile: Profile, goal: Size, remedy: Remedy) -> Bool {
-  rules.leads_to(documents, profile, remedy.waiver, remedy.order, goal)
+  rules.leads_to(documents, profile, [remedy.waiver], remedy.order, goal)
     and rules.is_never_circular(remedy.order)
 }
 
@@ -78,7 +78,7 @@ pub spec fn leaves_none_out(
 ) -> Bool {
   every waiver: Waiver {
     (any remedy in remedies { remedy.waiver == waiver })
-      or rules.is_out_of_reach(documents, profile, waiver, goal)
+      or rules.is_out_of_reach(documents, profile, [waiver], goal)
   }
 }
 
@@ -89,29 +89,33 @@ fn decide(
   openings: [Opening],
   goal: Size,
 ) -> Verdict {
-  proved require planning.is_honest(documents, profile, none, progress)
-  proved require planning.is_settled(documents, profile, none, progress.held)
+  proved require planning.is_honest(documents, profile, [], progress)
+  proved require planning.is_settled(documents, profile, [], progress.held)
   proved require progress.held.has(goal)
     or are_all_openings(documents, profile, progress.held, openings)
   claim is_right(documents, profile, goal, result)
 
   if progress.held.has(goal) {
-    return :obtainable(planning.order_for(documents, profile, none, progress, goal))
+    return :obtainable(planning.order_for(documents, profile, [], progress, [goal]))
   }
 
   var remedies = List<Remedy>()
   for at, opening in openings {
     invariant every done in openings[..at] {
       (any remedy in remedies { remedy.waiver == done.waiver })
-        or rules.is_out_of_reach(documents, profile, done.waiver, goal)
+        or rules.is_out_of_reach(documents, profile, [done.waiver], goal)
     }
 
     if opening.progress.held.has(goal) {
-      order = planning.order_for(documents, profile, opening.waiver, opening.progress, goal)
+      order = planning.order_for(documents, profile, [opening.waiver], opening.progress, [goal])
       remedies.push(Remedy { waiver: opening.waiver, order })
     } else {
       proof planning.stays_out_of_reach(
-        documents, profile, opening.waiver, opening.progress.held, goal,
+        documents,
+        profile,
+        [opening.waiver],
+        opening.progress.held,
+        goal,
       )
     }
   }
@@ -120,8 +124,8 @@ fn decide(
 }
 
 spec fn is_opening(documents: [Document], profile: Profile, opening: Opening) -> Bool {
-  planning.is_honest(documents, profile, opening.waiver, opening.progress)
-    and planning.is_settled(documents, profile, opening.waiver, opening.progress.held)
+  planning.is_honest(documents, profile, [opening.waiver], opening.progress)
+    and planning.is_settled(documents, profile, [opening.waiver], opening.progress.held)
 }
 
 // Any waiver that isn't among the openings frees nothing.
@@ -133,14 +137,14 @@ spec fn are_all_openings(
 ) -> Bool {
   (every opening in openings { is_opening(documents, profile, opening) }) and every waiver: Waiver {
     (any opening in openings { opening.waiver == waiver })
-      or planning.is_settled(documents, profile, waiver, held)
+      or planning.is_settled(documents, profile, [waiver], held)
   }
 }
 
 // Tries each waiver once for the profile, so that its goals can share the work.
 fn find_openings(documents: [Document], profile: Profile, progress: Progress) -> List<Opening> {
-  proved require planning.is_honest(documents, profile, none, progress)
-  proved require planning.is_settled(documents, profile, none, progress.held)
+  proved require planning.is_honest(documents, profile, [], progress)
+  proved require planning.is_settled(documents, profile, [], progress.held)
   claim are_all_openings(documents, profile, progress.held, result)
 
   waivers = all_waivers(documents).keys()
@@ -148,18 +152,18 @@ fn find_openings(documents: [Document], profile: Profile, progress: Progress) ->
   for at, waiver in waivers {
     invariant every done in waivers[..at] {
       (any opening in openings { opening.waiver == done })
-        or planning.is_settled(documents, profile, done, progress.held)
+        or planning.is_settled(documents, profile, [done], progress.held)
     }
 
     // A waiver can only help if it first frees its own document.
     if progress.held.has(waiver.document)
-        or counter.apply(documents, profile, waiver, progress.held, waiver.document) is none {
+        or counter.apply(documents, profile, [waiver], progress.held, waiver.document) is none {
       continue
     }
 
     openings.push(Opening {
       waiver,
-      progress: planning.obtain_all(documents, profile, waiver, progress),
+      progress: planning.obtain_all(documents, profile, [waiver], progress),
     })
   }
 
