@@ -112,6 +112,26 @@ pub fn World.waivers_for(self, goals: [Text]) -> List<Int> {
   })
 }
 
+pub fn World.is_freed_by(self, waived: [Int]) -> Bool {
+  things = @reach(issued, waived)
+  @goals().all(goal => things.has(goal))
+}
+
+// Each set of so many waivers that gets every goal, sorted by their lines.
+pub fn World.freeing_sets(self, size: Int) -> List<List<Int>> {
+  subsets(@waivable_lines(), size).filter(lines => @is_freed_by(lines))
+}
+
+fn subsets(lines: [Int], size: Int) -> List<List<Int>> {
+  if size == 0 { return [[]] }
+  var found = List<List<Int>>()
+  for at, line in lines {
+    for rest in subsets(lines[at + 1..], size - 1) { found.push([line] + rest) }
+  }
+
+  found
+}
+
 // Whether some set of documents that includes this one would all vouch for each other.
 pub fn World.could_vouch_for(self, goal: Str) -> Bool {
   for bits in 0..(1 << issued.size) {
@@ -179,9 +199,10 @@ const witness_kinds: List<(Text, List<Text>)> = [
 data Applicant { is_local: Bool, is_married: Bool }
 
 // Writes the documents, and works out what they mean for one applicant.
-type Builder { rng: Rng, applicant: Applicant, lines: List<Text> }
+type Builder { rng: Rng, applicant: Applicant, is_harsh: Bool, lines: List<Text> }
 
-pub fn random_district(seed: u64) -> District {
+// A harsh office has more ways and more lines, so that it often takes several waivers.
+pub fn random_district(seed: u64, is_harsh: Bool = false) -> District {
   var rng = random.new(seed), documents = List<Text>(), profiles = List<Text>()
   var worlds = List<World>()
   documents_seed = u64(rng.below(1 << 40))
@@ -189,7 +210,7 @@ pub fn random_district(seed: u64) -> District {
     applicant = Applicant { is_local: rng.below(2) == 0, is_married: rng.below(2) == 0 }
 
     // The seed is the same each time, and so are the lines.
-    var builder = Builder { rng: random.new(documents_seed), applicant, lines: [] }
+    var builder = Builder { rng: random.new(documents_seed), applicant, is_harsh, lines: [] }
     routes = builder.documents()
     documents = builder.lines
 
@@ -243,7 +264,7 @@ fn Builder.documents(edit self) -> List<Route> {
   for document in issued {
     @lines.push("document {document}")
     common = @extend(Route { document, name: document, bars: [], needs: [] })
-    if @rng.below(3) > 0 {
+    if @rng.below(3) > (if @is_harsh { 1 } else { 0 }) {
       routes.push(common)
       continue
     }
@@ -285,7 +306,8 @@ fn Builder.extend(edit self, take route: Route) -> Route {
     }
   }
 
-  for _ in 0..@pick([0, 1, 1, 1, 2, 2]) { route.needs.push(@need(route.name)) }
+  count = if @is_harsh { @pick([1, 1, 2]) } else { @pick([0, 1, 1, 1, 2, 2]) }
+  for _ in 0..count { route.needs.push(@need(route.name)) }
   route
 }
 

@@ -1,0 +1,41 @@
+import ./model { District }
+import ./parser
+
+// The count, and the lines of each set that's listed.
+fn tally_of(documents: [Document], profile: Profile, size: Size) -> (Int, List<List<Int>>) {
+  tally = find(documents, profile, profile.goals(documents), profile.applicant.papers, size)
+  (tally.count, tally.first.map(waivers => waivers.map(waiver => waiver.line)))
+}
+
+fn tally_in(text: Str, size: Size) -> (Int, List<List<Int>>) {
+  parsed = parser.parse("{text}\npaper Lost\nprofile P")
+  tally_of(parsed.documents, parsed.profiles[0], size)
+}
+
+test "a set is counted once, whichever order or way it's used in" {
+  text = "document A\nneeds Lost\nway one\nway two\ndocument B\nneeds Lost"
+  expect tally_in(text, 1) == (0, [])
+  expect tally_in(text, 2) == (1, [[2, 6]])
+}
+
+test "a document that was passed over is tried again once another of its ways is cheap enough" {
+  text = "document A\nway one\n needs Lost\nway two\n needs Lost\n needs B\ndocument B\nneeds Lost"
+  expect tally_in(text, 2) == (2, [[3, 8], [5, 8]])
+}
+
+fn check(district: District) {
+  parsed = parser.parse(district.text)
+  for at, world in district.worlds {
+    for size in 0..=4 {
+      sets = world.freeing_sets(size)
+      expect tally_of(parsed.documents, parsed.profiles[at], size)
+        == (sets.size, copy sets.first_items(10))
+      if not sets.is_empty() { break }
+    }
+  }
+}
+
+test "the search finds what trying every set does" (seed: u64) {
+  check(model.random_district(seed))
+  check(model.random_district(seed, is_harsh: true))
+}
