@@ -56,7 +56,7 @@ fn Page.goal(edit self, world: World, goal: Text) {
   if world.holds.has(goal) { return @skip("  {goal}: already held") }
   if world.reach(issued, []).has(goal) {
     @skip("  {goal}: obtainable")
-    return @order("    ", world, goal, [])
+    return @order("    ", world, [goal], [])
   }
 
   @skip("  {goal}: {headline(world, goal)}")
@@ -78,7 +78,7 @@ fn headline(world: World, goal: Str) -> Text {
 
 // Follows the numbered steps, bringing only what each says to bring. Each takes the first way that
 // works, and names each waiver that applies to it.
-fn Page.order(edit self, indent: Str, world: World, goal: Str, waived: [Int]) {
+fn Page.order(edit self, indent: Str, world: World, goals: [Text], waived: [Int]) {
   var things = world.holds + world.witnesses, obtained = List<Text>()
   while @after("{indent}{obtained.size + 1}. Apply for ") is some(step) {
     (title, list) = step.cut_text(", with ")
@@ -96,9 +96,10 @@ fn Page.order(edit self, indent: Str, world: World, goal: Str, waived: [Int]) {
     obtained.push(route.document)
   }
 
-  expect obtained.last() == goal
+  expect goals.all(goal => things.has(goal)) and goals.any(goal => obtained.last() == goal)
   for spare in obtained {
-    expect not world.reach(obtained.filter(document => document != spare), waived).has(goal)
+    without = world.reach(obtained.filter(document => document != spare), waived)
+    expect goals.any(goal => not without.has(goal))
   }
 }
 
@@ -200,7 +201,7 @@ fn Page.waivers(edit self, world: World, goal: Text, circle_lines: Set<Int>) {
   for line in lines.sorted_by(line => not circle_lines.has(line)) {
     mark = if circle_lines.has(line) { " (breaks a circle)" } else { "" }
     @skip("      Waive {world.need(line).quote}{mark}")
-    @order("        ", world, goal, [line])
+    @order("        ", world, [goal], [line])
   }
 }
 
@@ -239,4 +240,54 @@ fn Page.ranking(edit self, worlds: [World]) {
       @skip("    frees: {freed[line].join("; ")}")
     }
   }
+}
+
+// Checks a whole report on the fewest waivers.
+pub fn check_fewest(worlds: [World], report: Str) {
+  var page = Page { lines: report.lines().map(line => "{line}") }
+  for at, world in worlds {
+    if at > 0 { page.skip("") }
+    page.skip("Profile: {world.name}")
+    page.fewest(world)
+  }
+
+  expect page.lines == []
+}
+
+fn Page.fewest(edit self, world: World) {
+  if world.blocked_goals().is_empty() { return @skip("  Fewest waivers: 0") }
+  at_most = world.reach(issued, world.waivable_lines())
+  hopeless = world.goals().filter(goal => not at_most.has(goal))
+  if not hopeless.is_empty() {
+    return @skip("  No waivers are enough for: {listed(hopeless)}")
+  }
+
+  for size in 1..=4 {
+    sets = world.freeing_sets(size)
+    if sets.is_empty() { continue }
+    @skip("  Fewest waivers: {size}")
+    for at, lines in sets.first_items(10) { expect @choice(world, at + 1) == lines }
+    if sets.size > 10 { @skip("  And {sets.size - 10} more.") }
+    return
+  }
+
+  @skip("  Fewest waivers: more than 4")
+  lines = @choice(world, 1)
+  expect lines == world.waivable_lines().filter(line => lines.has(line))
+  for spare in lines {
+    expect not world.is_freed_by(lines.filter(line => line != spare))
+  }
+}
+
+// Follows a choice's order, and returns the lines that it waives.
+fn Page.choice(edit self, world: World, number: Int) -> List<Int> {
+  @skip("  Choice {number}:")
+  var lines = List<Int>()
+  while @after("    Waive ") is some(quote) {
+    expect quote == world.need(line_of(quote)).quote
+    lines.push(line_of(quote))
+  }
+
+  @order("      ", world, world.goals(), lines)
+  lines
 }

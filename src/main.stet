@@ -1,7 +1,8 @@
-// kagaj FILE [--profile NAME] [--waive LINES]
+// kagaj FILE [--profile NAME] [--waive LINES] [--fewest]
 import cli
 import io
 import system
+import ./fewest
 import ./findings
 import ./grants
 import ./lines
@@ -16,6 +17,7 @@ data Options {
   file: cli.File,  // the office's documents and profiles
   profile: Text?,  // check only this profile
   waive: Text?,    // grant the waivers of these lines, as in 4,10
+  fewest: Bool,    // print only the fewest waivers that would free each profile
 }
 
 Options is cli.Cli {
@@ -67,11 +69,24 @@ fn check(documents: [Document], profiles: [Profile]) -> Bool {
   not all.any(found => found.is_blocked(documents))
 }
 
+// The same, for the report on the fewest waivers.
+fn check_fewest(documents: [Document], profiles: [Profile]) -> Bool {
+  all = profiles.map(profile => fewest.find(documents, profile))
+  io.with_stdout(add => {
+    for at, profile in profiles {
+      if at > 0 { add("\n") }
+      add(report.for_fewest(documents, profile, all[at]))
+    }
+  })
+
+  all.all(found => found is :zero)
+}
+
 fn run(options: Options) -> Bool {
   office = load(options.file)
   profiles = choose_profiles(office, options.profile)
   documents = with_waivers(office.documents, options.waive)
-  check(documents, profiles)
+  if options.fewest { check_fewest(documents, profiles) } else { check(documents, profiles) }
 }
 
 fn main() -> u8 {

@@ -171,7 +171,12 @@ test "a profile with no goals is checked for all that it may apply for" with sce
 
 fn check_command(arguments: Str, worlds: [World]) {
   outcome = run_command(arguments)
-  clerk.check(worlds, outcome.stdout)
+  if arguments.contains("--fewest") {
+    clerk.check_fewest(worlds, outcome.stdout)
+  } else {
+    clerk.check(worlds, outcome.stdout)
+  }
+
   is_anyone_blocked = worlds.any(world => not world.blocked_goals().is_empty())
   expect outcome.exit_code == (if is_anyone_blocked { 1 } else { 0 }) and outcome.stderr == ""
 }
@@ -394,5 +399,16 @@ test "--waive refuses all but different lines that may be waived" with scenarios
     expect second.stderr.contains("--waive was given twice")
     write_file("in", two_documents)  // Its line 4 is an `only if`.
     expect run_command("in --waive 4") == refusal("--waive: line 4 isn't a 'needs' line")
+  })
+}
+
+test "--fewest agrees with the model, also with --waive and --profile" (seed: u64) with scenarios {
+  var district = model.random_district(seed, is_harsh: true)
+  with_file(copy district.text, () => {
+    check_command("in --fewest", district.worlds)
+    option = waive_some(edit district, seed)
+    for world in district.worlds {
+      check_command("in --fewest {option} -p {world.name}", [world])
+    }
   })
 }

@@ -201,7 +201,8 @@ data Applicant { is_local: Bool, is_married: Bool }
 // Writes the documents, and works out what they mean for one applicant.
 type Builder { rng: Rng, applicant: Applicant, is_harsh: Bool, lines: List<Text> }
 
-// A harsh office has more ways and more lines, so that it often takes several waivers.
+// A harsh office has more ways and asks more for an outside paper, so that it often takes several
+// waivers.
 pub fn random_district(seed: u64, is_harsh: Bool = false) -> District {
   var rng = random.new(seed), documents = List<Text>(), profiles = List<Text>()
   var worlds = List<World>()
@@ -222,7 +223,7 @@ pub fn random_district(seed: u64, is_harsh: Bool = false) -> District {
     for paper in holds { profiles.push("holds {paper}") }
     present = witness_lines.filter(_ => rng.below(2) == 0)
     for (witness, description) in present { profiles.push("{witness} {description}") }
-    wants = random_wants(edit rng)
+    wants = if is_harsh and rng.below(2) == 0 { copy issued } else { random_wants(edit rng) }
     if not wants.is_empty() { profiles.push("wants {wants.join(", ")}") }
     worlds.push(World { name, routes, holds, witnesses: present.map(each => each.0), wants })
   }
@@ -263,13 +264,14 @@ fn Builder.documents(edit self) -> List<Route> {
   var routes = List<Route>()
   for document in issued {
     @lines.push("document {document}")
-    common = @extend(Route { document, name: document, bars: [], needs: [] })
-    if @rng.below(3) > (if @is_harsh { 1 } else { 0 }) {
+    var common = Route { document, name: document, bars: [], needs: [] }
+    if not @is_harsh or @rng.below(8) == 0 { common = @extend(common) }
+    if not @is_harsh and @rng.below(3) > 0 {
       routes.push(common)
       continue
     }
 
-    for way in ["one", "two"] {
+    for way in ["one", "two", "three"].first_items(if @is_harsh { 3 } else { 2 }) {
       @lines.push(" way {way}")
       routes.push(@extend(Route { ..common, name: "{document} ({way})" }))
     }
@@ -296,6 +298,10 @@ fn Builder.condition(edit self) -> (Text, Bool) {
 
 fn Builder.pick<T: Copy>(edit self, from: [T]) -> T { from[@rng.below(from.size)] }
 
+fn Builder.paper(edit self) -> Text {
+  if @is_harsh and @rng.below(3) > 0 { "Outside" } else { @pick(papers) }
+}
+
 // Adds a few random lines to the file, and to the route.
 fn Builder.extend(edit self, take route: Route) -> Route {
   if @rng.below(6) == 0 {
@@ -306,14 +312,14 @@ fn Builder.extend(edit self, take route: Route) -> Route {
     }
   }
 
-  count = if @is_harsh { @pick([1, 1, 2]) } else { @pick([0, 1, 1, 1, 2, 2]) }
+  count = if @is_harsh { @pick([1, 1, 1, 2]) } else { @pick([0, 1, 1, 1, 2, 2]) }
   for _ in 0..count { route.needs.push(@need(route.name)) }
   route
 }
 
 fn Builder.need(edit self, title: Str) -> Need {
   var prefix = "", is_asked = true
-  if @rng.below(5) == 0 {
+  if @rng.below(if @is_harsh { 20 } else { 5 }) == 0 {
     (words, is_met) = @condition()
     prefix = "if {words}, "
     is_asked = is_met
@@ -322,7 +328,7 @@ fn Builder.need(edit self, title: Str) -> Need {
   shape = @rng.below(6)
   var words = List<Text>(), choices = List<Choice>(), entries = List<Text>()
   for _ in 0..@rng.below(2) + if shape < 3 { 1 } else { 0 } {
-    paper = @pick(papers)
+    paper = @paper()
     words.push(paper)
     choices.push(Choice { count: 1, entries: [[paper]] })
   }
@@ -356,7 +362,7 @@ fn Builder.need(edit self, title: Str) -> Need {
 
 // A list's entry as it's written, and all that could fill it.
 fn Builder.entry(edit self) -> (Text, List<Text>) {
-  named = List.filled_by(1 + @rng.below(3), _ => @pick(papers))
+  named = List.filled_by(1 + @rng.below(3), _ => @paper())
   if @rng.below(3) > 0 { return (named.join(" or "), named) }
   (description, who) = @pick(witness_kinds)
   ("{named.join(" or ")} or witness{description}", named + who)

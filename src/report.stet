@@ -1,5 +1,6 @@
 // Words the findings for the staff.
 import ./circles { Cause, Circle }
+import ./fewest { Choice, Fewest }
 import ./findings { Blockage, Findings, Goal }
 import ./matching { Evidence }
 import ./obstacles { Obstacle }
@@ -17,6 +18,26 @@ pub fn for_profile(documents: [Document], found: Findings) -> Text {
   writer.line(0, "Profile: {found.profile.name}")
   writer.holdings(found.held)
   for goal in found.goals { writer.goal(goal) }
+  writer.text
+}
+
+pub fn for_fewest(documents: [Document], profile: Profile, found: Fewest) -> Text {
+  var writer = Writer { documents, profile }
+  writer.line(0, "Profile: {profile.name}")
+  match found {
+    :zero => writer.line(1, "Fewest waivers: 0")
+    :exactly(size, choices, unlisted) => {
+      writer.line(1, "Fewest waivers: {size}")
+      for at, choice in choices { writer.choice(at + 1, choice) }
+      if unlisted > 0 { writer.line(1, "And {unlisted} more.") }
+    }
+    :many(choice) => {
+      writer.line(1, "Fewest waivers: more than {fewest.max_searched}")
+      writer.choice(1, choice)
+    }
+    :hopeless(goals) => writer.line(1, "No waivers are enough for: {names(documents, goals)}")
+  }
+
   writer.text
 }
 
@@ -137,6 +158,15 @@ fn Writer.remedies(edit self, remedies: [Remedy], cause: Cause) {
       @order(4, remedy.order)
     }
   }
+}
+
+fn Writer.choice(edit self, number: Int, choice: Choice) {
+  @line(1, "Choice {number}:")
+  for waiver in choice.waivers {
+    @line(2, "Waive {cite(@documents[waiver.document], waiver.line)}")
+  }
+
+  @order(3, choice.order)
 }
 
 fn Writer.order(edit self, depth: Size, order: [Application]) {

@@ -171,7 +171,9 @@ fn find_openings(documents: [Document], profile: Profile, progress: Progress) ->
 }
 
 spec fn has_line(way: Way, line: Int) -> Bool {
-  any requirement in way.requirements { requirement.line == line }
+  any requirement in way.requirements {
+    requirement.line == line and requirement.force is :waivable
+  }
 }
 
 spec fn names_a_line(documents: [Document], waiver: Waiver) -> Bool {
@@ -179,8 +181,9 @@ spec fn names_a_line(documents: [Document], waiver: Waiver) -> Bool {
     and any way in documents[waiver.document].ways { has_line(way, waiver.line) }
 }
 
-// It's a Set because a line that several ways share is one waiver.
-fn all_waivers(documents: [Document]) -> Set<Waiver> {
+// Each waiver that could still be granted. It's a Set because a line that several ways share is one
+// waiver.
+pub fn all_waivers(documents: [Document]) -> Set<Waiver> {
   claim every waiver: Waiver {
     if names_a_line(documents, waiver) { result.has(waiver) }
   }
@@ -196,8 +199,12 @@ fn all_waivers(documents: [Document]) -> Set<Waiver> {
 
 fn lines_of(document: Document) -> List<Int> {
   claim every way in document.ways {
-    every requirement in way.requirements { result.has(requirement.line) }
+    every requirement in way.requirements {
+      if requirement.force is :waivable { result.has(requirement.line) }
+    }
   }
 
-  document.ways.flat_map(way => way.requirements.map(requirement => requirement.line))
+  document.ways.flat_map(way => way.requirements.filter_map(requirement => {
+    if requirement.force is :waivable { requirement.line } else { none }
+  }))
 }
