@@ -8,6 +8,7 @@ of applications, or else the circle or dead end in the way and every single waiv
     tmp/main examples/district.txt
     tmp/main examples/district.txt --profile "Student living at home"
     tmp/main examples/district.txt --waive 21,30
+    tmp/main examples/district.txt --fewest
 
 It exits with 0 if every goal can be obtained, 1 if any is blocked, 2 if the file or an option can't
 be used, and 3 if the report couldn't be written. A pipe that's closed early, as by `| head`, ends
@@ -64,6 +65,31 @@ condition, a witness or an outside paper is missing.
 them as met, and any waiver that's suggested is a further one. A step says `the waiver of line 4`
 wherever that line is asked of the applicant, even if they could meet it. Give the option once, with
 the numbers of different `needs` lines that aren't strict.
+
+## The fewest waivers
+
+`--fewest` replaces the report with each profile's choices. A choice is a smallest set of waivers
+that gets all of the profile's goals together, and one order that uses them. For the file above:
+
+```text
+Profile: Lost every paper
+  Fewest waivers: 1
+  Choice 1:
+    Waive line 4, Citizenship: needs Ward letter
+      1. Apply for Citizenship, with the waiver of line 4
+  Choice 2:
+    Waive line 7, Ward letter: needs any 2 of [Citizenship; Electricity bill; a witness]
+      1. Apply for Ward letter, with the waiver of line 7
+      2. Apply for Citizenship, with Ward letter
+```
+
+- Choices are sorted by their lines. The first ten are printed, and any others are counted.
+- `Fewest waivers: 0` means that no goal is blocked.
+- `Fewest waivers: more than 4` comes with one choice. None of its waivers is spare, but a smaller
+  set may exist.
+- `No waivers are enough for: A, B` names the goals that even every allowed waiver wouldn't get.
+
+It works with `--profile` and `--waive`, counts only further waivers, and has the usual exit code.
 
 ## Writing the file
 
