@@ -201,7 +201,7 @@ pub fn helpful_papers(profile: Profile, held: Set<Size>, demand: Demand) -> List
   helpful
 }
 
-fn papers_in(demand: Demand) -> List<Size> {
+pub fn papers_in(demand: Demand) -> List<Size> {
   claim every profile: Profile {
     every entry: Size {
       every paper: Size {

@@ -2,14 +2,17 @@
 // waives the unmet lines of one of its ways, obtains whatever follows, and goes on from there. What
 // follows doesn't depend on which way was taken, so the work grows with the documents and not their
 // lines.
-import ./counter
+import ./hurdles { Holdings, Route }
 import ./obstacles
-import ./office { Document, Profile, Waiver, Way }
+import ./office { Document, Profile, Waiver }
 
 const max_listed = 10
 
 // How many sets of waivers were found, and the first few in the order of their lines.
 pub data Tally { count: Int = 0, first: List<List<Waiver>> = [] }
+
+// `routes` has an item for each document.
+data Search { profile: read Profile, goals: [Size], routes: List<List<Route>> }
 
 // Finds the sets of `size` waivers that get the goals for someone who holds these papers. The tally
 // is only right if no smaller set would do.
@@ -25,78 +28,63 @@ pub fn find(
   all_obstacles = obstacles.find_all(documents, profile, held)
   behind = Set.of(goals.flat_map(goal => obstacles.blocked_behind(all_obstacles, goal)))
   held.extend(office.ids(documents).filter(id => not behind.has(id)))
-  explore(documents, profile, goals, held, size, Set())
+  routes = documents.map(document => hurdles.routes_to(profile, held, document))
+  Search { profile, goals, routes }.explore(Holdings { held }, size, Set())
 }
 
-// A set that includes one of those in `tried` has been counted already, so it's passed over.
-fn explore(
-  documents: [Document],
-  profile: Profile,
-  goals: [Size],
-  take at_first: Set<Size>,
+// A set that includes one of those in `tried_above` has been counted already, so it's passed over.
+fn Search.explore(
+  self,
+  take at_first: Holdings,
   budget: Size,
   tried_above: Set<List<Waiver>>,
 ) -> Tally {
-  held = settle(documents, profile, at_first)
-  if goals.all(goal => held.has(goal)) { return Tally { count: 1, first: [[]] } }
+  holdings = @settle(at_first)
+  if @goals.all(goal => holdings.held.has(goal)) { return Tally { count: 1, first: [[]] } }
   if budget == 0 { return Tally {} }
 
   var tally = Tally {}, tried = copy tried_above
-  for document in 0..documents.size {
-    if held.has(document) { continue }
-    shortfalls = documents[document].ways.filter_map(way => shortfall(profile, held, document, way))
-    for size in 1..budget + 1 {
-      options =
-        Set.of(shortfalls.filter(lines => lines.size == size and not tried.has(lines))).keys()
-      if options.is_empty() { continue }
-      var more = copy held
+  for document, routes in @routes {
+    if holdings.held.has(document) { continue }
+    shortfalls = routes.filter_map(route => route.shortfall(@profile, holdings, document))
+    for shortfall in shortfalls {
+      if shortfall.size > budget or tried.has(shortfall) { continue }
+      var more = copy holdings
       more.add(document)
-      tally.add(options, explore(documents, profile, goals, more, budget - size, tried))
-      tried.extend(options)
+      rest = @explore(more, budget - shortfall.size, tried)
+      for other in shortfalls {
+        if other.size == shortfall.size and tried.add(other) { tally.add(other, rest) }
+      }
     }
   }
 
   tally
 }
 
-// The waivers that this way would take now, unless it's closed or a strict line is unmet.
-fn shortfall(profile: Profile, held: Set<Size>, document: Size, way: Way) -> List<Waiver>? {
-  if not way.is_open_to(profile.applicant) { return none }
-  var waivers = List<Waiver>()
-  for requirement in way.requirements {
-    if counter.meet(profile, held, requirement) is not none { continue }
-    if requirement.force is :strict { return none }
-    waivers.push_unique(Waiver { document, line: requirement.line })
-  }
-
-  waivers
-}
-
 // Adds all that can be obtained with these papers.
-fn settle(documents: [Document], profile: Profile, take held: Set<Size>) -> Set<Size> {
+fn Search.settle(self, take holdings: Holdings) -> Holdings {
   loop {
     var has_gained = false
-    for document in 0..documents.size {
-      if held.has(document) { continue }
-      if counter.apply(documents, profile, [], held, document) is none { continue }
-      held.add(document)
-      has_gained = true
+    for document, routes in @routes {
+      if holdings.held.has(document) { continue }
+      if routes.any(route => route.is_clear(@profile, holdings)) {
+        holdings.add(document)
+        has_gained = true
+      }
     }
 
-    if not has_gained { return held }
+    if not has_gained { return holdings }
   }
 }
 
-// Counts each of the options together with each set in `rest`.
-fn Tally.add(edit self, options: [List<Waiver>], rest: Tally) {
+// Counts these waivers together with each set in `rest`.
+fn Tally.add(edit self, waivers: [Waiver], rest: Tally) {
   if rest.first.is_empty() { return }
-  @count += options.size * rest.count
-  for option in options {
-    for others in rest.first {
-      @first.push((option + others).sorted_by(waiver => waiver.line))
-    }
+  @count += rest.count
+  for others in rest.first {
+    @first.push((waivers + others).sorted_by(waiver => waiver.line))
   }
 
-  @first.sort_by(waivers => waivers.map(waiver => waiver.line))
+  @first.sort_by(set => set.map(waiver => waiver.line))
   @first.truncate(max_listed)
 }

@@ -74,3 +74,29 @@ awk 'BEGIN {
 }' > list
 expect_exit 1 list
 expect_count 1 'Goal: BLOCKED by a dead end'
+
+# Runs --fewest on 40 documents with 100 ways, each of which needs any $1 of $2 documents. Five
+# profiles want them all, and have to be answered within ten seconds.
+fewest_in_tangle() {
+  awk -v count="$1" -v entries="$2" 'BEGIN {
+    for (i = 0; i < 40; i++) {
+      print "document D" i
+      for (way = 0; way < 2 + i % 2; way++) {
+        print " way " way "\n  needs any " count " of"
+        for (at = 1; at <= entries; at++) print "   - D" (i + at * 3 ^ way) % 40
+      }
+    }
+    for (i = 0; i < 5; i++) print "profile P" i
+  }' > tangle
+  # The limit is on processor time, which other tests that are running don't add to.
+  (ulimit -t 10; expect_exit 1 tangle --fewest)
+}
+
+fewest_in_tangle 6 20
+expect_count 5 'Fewest waivers: more than 4'
+
+# A circle of 300 documents that the goal doesn't wait for isn't searched.
+{ sed '/^profile/,$d' circle; printf 'paper Lost\ndocument Goal\n'; } > beside
+printf ' needs Lost\n needs Lost\n needs Lost\n needs Lost\nprofile P\n wants Goal\n' >> beside
+(ulimit -t 10; expect_exit 1 beside --fewest)
+expect_count 1 'Fewest waivers: 4'
