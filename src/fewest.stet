@@ -22,7 +22,7 @@ pub fn find(documents: [Document], profile: Profile) -> Fewest {
   held = reach(documents, profile, []).held
   if goals.all(goal => held.has(goal)) { return :zero }
 
-  allowed = verdicts.all_waivers(documents).keys().sorted_by(waiver => waiver.line)
+  allowed = verdicts.all_waivers(documents).keys().sorted()
   at_most = reach(documents, profile, allowed).held
   hopeless = goals.filter(goal => not at_most.has(goal))
   if not hopeless.is_empty() { return :hopeless(hopeless) }

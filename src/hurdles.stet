@@ -13,8 +13,9 @@ pub type Route { hurdles: List<Hurdle> }
 // An unmet line, with a gap for each of its alternatives.
 data Hurdle { requirement: Requirement, gaps: List<Gap> }
 
-// It would take at least `size` more of these papers to meet an alternative.
-data Gap { size: Int, papers: Set<Size> }
+// It would take at least `size` more of the papers that an alternative names to meet it. They're
+// marked by position, since looking them up in a Set took half of a search's time.
+data Gap { size: Int, is_named: List<Bool> }
 
 pub fn Holdings.add(edit self, paper: Size) {
   @held.add(paper)
@@ -43,8 +44,12 @@ fn route_by(profile: Profile, held: Set<Size>, way: Way) -> Route {
 
 fn gap_in(profile: Profile, held: Set<Size>, demand: Demand) -> Gap {
   shown = counter.gather(profile, held, demand).size
-  Gap { size: demand.count() - shown, papers: Set.of(obstacles.papers_in(demand)) }
+  named = obstacles.papers_in(demand)
+  is_named = List.filled_by((named.max() else 0) + 1, paper => named.has(paper))
+  Gap { size: demand.count() - shown, is_named }
 }
+
+fn Gap.names(self, paper: Size) -> Bool { paper < @is_named.size and @is_named[paper] }
 
 pub fn Route.is_clear(self, profile: Profile, holdings: Holdings) -> Bool {
   @hurdles.all(hurdle => hurdle.is_met(profile, holdings))
@@ -68,6 +73,6 @@ pub fn Route.shortfall(
 }
 
 fn Hurdle.is_met(self, profile: Profile, holdings: Holdings) -> Bool {
-  @gaps.any(gap => holdings.gained.count(paper => gap.papers.has(paper)) >= gap.size)
+  @gaps.any(gap => holdings.gained.count(paper => gap.names(paper)) >= gap.size)
     and counter.meet(profile, holdings.held, @requirement) is not none
 }

@@ -44,7 +44,9 @@ pub data Witness { name: Text, person: Person }
 pub data Person { conditions: Set<Size> = Set(), papers: Set<Size> = Set() }
 
 // An exception that drops one `needs` line of one document.
-pub data Waiver { document: Size, line: Int }
+pub data Waiver { line: Int, document: Size }
+
+pub Waiver is Ordered  // By line.
 
 pub fn Person.meets(self, criteria: Criteria) -> Bool {
   criteria.groups.all(group => group.any(trait => @has(trait)))

@@ -29,18 +29,24 @@ pub fn find(
   behind = Set.of(goals.flat_map(goal => obstacles.blocked_behind(all_obstacles, goal)))
   held.extend(office.ids(documents).filter(id => not behind.has(id)))
   routes = documents.map(document => hurdles.routes_to(profile, held, document))
-  Search { profile, goals, routes }.explore(Holdings { held }, size, Set())
+  var enough = Set<List<Size>>()
+  Search { profile, goals, routes }.explore(Holdings { held }, size, Set(), edit enough)
 }
 
 // A set that includes one of those in `tried_above` has been counted already, so it's passed over.
+// `enough` remembers the groups of documents that have led to every goal.
 fn Search.explore(
   self,
-  take at_first: Holdings,
+  at_first: Holdings,
   budget: Size,
   tried_above: Set<List<Waiver>>,
+  edit enough: Set<List<Size>>,
 ) -> Tally {
-  holdings = @settle(at_first)
-  if @goals.all(goal => holdings.held.has(goal)) { return Tally { count: 1, first: [[]] } }
+  holdings = @settle(at_first, enough) else {
+    enough.put(at_first.gained.sorted())
+    return Tally { count: 1, first: [[]] }
+  }
+
   if budget == 0 { return Tally {} }
 
   var tally = Tally {}, tried = copy tried_above
@@ -51,7 +57,7 @@ fn Search.explore(
       if shortfall.size > budget or tried.has(shortfall) { continue }
       var more = copy holdings
       more.add(document)
-      rest = @explore(more, budget - shortfall.size, tried)
+      rest = @explore(more, budget - shortfall.size, tried, edit enough)
       for other in shortfalls {
         if other.size == shortfall.size and tried.add(other) { tally.add(other, rest) }
       }
@@ -61,30 +67,32 @@ fn Search.explore(
   tally
 }
 
-// Adds all that can be obtained with these papers.
-fn Search.settle(self, take holdings: Holdings) -> Holdings {
+// Adds all that can be obtained with these papers, or returns none if that gets every goal.
+fn Search.settle(self, take holdings: Holdings, enough: Set<List<Size>>) -> Holdings? {
+  var similar = copy holdings.gained
+  _ = similar.pop()
   loop {
     var has_gained = false
     for document, routes in @routes {
       if holdings.held.has(document) { continue }
-      if routes.any(route => route.is_clear(@profile, holdings)) {
-        holdings.add(document)
-        has_gained = true
-      }
+      if not routes.any(route => route.is_clear(@profile, holdings)) { continue }
+
+      // With millions of choices, this one has often been tried in place of the last that was
+      // picked.
+      if not enough.is_empty() and enough.has((copy similar + [document]).sorted()) { return none }
+      holdings.add(document)
+      has_gained = true
     }
 
+    if @goals.all(goal => holdings.held.has(goal)) { return none }
     if not has_gained { return holdings }
   }
 }
 
 // Counts these waivers together with each set in `rest`.
 fn Tally.add(edit self, waivers: [Waiver], rest: Tally) {
-  if rest.first.is_empty() { return }
   @count += rest.count
-  for others in rest.first {
-    @first.push((waivers + others).sorted_by(waiver => waiver.line))
-  }
-
-  @first.sort_by(set => set.map(waiver => waiver.line))
+  for others in rest.first { @first.push((waivers + others).sorted()) }
+  @first.sort()
   @first.truncate(max_listed)
 }

@@ -95,6 +95,10 @@ fewest_in_tangle() {
 fewest_in_tangle 6 20
 expect_count 5 'Fewest waivers: more than 4'
 
+# Any four documents will do, each by any of its ways, which makes 3,547,965 choices.
+fewest_in_tangle 4 40
+expect_count 5 'And 3547955 more.'
+
 # A circle of 300 documents that the goal doesn't wait for isn't searched.
 { sed '/^profile/,$d' circle; printf 'paper Lost\ndocument Goal\n'; } > beside
 printf ' needs Lost\n needs Lost\n needs Lost\n needs Lost\nprofile P\n wants Goal\n' >> beside
