@@ -1,8 +1,10 @@
 // Keeps track of an applicant's unmet lines as they gain papers. A search asks about each line a
 // great many times, so this counts the new papers that a line names before it tries to match them.
 import ./counter
+import ./matching { Pick }
 import ./obstacles
 import ./office { Demand, Document, Profile, Requirement, Waiver, Way }
+import ./rules
 
 // All that's held, and the part of it that has been gained since the routes were found.
 pub data Holdings { held: Set<Size>, gained: List<Size> = [] }
@@ -17,12 +19,52 @@ data Hurdle { requirement: Requirement, gaps: List<Gap> }
 // marked by position, since looking them up in a Set took half of a search's time.
 data Gap { size: Int, is_named: List<Bool> }
 
+// Here and below, `base` is what was held when the routes were found.
+pub spec fn Holdings.grew_from(self, base: Set<Size>) -> Bool {
+  (every paper in base { @held.has(paper) })
+    and every paper in @held { base.has(paper) or @gained.has(paper) }
+}
+
+// Each way that the applicant may use has a route.
+pub spec fn cover(routes: [Route], profile: Profile, base: Set<Size>, document: Document) -> Bool {
+  every way in document.ways {
+    if rules.may_use(profile, way) {
+      any route in routes { route.stands_for(profile, base, way) }
+    }
+  }
+}
+
+// Its hurdles are lines of this way, and none can be met until one of its gaps is closed.
+pub spec fn Route.stands_for(self, profile: Profile, base: Set<Size>, way: Way) -> Bool {
+  every hurdle in @hurdles {
+    way.requirements.has(hurdle.requirement) and hurdle.is_measured(profile, base)
+  }
+}
+
+spec fn Hurdle.is_measured(self, profile: Profile, base: Set<Size>) -> Bool {
+  every holdings: Holdings {
+    if holdings.grew_from(base) and (every gap in @gaps { gap.is_open(holdings) }) {
+      rules.is_unmet(profile, holdings.held, @requirement)
+    }
+  }
+}
+
+spec fn Gap.measures(self, profile: Profile, base: Set<Size>, demand: Demand) -> Bool {
+  every holdings: Holdings {
+    if holdings.grew_from(base) and @is_open(holdings) {
+      counter.is_beyond(profile, holdings.held, demand)
+    }
+  }
+}
+
 pub fn Holdings.add(edit self, paper: Size) {
   @held.add(paper)
   @gained.push(paper)
 }
 
 pub fn routes_to(profile: Profile, held: Set<Size>, document: Document) -> List<Route> {
+  claim cover(result, profile, held, document)
+
   var routes = List<Route>()
   for way in document.ways {
     if way.is_open_to(profile.applicant) { routes.push(route_by(profile, held, way)) }
@@ -32,6 +74,8 @@ pub fn routes_to(profile: Profile, held: Set<Size>, document: Document) -> List<
 }
 
 fn route_by(profile: Profile, held: Set<Size>, way: Way) -> Route {
+  claim result.stands_for(profile, held, way)
+
   var hurdles = List<Hurdle>()
   for requirement in way.requirements {
     if counter.meet(profile, held, requirement) is not none { continue }
@@ -43,15 +87,63 @@ fn route_by(profile: Profile, held: Set<Size>, way: Way) -> Route {
 }
 
 fn gap_in(profile: Profile, held: Set<Size>, demand: Demand) -> Gap {
+  claim result.measures(profile, held, demand)
+
   shown = counter.gather(profile, held, demand).size
   named = obstacles.papers_in(demand)
   is_named = List.filled_by((named.max() else 0) + 1, paper => named.has(paper))
-  Gap { size: demand.count() - shown, is_named }
+  gap = Gap { size: demand.count() - shown, is_named }
+  prove every paper in named { gap.names(paper) }
+  prove every holdings: Holdings {
+    if holdings.grew_from(held) and gap.is_open(holdings) {
+      rules.shows_fewer(profile, holdings.held, demand, demand.count())
+    }
+  } by {
+    prove every picks: List<Pick> {
+      if rules.can_show(profile, holdings.held, demand, picks) { picks.size < demand.count() }
+    } by {
+      each_paper_adds_at_most_one(profile, held, demand, shown, gap, holdings, picks)
+    }
+  }
+
+  gap
 }
 
 fn Gap.names(self, paper: Size) -> Bool { paper < @is_named.size and @is_named[paper] }
 
+fn Gap.is_open(self, holdings: Holdings) -> Bool {
+  holdings.gained.count(paper => @names(paper)) < @size
+}
+
+// Each way that the applicant may use has a line that's neither met nor waived.
+pub spec fn is_barred(
+  profile: Profile,
+  waivers: [Waiver],
+  held: Set<Size>,
+  id: Size,
+  document: Document,
+) -> Bool {
+  every way in document.ways {
+    if rules.may_use(profile, way) { has_bar(profile, waivers, held, id, way) }
+  }
+}
+
+spec fn has_bar(profile: Profile, waivers: [Waiver], held: Set<Size>, id: Size, way: Way) -> Bool {
+  any requirement in way.requirements {
+    rules.is_unmet(profile, held, requirement)
+      and (requirement.force is :strict or not rules.waives(waivers, id, requirement))
+  }
+}
+
 pub fn Route.is_clear(self, profile: Profile, holdings: Holdings) -> Bool {
+  claim every base: Set<Size> {
+    every way: Way {
+      if @stands_for(profile, base, way) and holdings.grew_from(base) and not result {
+        any requirement in way.requirements { rules.is_unmet(profile, holdings.held, requirement) }
+      }
+    }
+  }
+
   @hurdles.all(hurdle => hurdle.is_met(profile, holdings))
 }
 
@@ -62,6 +154,18 @@ pub fn Route.shortfall(
   holdings: Holdings,
   document: Size,
 ) -> List<Waiver>? {
+  claim if result is some(needed) { is_for(document, needed) }
+  claim every base: Set<Size> {
+    every way: Way {
+      every waivers: List<Waiver> {
+        if @stands_for(profile, base, way) and holdings.grew_from(base) {
+          (result is some(needed) and includes(waivers, needed))
+            or has_bar(profile, waivers, holdings.held, document, way)
+        }
+      }
+    }
+  }
+
   var waivers = List<Waiver>()
   for hurdle in @hurdles {
     if hurdle.is_met(profile, holdings) { continue }
@@ -73,6 +177,53 @@ pub fn Route.shortfall(
 }
 
 fn Hurdle.is_met(self, profile: Profile, holdings: Holdings) -> Bool {
-  @gaps.any(gap => holdings.gained.count(paper => gap.names(paper)) >= gap.size)
+  claim every base: Set<Size> {
+    if @is_measured(profile, base) and holdings.grew_from(base) and not result {
+      rules.is_unmet(profile, holdings.held, @requirement)
+    }
+  }
+
+  not @gaps.all(gap => gap.is_open(holdings))
     and counter.meet(profile, holdings.held, @requirement) is not none
+}
+
+pub spec fn includes(waivers: [Waiver], part: [Waiver]) -> Bool {
+  every waiver in part { waivers.has(waiver) }
+}
+
+// These are different waivers of one document.
+pub spec fn is_for(document: Size, waivers: [Waiver]) -> Bool {
+  waivers.all_distinct(waiver => waiver) and every waiver in waivers { waiver.document == document }
+}
+
+// Each pick was at hand before, or is a different one of the named papers that have been gained.
+proof fn each_paper_adds_at_most_one(
+  profile: Profile,
+  base: Set<Size>,
+  demand: Demand,
+  shown: Int,
+  gap: Gap,
+  holdings: Holdings,
+  picks: [Pick],
+) {
+  require rules.shows_fewer(profile, base, demand, shown + 1), holdings.grew_from(base)
+  require rules.can_show(profile, holdings.held, demand, picks)
+  require every pick in picks {
+    if pick.evidence is :paper(paper) { gap.names(paper) }
+  }
+
+  claim picks.size <= shown + holdings.gained.count(paper => gap.names(paper))
+
+  earlier = picks.filter(pick => rules.is_at_hand(base, pick.evidence))
+  later = picks.filter(pick => not rules.is_at_hand(base, pick.evidence))
+  prove rules.can_show(profile, base, demand, earlier)
+  prove earlier.size <= shown
+  prove matching.counts_nothing_twice(later)
+  pigeonhole(
+    later,
+    pick => match pick.evidence {
+      :paper(id) | :witness(id) => id
+    },
+    holdings.gained.filter(paper => gap.names(paper)),
+  )
 }
