@@ -28,7 +28,7 @@ pub fn find(documents: [Document], profile: Profile) -> Fewest {
   if not hopeless.is_empty() { return :hopeless(hopeless) }
 
   for size in 1..max_searched + 1 {
-    tally = search.find(documents, profile, goals, copy held, size)
+    tally = search.find(documents, profile, held, size)
     if tally.first.is_empty() { continue }
     choices = tally.first.map(waivers => plan(documents, profile, waivers))
     return :exactly(size, choices, tally.count - choices.size)

@@ -227,3 +227,14 @@ proof fn each_paper_adds_at_most_one(
     holdings.gained.filter(paper => gap.names(paper)),
   )
 }
+
+pub proof fn a_barred_document_is_refused(
+  documents: [Document],
+  profile: Profile,
+  waivers: [Waiver],
+  held: Set<Size>,
+  id: Size,
+) {
+  require id < documents.size, is_barred(profile, waivers, held, id, documents[id])
+  claim counter.is_refused(documents, profile, waivers, held, id)
+}

@@ -181,6 +181,20 @@ pub proof fn stays_out_of_reach(
   }
 }
 
+pub proof fn stays_blocked(
+  documents: [Document],
+  profile: Profile,
+  waivers: [Waiver],
+  held: Set<Size>,
+) {
+  require is_settled(documents, profile, waivers, held)
+  claim every goal: Size {
+    if not held.has(goal) { rules.is_out_of_reach(documents, profile, waivers, goal) }
+  } by {
+    stays_out_of_reach(documents, profile, waivers, held, goal)
+  }
+}
+
 proof fn stays_within(
   documents: [Document],
   profile: Profile,

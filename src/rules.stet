@@ -232,6 +232,13 @@ pub spec fn frees(documents: [Document], profile: Profile, waiver: Waiver) -> Bo
   not is_free(documents, profile, []) and is_free(documents, profile, [waiver])
 }
 
+// No set of this many waivers, or of fewer, would free the profile.
+pub spec fn takes_more_than(documents: [Document], profile: Profile, count: Int) -> Bool {
+  every waivers: List<Waiver> {
+    if waivers.size <= count { not is_free(documents, profile, waivers) }
+  }
+}
+
 // These picks all count toward the demand, whether or not they're enough.
 pub spec fn counts_toward(profile: Profile, demand: Demand, picks: [Pick]) -> Bool {
   counts_nothing_twice(picks)

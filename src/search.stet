@@ -1,36 +1,112 @@
 // Searches for the smallest sets of waivers that free a profile. It picks a blocked document,
 // waives the unmet lines of one of its ways, obtains whatever follows, and goes on from there. What
-// follows doesn't depend on which way was taken, so the work grows with the documents and not their
-// lines.
-import ./hurdles { Holdings, Route }
+// follows doesn't depend on the way, so ways that take as many waivers share that work.
+import ./counter
+import ./hurdles { Holdings, Route, includes }
 import ./obstacles
 import ./office { Document, Profile, Waiver }
+import ./planning
+import ./rules
 
 const max_listed = 10
 
 // How many sets of waivers were found, and the first few in the order of their lines.
 pub data Tally { count: Int = 0, first: List<List<Waiver>> = [] }
 
-// `routes` has an item for each document.
-data Search { profile: read Profile, goals: [Size], routes: List<List<Route>> }
-
-// Finds the sets of `size` waivers that get the goals for someone who holds these papers. The tally
-// is only right if no smaller set would do.
-pub fn find(
+// Each document's routes, for an applicant who holds `base`.
+type Search {
   documents: [Document],
-  profile: Profile,
+  profile: read Profile,
   goals: [Size],
-  take held: Set<Size>,
-  size: Size,
-) -> Tally {
-  // A document that no goal waits for makes no difference. Calling it held keeps it from being
-  // tried.
+  base: Set<Size>,
+  routes: List<List<Route>>,
+}
+  claim @routes.size == @documents.size
+    and every id, document in @documents { hurdles.cover(@routes[id], @profile, @base, document) }
+
+// Finds the sets of `size` waivers that free a profile, which can obtain `held` without any. The
+// tally is only right if no smaller set would do.
+pub fn find(documents: [Document], profile: Profile, held: Set<Size>, size: Size) -> Tally {
+  proved require every paper in profile.applicant.papers { held.has(paper) }
+  claim every waivers in result.first { waivers.size <= size }
+  claim if result.first.is_empty() { rules.takes_more_than(documents, profile, size) }
+
+  // A paper that no goal waits for makes no difference. Calling it held keeps it from being tried.
+  goals = profile.goals(documents)
   all_obstacles = obstacles.find_all(documents, profile, held)
   behind = Set.of(goals.flat_map(goal => obstacles.blocked_behind(all_obstacles, goal)))
-  held.extend(office.ids(documents).filter(id => not behind.has(id)))
-  routes = documents.map(document => hurdles.routes_to(profile, held, document))
+  var base = copy held
+  base.extend(office.ids(documents).filter(id => not behind.has(id)))
+
+  routes = documents.map(document => hurdles.routes_to(profile, base, document))
+  search = Search { documents, profile, goals, base, routes }
   var enough = Set<List<Size>>()
-  Search { profile, goals, routes }.explore(Holdings { held }, size, Set(), edit enough)
+  tally = search.explore(Holdings { held: search.base }, size, Set(), edit enough)
+  prove every waivers: List<Waiver> {
+    if search.is_stuck(search.base, waivers) { not rules.is_free(documents, profile, waivers) }
+  } by {
+    prove every limit: Set<Size> {
+      if search.stops_at(limit, search.base, waivers) {
+        not rules.is_free(documents, profile, waivers)
+      }
+    } by {
+      prove every id in 0..documents.size {
+        if not limit.has(id) { counter.is_refused(documents, profile, waivers, limit, id) }
+      } by {
+        prove search.is_barred(id, limit, waivers)
+        hurdles.a_barred_document_is_refused(documents, profile, waivers, limit, id)
+      }
+
+      planning.stays_blocked(documents, profile, waivers, limit)
+    }
+  }
+
+  tally
+}
+
+// Whoever starts with `held` never gets beyond `limit` with these waivers, and it lacks a goal.
+spec fn Search.stops_at(self, limit: Set<Size>, held: Set<Size>, waivers: [Waiver]) -> Bool {
+  (every paper in held { limit.has(paper) })
+    and (any goal in @goals { not limit.has(goal) })
+    and every id in 0..@documents.size { limit.has(id) or @is_barred(id, limit, waivers) }
+}
+
+spec fn Search.is_barred(self, id: Size, held: Set<Size>, waivers: [Waiver]) -> Bool {
+  opaque
+  id < @documents.size and hurdles.is_barred(@profile, waivers, held, id, @documents[id])
+}
+
+spec fn Search.is_stuck(self, held: Set<Size>, waivers: [Waiver]) -> Bool {
+  opaque
+  any limit: Set<Size> { @stops_at(limit, held, waivers) }
+}
+
+spec fn is_untried(waivers: [Waiver], tried: Set<List<Waiver>>) -> Bool {
+  every part: List<Waiver> {
+    if tried.has(part) { not includes(waivers, part) }
+  }
+}
+
+// No untried set within the budget gets every goal.
+spec fn Search.is_exhausted(self, held: Set<Size>, budget: Int, tried: Set<List<Waiver>>) -> Bool {
+  every waivers: List<Waiver> {
+    if waivers.size <= budget and is_untried(waivers, tried) { @is_stuck(held, waivers) }
+  }
+}
+
+// The same, of just those sets that have been tried since `before`.
+spec fn Search.were_in_vain(
+  self,
+  held: Set<Size>,
+  budget: Int,
+  before: Set<List<Waiver>>,
+  tried: Set<List<Waiver>>,
+) -> Bool {
+  every waivers: List<Waiver> {
+    if waivers.size <= budget and is_untried(waivers, before) {
+      is_untried(waivers, tried) or @is_stuck(held, waivers)
+    }
+  }
 }
 
 // A set that includes one of those in `tried_above` has been counted already, so it's passed over.
@@ -42,44 +118,151 @@ fn Search.explore(
   tried_above: Set<List<Waiver>>,
   edit enough: Set<List<Size>>,
 ) -> Tally {
+  proved require at_first.grew_from(@base)
+  claim every waivers in result.first { waivers.size <= budget }
+  claim if result.first.is_empty() { @is_exhausted(at_first.held, budget, tried_above) }
+
   holdings = @settle(at_first, enough) else {
     enough.put(at_first.gained.sorted())
     return Tally { count: 1, first: [[]] }
   }
 
+  prove every waivers: List<Waiver> {
+    if waivers.size == 0 { @stops_at(holdings.held, at_first.held, waivers) }
+  }
+
   if budget == 0 { return Tally {} }
 
   var tally = Tally {}, tried = copy tried_above
-  for document, routes in @routes {
-    if holdings.held.has(document) { continue }
-    shortfalls = routes.filter_map(route => route.shortfall(@profile, holdings, document))
-    for shortfall in shortfalls {
-      if shortfall.size > budget or tried.has(shortfall) { continue }
-      var more = copy holdings
-      more.add(document)
-      rest = @explore(more, budget - shortfall.size, tried, edit enough)
-      for other in shortfalls {
-        if other.size == shortfall.size and tried.add(other) { tally.add(other, rest) }
+  for document in 0..@documents.size {
+    invariant every waivers in tally.first { waivers.size <= budget }
+    invariant if tally.first.is_empty() { @were_in_vain(holdings.held, budget, tried_above, tried) }
+    invariant every waivers: List<Waiver> {
+      if waivers.size <= budget and is_untried(waivers, tried) {
+        every done in 0..document {
+          holdings.held.has(done) or @is_barred(done, holdings.held, waivers)
+        }
       }
     }
+
+    if holdings.held.has(document) { continue }
+    @try_document(document, holdings, budget, edit tally, edit tried, edit enough)
+  }
+
+  prove every waivers: List<Waiver> {
+    if waivers.size <= budget and is_untried(waivers, tried) {
+      @stops_at(holdings.held, at_first.held, waivers)
+    }
+  }
+
+  prove every waivers: List<Waiver> {
+    if @is_stuck(holdings.held, waivers) { @is_stuck(at_first.held, waivers) }
   }
 
   tally
 }
 
+// Counts the untried sets that get this document next.
+fn Search.try_document(
+  self,
+  document: Size,
+  holdings: Holdings,
+  budget: Size,
+  edit tally: Tally,
+  edit tried: Set<List<Waiver>>,
+  edit enough: Set<List<Size>>,
+) {
+  proved require holdings.grew_from(@base) and document < @documents.size
+  proved require every waivers in tally.first { waivers.size <= budget }
+  claim every waivers in tally.first { waivers.size <= budget }
+  claim every part: List<Waiver> {
+    if (old tried).has(part) { tried.has(part) }
+  }
+
+  claim if tally.first.is_empty() {
+    (old tally).first.is_empty() and @were_in_vain(holdings.held, budget, old tried, tried)
+  }
+
+  claim every waivers: List<Waiver> {
+    if waivers.size <= budget and is_untried(waivers, tried) {
+      @is_barred(document, holdings.held, waivers)
+    }
+  }
+
+  shortfalls = @shortfalls(holdings, document)
+  for at, shortfall in shortfalls {
+    invariant every waivers in tally.first { waivers.size <= budget }
+    invariant if tally.first.is_empty() {
+      (old tally).first.is_empty() and @were_in_vain(holdings.held, budget, old tried, tried)
+    }
+
+    invariant every part: List<Waiver> {
+      if (old tried).has(part) { tried.has(part) }
+    }
+
+    invariant every done in shortfalls[..at] { done.size > budget or tried.has(done) }
+
+    if shortfall.size > budget or tried.has(shortfall) { continue }
+    var more = copy holdings
+    more.add(document)
+    rest = @explore(more, budget - shortfall.size, tried, edit enough)
+    prove every other in shortfalls {
+      if rest.first.is_empty() and other.size == shortfall.size {
+        @is_no_use(other, holdings.held, budget, tried)
+      }
+    } by {
+      prove hurdles.is_for(document, other)
+      prove @is_exhausted(more.held, budget - other.size, tried)
+      a_part_is_no_use(self, holdings.held, more.held, document, other, budget, tried)
+    }
+
+    tally.add(shortfalls, shortfall.size, rest, edit tried)
+  }
+
+  prove every waivers: List<Waiver> {
+    every shortfall in shortfalls {
+      if includes(waivers, shortfall) { shortfall.size <= waivers.size }
+    }
+  } by {
+    pigeonhole(shortfall, waiver => waiver, waivers)
+  }
+}
+
+// The waivers that each of the document's ways would take now.
+fn Search.shortfalls(self, holdings: Holdings, document: Size) -> List<List<Waiver>> {
+  proved require holdings.grew_from(@base) and document < @documents.size
+  claim every shortfall in result { hurdles.is_for(document, shortfall) }
+  claim every waivers: List<Waiver> {
+    (any shortfall in result { includes(waivers, shortfall) })
+      or @is_barred(document, holdings.held, waivers)
+  }
+
+  @routes[document].filter_map(route => route.shortfall(@profile, holdings, document))
+}
+
 // Adds all that can be obtained with these papers, or returns none if that gets every goal.
-fn Search.settle(self, take holdings: Holdings, enough: Set<List<Size>>) -> Holdings? {
-  var similar = copy holdings.gained
-  _ = similar.pop()
+fn Search.settle(self, at_first: Holdings, enough: Set<List<Size>>) -> Holdings? {
+  proved require at_first.grew_from(@base)
+  claim if result is some(settled) {
+    settled.grew_from(@base) and @stops_at(settled.held, at_first.held, [])
+  }
+
+  var holdings = copy at_first
   loop {
+    invariant holdings.grew_from(@base)
+      and every paper in at_first.held { holdings.held.has(paper) }
+
     var has_gained = false
     for document, routes in @routes {
+      invariant holdings.grew_from(@base)
+        and every paper in at_first.held { holdings.held.has(paper) }
+      invariant has_gained or every done in 0..document {
+        holdings.held.has(done) or @is_barred(done, holdings.held, [])
+      }
+
       if holdings.held.has(document) { continue }
       if not routes.any(route => route.is_clear(@profile, holdings)) { continue }
-
-      // With millions of choices, this one has often been tried in place of the last that was
-      // picked.
-      if not enough.is_empty() and enough.has((copy similar + [document]).sorted()) { return none }
+      if was_enough_instead(enough, at_first.gained, document) { return none }
       holdings.add(document)
       has_gained = true
     }
@@ -89,10 +272,87 @@ fn Search.settle(self, take holdings: Holdings, enough: Set<List<Size>>) -> Hold
   }
 }
 
-// Counts these waivers together with each set in `rest`.
-fn Tally.add(edit self, waivers: [Waiver], rest: Tally) {
-  @count += rest.count
-  for others in rest.first { @first.push((waivers + others).sorted()) }
+// Whether this document has led to every goal in place of the last one that was picked. Where there
+// are millions of choices it usually has, which saves following each of them to its end.
+fn was_enough_instead(enough: Set<List<Size>>, picked: [Size], document: Size) -> Bool {
+  if enough.is_empty() { return false }
+  var similar = copy picked
+  _ = similar.pop()
+  similar.push(document)
+  similar.sort()
+  enough.has(similar)
+}
+
+// Counts each untried shortfall of this size together with each set in `rest`.
+fn Tally.add(
+  edit self,
+  shortfalls: [List<Waiver>],
+  size: Size,
+  rest: Tally,
+  edit tried: Set<List<Waiver>>,
+) {
+  claim every part: List<Waiver> {
+    tried.has(part) == ((old tried).has(part) or (shortfalls.has(part) and part.size == size))
+  }
+
+  claim if @first.is_empty() {
+    (old @first).is_empty() and (rest.first.is_empty() or identical(tried, old tried))
+  }
+
+  claim every waivers in @first {
+    (old @first).has(waivers) or any others in rest.first { waivers.size == size + others.size }
+  }
+
+  for shortfall in shortfalls {
+    if shortfall.size != size or not tried.add(shortfall) { continue }
+    @count += rest.count
+    @first.append(rest.first.map(others => (shortfall + others).sorted()))
+  }
+
   @first.sort()
   @first.truncate(max_listed)
+}
+
+// No untried set within the budget that includes this part gets every goal.
+spec fn Search.is_no_use(
+  self,
+  part: [Waiver],
+  held: Set<Size>,
+  budget: Int,
+  tried: Set<List<Waiver>>,
+) -> Bool {
+  every waivers: List<Waiver> {
+    if waivers.size <= budget and is_untried(waivers, tried) and includes(waivers, part) {
+      @is_stuck(held, waivers)
+    }
+  }
+}
+
+// One document's waivers can do no more than being given that document would.
+proof fn a_part_is_no_use(
+  search: Search,
+  held: Set<Size>,
+  more: Set<Size>,
+  document: Size,
+  part: [Waiver],
+  budget: Int,
+  tried: Set<List<Waiver>>,
+) {
+  require more.has(document), every paper in held { more.has(paper) }
+  require hurdles.is_for(document, part), search.is_exhausted(more, budget - part.size, tried)
+  claim search.is_no_use(part, held, budget, tried)
+
+  prove every waivers: List<Waiver> {
+    if waivers.size <= budget and is_untried(waivers, tried) and includes(waivers, part) {
+      search.is_stuck(held, waivers)
+    }
+  } by {
+    others = waivers.filter(waiver => waiver.document != document)
+    pigeonhole(part, waiver => waiver, waivers.filter(waiver => waiver.document == document))
+    prove others.size <= budget - part.size and is_untried(others, tried)
+    prove search.is_stuck(more, others)
+    prove every limit: Set<Size> {
+      if search.stops_at(limit, more, others) { search.stops_at(limit, held, waivers) }
+    }
+  }
 }
