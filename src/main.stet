@@ -71,6 +71,10 @@ fn check(documents: [Document], profiles: [Profile]) -> Bool {
 
 // The same, for the report on the fewest waivers.
 fn check_fewest(documents: [Document], profiles: [Profile]) -> Bool {
+  claim if succeeds {
+    result == every profile in profiles { rules.is_free(documents, profile, []) }
+  }
+
   all = profiles.map(profile => fewest.find(documents, profile))
   io.with_stdout(add => {
     for at, profile in profiles {

@@ -244,3 +244,22 @@ pub spec fn always_needs_one_of(circle: Set<Size>, requirement: Requirement) -> 
     and requirement.force is not :waived
     and every demand in requirement.alternatives { demand is :paper(paper) and circle.has(paper) }
 }
+
+// Whatever waivers there are, a workable order shows something for each strict line that's asked.
+pub proof fn a_strict_line_is_never_waived(
+  documents: [Document],
+  profile: Profile,
+  waivers: [Waiver],
+  order: [Application],
+) {
+  require rules.is_workable(documents, profile, waivers, order)
+  claim every step in order {
+    every at, requirement in documents[step.document].ways[step.way].requirements {
+      if requirement.force is :strict {
+        step.answers[at] is :shown(_, _)
+          or (step.answers[at] is :not_asked
+            and not rules.qualifies(profile.applicant, requirement.asked_of))
+      }
+    }
+  }
+}

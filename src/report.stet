@@ -22,6 +22,8 @@ pub fn for_profile(documents: [Document], found: Findings) -> Text {
 }
 
 pub fn for_fewest(documents: [Document], profile: Profile, found: Fewest) -> Text {
+  proved require fewest.is_right(documents, profile, found)
+
   var writer = Writer { documents, profile }
   writer.line(0, "Profile: {profile.name}")
   match found {

@@ -77,6 +77,19 @@ pub spec fn waives(waivers: [Waiver], document: Size, requirement: Requirement) 
   waivers.has(Waiver { document, line: requirement.line })
 }
 
+pub spec fn has_waivable_line(document: Document, line: Int) -> Bool {
+  any way in document.ways {
+    any requirement in way.requirements {
+      requirement.line == line and requirement.force is :waivable
+    }
+  }
+}
+
+// The waiver is of a `needs` line that isn't strict, and hasn't been granted already.
+pub spec fn is_allowed(documents: [Document], waiver: Waiver) -> Bool {
+  waiver.document < documents.size and has_waivable_line(documents[waiver.document], waiver.line)
+}
+
 pub spec fn may_use(profile: Profile, way: Way) -> Bool {
   every restriction in way.restrictions { qualifies(profile.applicant, restriction.criteria) }
 }
@@ -237,6 +250,18 @@ pub spec fn takes_more_than(documents: [Document], profile: Profile, count: Int)
   every waivers: List<Waiver> {
     if waivers.size <= count { not is_free(documents, profile, waivers) }
   }
+}
+
+// Without any one of these waivers, the others wouldn't free the profile.
+pub spec fn has_no_spare(documents: [Document], profile: Profile, waivers: [Waiver]) -> Bool {
+  every spare in waivers {
+    not is_free(documents, profile, waivers.filter(waiver => waiver != spare))
+  }
+}
+
+// No waivers at all would get this document.
+pub spec fn is_hopeless(documents: [Document], profile: Profile, goal: Size) -> Bool {
+  every waivers: List<Waiver> { is_out_of_reach(documents, profile, waivers, goal) }
 }
 
 // These picks all count toward the demand, whether or not they're enough.

@@ -1,6 +1,6 @@
 // Decides each of a profile's goals: an order that gets it, or else every single waiver that would.
 import ./counter
-import ./office { Document, Profile, Waiver, Way }
+import ./office { Document, Profile, Waiver }
 import ./planning { Progress }
 import ./rules { Application }
 
@@ -68,6 +68,7 @@ pub spec fn is_right(
 pub spec fn works(documents: [Document], profile: Profile, goal: Size, remedy: Remedy) -> Bool {
   rules.leads_to(documents, profile, [remedy.waiver], remedy.order, goal)
     and rules.is_never_circular(remedy.order)
+    and rules.is_allowed(documents, remedy.waiver)
 }
 
 pub spec fn leaves_none_out(
@@ -126,6 +127,7 @@ fn decide(
 spec fn is_opening(documents: [Document], profile: Profile, opening: Opening) -> Bool {
   planning.is_honest(documents, profile, [opening.waiver], opening.progress)
     and planning.is_settled(documents, profile, [opening.waiver], opening.progress.held)
+    and rules.is_allowed(documents, opening.waiver)
 }
 
 // Any waiver that isn't among the openings frees nothing.
@@ -170,23 +172,10 @@ fn find_openings(documents: [Document], profile: Profile, progress: Progress) ->
   openings
 }
 
-spec fn has_line(way: Way, line: Int) -> Bool {
-  any requirement in way.requirements {
-    requirement.line == line and requirement.force is :waivable
-  }
-}
-
-spec fn names_a_line(documents: [Document], waiver: Waiver) -> Bool {
-  waiver.document < documents.size
-    and any way in documents[waiver.document].ways { has_line(way, waiver.line) }
-}
-
 // Each waiver that could still be granted. It's a Set because a line that several ways share is one
 // waiver.
 pub fn all_waivers(documents: [Document]) -> Set<Waiver> {
-  claim every waiver: Waiver {
-    if names_a_line(documents, waiver) { result.has(waiver) }
-  }
+  claim every waiver: Waiver { result.has(waiver) == rules.is_allowed(documents, waiver) }
 
   var waivers = Set<Waiver>()
   for document in 0..documents.size {
@@ -198,11 +187,7 @@ pub fn all_waivers(documents: [Document]) -> Set<Waiver> {
 }
 
 fn lines_of(document: Document) -> List<Int> {
-  claim every way in document.ways {
-    every requirement in way.requirements {
-      if requirement.force is :waivable { result.has(requirement.line) }
-    }
-  }
+  claim every line: Int { result.has(line) == rules.has_waivable_line(document, line) }
 
   document.ways.flat_map(way => way.requirements.filter_map(requirement => {
     if requirement.force is :waivable { requirement.line } else { none }
