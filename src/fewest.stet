@@ -60,7 +60,6 @@ pub fn find(documents: [Document], profile: Profile) -> Fewest {
   allowed = verdicts.all_waivers(documents).keys().sorted()
   at_most = reach(documents, profile, allowed).held
   hopeless = goals.filter(goal => not at_most.has(goal))
-  prove every waiver: Waiver { allowed.has(waiver) == rules.is_allowed(documents, waiver) }
   prove every goal: Size {
     every waivers: List<Waiver> {
       if not at_most.has(goal) { rules.is_out_of_reach(documents, profile, waivers, goal) }
@@ -169,12 +168,6 @@ proof fn more_waivers_never_hurt(
   claim every goal: Size {
     if rules.is_out_of_reach(documents, profile, more, goal) {
       rules.is_out_of_reach(documents, profile, fewer, goal)
-    }
-  }
-
-  prove every application: Application {
-    if rules.is_in_order(documents, profile, fewer, application) {
-      rules.is_in_order(documents, profile, more, application)
     }
   }
 }

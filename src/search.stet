@@ -53,7 +53,6 @@ pub fn find(documents: [Document], profile: Profile, held: Set<Size>, size: Size
       prove every id in 0..documents.size {
         if not limit.has(id) { counter.is_refused(documents, profile, waivers, limit, id) }
       } by {
-        prove search.is_barred(id, limit, waivers)
         hurdles.a_barred_document_is_refused(documents, profile, waivers, limit, id)
       }
 
@@ -127,15 +126,10 @@ fn Search.explore(
     return Tally { count: 1, first: [[]] }
   }
 
-  prove every waivers: List<Waiver> {
-    if waivers.size == 0 { @stops_at(holdings.held, at_first.held, waivers) }
-  }
-
   if budget == 0 { return Tally {} }
 
   var tally = Tally {}, tried = copy tried_above
   for document in 0..@documents.size {
-    invariant every waivers in tally.first { waivers.size <= budget }
     invariant if tally.first.is_empty() { @were_in_vain(holdings.held, budget, tried_above, tried) }
     invariant every waivers: List<Waiver> {
       if waivers.size <= budget and is_untried(waivers, tried) {
@@ -149,6 +143,7 @@ fn Search.explore(
     @try_document(document, holdings, budget, edit tally, edit tried, edit enough)
   }
 
+  // A set that's still untried gets no document at all.
   prove every waivers: List<Waiver> {
     if waivers.size <= budget and is_untried(waivers, tried) {
       @stops_at(holdings.held, at_first.held, waivers)
@@ -191,13 +186,8 @@ fn Search.try_document(
 
   shortfalls = @shortfalls(holdings, document)
   for at, shortfall in shortfalls {
-    invariant every waivers in tally.first { waivers.size <= budget }
     invariant if tally.first.is_empty() {
       (old tally).first.is_empty() and @were_in_vain(holdings.held, budget, old tried, tried)
-    }
-
-    invariant every part: List<Waiver> {
-      if (old tried).has(part) { tried.has(part) }
     }
 
     invariant every done in shortfalls[..at] { done.size > budget or tried.has(done) }
@@ -211,8 +201,6 @@ fn Search.try_document(
         @is_no_use(other, holdings.held, budget, tried)
       }
     } by {
-      prove hurdles.is_for(document, other)
-      prove @is_exhausted(more.held, budget - other.size, tried)
       a_part_is_no_use(self, holdings.held, more.held, document, other, budget, tried)
     }
 
@@ -249,9 +237,6 @@ fn Search.settle(self, at_first: Holdings, enough: Set<List<Size>>) -> Holdings?
 
   var holdings = copy at_first
   loop {
-    invariant holdings.grew_from(@base)
-      and every paper in at_first.held { holdings.held.has(paper) }
-
     var has_gained = false
     for document, routes in @routes {
       invariant holdings.grew_from(@base)
@@ -349,8 +334,6 @@ proof fn a_part_is_no_use(
   } by {
     others = waivers.filter(waiver => waiver.document != document)
     pigeonhole(part, waiver => waiver, waivers.filter(waiver => waiver.document == document))
-    prove others.size <= budget - part.size and is_untried(others, tried)
-    prove search.is_stuck(more, others)
     prove every limit: Set<Size> {
       if search.stops_at(limit, more, others) { search.stops_at(limit, held, waivers) }
     }
