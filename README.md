@@ -91,6 +91,10 @@ Profile: Lost every paper
 
 It works with `--profile` and `--waive`, counts only further waivers, and has the usual exit code.
 
+With 40 documents, 100 `needs` lines and five profiles, the slowest office tried took 3 seconds. The
+work can grow faster than the fourth power of the blocked documents behind a profile's goals: one
+profile that wanted 100 separately blocked documents took 3 seconds, and with 150 it took 22.
+
 ## Writing the file
 
 The file is UTF-8 text. A `#` begins a comment at the start of a line, or with a space on each side.
@@ -140,7 +144,8 @@ Under a profile:
 
 These are proved of the findings that the report is written from, for every office and profile.
 src/rules.stet says what a clerk would accept, and `examine` and `rank_exceptions` in
-src/findings.stet have the main claims.
+src/findings.stet have the main claims. They all take the lines given to `--waive` as met, and it's
+proved that granting those changes no other line, and never a strict one.
 
 - A profile is checked for the goals that it names, or else for each document that it lacks and may
   apply for.
@@ -148,9 +153,10 @@ src/findings.stet have the main claims.
 - Each order reaches its goal, and meets every requirement with papers that are held by then.
 - No document is shown in its own application, or in an earlier one.
 - No paper or witness counts twice toward a list.
-- Each suggested waiver, with no other, makes the order that's given with it workable.
+- Each suggested waiver, with no further one, makes the order that's given with it workable.
 - A goal is only called blocked if no order of applications could obtain it.
-- Every single waiver that would make a blocked goal obtainable is suggested.
+- Every single waiver that's allowed, and would make a blocked goal obtainable, is suggested.
+- A strict line is never suggested, and no order waives one.
 - A blocked goal is trapped if it could be had were documents allowed to vouch for each other, and
   otherwise has a dead end.
 - Each line that's given as in the way belongs to a document that's out of reach. It closes a way to
@@ -162,19 +168,33 @@ src/findings.stet have the main claims.
 - The yes or no behind exit codes 0 and 1 is whether every goal of the profiles checked can be
   obtained.
 
+These are proved for `--fewest`, by `is_right` in src/fewest.stet.
+
+- No smaller set of waivers than the number given would free the profile, and there's at least one
+  choice, each with just that number. "More than 4" means that no four would.
+- Every waiver in a choice is allowed, and none is spare.
+- A choice's order meets each line that isn't waived with papers that are held by then, and applies
+  for no document twice.
+- The goals for which no waivers are enough are just those that no set of waivers would get.
+
+That a choice gets every goal is checked on every call, since the search is proved never to wrongly
+find nothing, but not that what it finds works. The program would stop rather than print a bad one.
+
 That a circle's links join up and return to its start is checked on every call, since the graph
 library doesn't prove the path that it finds. The program would stop rather than print a broken one.
 
 The proofs start after the file is read and stop before the report is worded. These are only tested:
 
 - Reading the file, which gives each paper, witness and line its own number, and choosing a profile.
+- Reading the list for `--waive`, and refusing a bad one.
 - Wording and printing the report, including "(breaks a circle)", and returning the exit code.
 - That a trapped goal has a circle, that every line on a circle is shown on one, and that the
   explanation covers just those documents that lie behind the goal.
 - "(has only ...)", and the outside papers that are missing.
 - That an order has no spare application, and takes the first way and alternative that work.
+- That the choices printed are the first ten, all different and in order, and the count of the rest.
 - That the program always finishes with an answer.
 
-The main test reads every line of the report back, with the summary and the exit code, and compares
-it with a brute-force model. Its random offices have five documents and up to four profiles, and
+The main tests read every line of both reports back, with the summary and the exit code, and compare
+it with a brute-force model. Their random offices have five documents and up to four profiles, and
 test/run.sh runs a few very large ones.
