@@ -31,7 +31,7 @@ None.
 - A waiver frees a profile, in the summary, only if it frees all of that profile's blocked goals.
 - Reading stops at one mistake, and gives its line. A name that isn't declared, a name declared twice, two ways of one document with the same name, and a list with fewer entries than it asks for are mistakes, and so is a file with no profile.
 - Names that differ only in case, in spacing, in quotes or by invisible characters, such as a zero-width joiner, are the same name. A name has to have something that can be seen.
-- `--profile` and `--fewest` may each be given only once.
+- `--profile` may be given only once.
 - `--waive` takes only digits and commas, so a space, a sign or a stray comma is refused. `04` is line 4.
 - A step doesn't mention a granted line that isn't asked of the applicant, or is on another way.
 - After other words, a `#` that begins or ends a word is refused, and one inside a word is part of the name.
