@@ -1,7 +1,7 @@
 # Notes
 
 ## Open questions about the spec
-None.
+- If National ID stands in for both Citizenship and Voter card, does it alone meet "any 2 of" those two? I kept rule 3, so it fills just one entry.
 
 ## Rules that must always hold
 1. If I follow a printed order, I have what each application asks for before I make it.
@@ -15,12 +15,18 @@ None.
 9. If the office grants a printed choice, and nothing else but what I gave to `--waive`, its order gets me every goal, with each other requirement met before it's needed.
 10. When I'm told the fewest waivers, no smaller set would free me. When I'm told that none are enough, none are.
 11. A strict line is never waived, in any suggestion or order.
+12. A stand-in never gets me the document that it stands in for, unless I apply for that and meet its lines.
+13. A file with no `stands in for` line gets the same answers as it did before there were stand-ins, as quickly.
 
 ## Other rules that a user would notice
 - A waiver drops one whole `needs` line. It never just accepts fewer items of a list.
 - An `only if` line is never waived.
 - Witnesses don't apply for papers. They bring only those that the profile lists.
 - One paper or witness may meet two separate lines.
+- One stand-in may pass for several of the papers that a witness has to hold, since those aren't a list.
+- A stand-in may fill a list's entry though the named paper is held, if that paper is shown for another entry.
+- Two papers may each stand in for the other, and a stand-in is taken in the lines of the document that it stands in for.
+- A `stands in for` line goes anywhere above the first way, and only commas join its names. On a declaration's own line, those words are just part of the name.
 - A profile's name is only a label.
 - Look-alike letters make different names, and counts keep to the digits 0 to 9.
 - A paper is never used up and never expires, and a document that's held is never applied for again.
