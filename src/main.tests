@@ -637,3 +637,68 @@ test "--fewest prints ten choices, and counts the others" with scenarios {
     expect run_command("in --profile Newcomer --fewest") == CommandResult { exit_code: 1, stdout }
   })
 }
+
+test "a stand-in meets a strict line, but isn't the document itself" with scenarios {
+  text = """
+    paper Birth record
+    paper Father's citizenship
+
+    document Citizenship
+      needs Father's citizenship
+
+    document National ID
+      stands in for Citizenship
+      needs Birth record
+
+    document Passport
+      strictly needs Citizenship
+
+    profile Student
+      holds Birth record
+      wants Passport, Citizenship
+    """
+  stdout = """
+    Profile: Student
+      Starts with: Birth record
+      Can obtain: National ID, Passport
+      Cannot obtain: Citizenship
+
+      Passport: obtainable
+        1. Apply for National ID, with Birth record
+        2. Apply for Passport, with National ID
+
+      Citizenship: BLOCKED by a dead end
+        In the way:
+          line 5, Citizenship: needs Father's citizenship
+          Father's citizenship: not held, and not issued here
+        Any one of these waivers makes it obtainable:
+          Waive line 5, Citizenship: needs Father's citizenship
+            1. Apply for Citizenship, with the waiver of line 5
+
+    Summary
+      Student: BLOCKED by a dead end for Citizenship
+
+    Single waivers that free a whole profile
+      line 5, Citizenship: needs Father's citizenship
+        frees: Student
+
+    """
+  with_file(text, () => {
+    expect run_command("in") == CommandResult { exit_code: 1, stdout }
+  })
+}
+
+test "a document can't stand in for itself" with scenarios {
+  text = """
+    paper Citizenship
+
+    document National ID
+      stands in for Citizenship, national id
+
+    profile Student
+      wants National ID
+    """
+  with_file(text, () => {
+    expect run_command("in") == refusal("in:4: 'national id' can't stand in for itself")
+  })
+}

@@ -14,6 +14,7 @@ pub data Way { name: Text?, restrictions: List<Restriction>, requirements: List<
 pub data Restriction { line: Int, text: Text, criteria: Criteria }
 
 // A `needs` line. It's only asked of applicants who meet `asked_of`, and one alternative is enough.
+// Once the file is read, the alternatives include any stand-ins, but `text` stays as written.
 pub data Requirement {
   line: Int,
   text: Text,

@@ -4,6 +4,7 @@ import ./office {
   Criteria, Document, Force, Office, Person, Profile, Requirement, Restriction, Way, Witness,
 }
 import ./phrases { Names }
+import ./stand_ins { StandIns }
 
 type Kind = condition | paper | document | profile
 
@@ -23,20 +24,23 @@ pub fn parse(text: Str) -> Office {
     }
   }
 
-  var documents = List<Document>(), profiles = List<Profile>()
+  var documents = List<Document>(), profiles = List<Profile>(), stand_ins = StandIns()
   for section in sections {
     match section.kind {
       :condition => refuse_body(section)
       :paper => {
-        refuse_body(section)
+        read_paper(names, section, edit stand_ins)
         documents.push(Document { name: section.name, ways: [] })
       }
-      :document => documents.push(Document { name: section.name, ways: read_ways(names, section) })
+      :document => {
+        ways = read_ways(names, section, edit stand_ins)
+        documents.push(Document { name: section.name, ways })
+      }
       :profile => profiles.push(read_profile(names, section))
     }
   }
 
-  Office { documents, profiles }
+  Office { documents: stand_ins.widen(documents), profiles }
 }
 
 fn into_sections(take all: List<Line>) -> List<Section> {
@@ -83,7 +87,31 @@ fn declare(edit positions: Map<Text, Size>, name: Str, line: Line) {
   positions[key] = positions.size
 }
 
-fn read_ways(names: Names, section: Section) -> List<Way> {
+fn read_paper(names: Names, section: Section, edit stand_ins: StandIns) {
+  for line in section.body {
+    if line.peek() != "stands" { fail expected_declaration(line) }
+    add_stand_in(names, section, line, edit stand_ins)
+  }
+}
+
+// Reads "stands in for A, B".
+fn add_stand_in(names: Names, section: Section, take line: Line, edit stand_ins: StandIns) {
+  line.refuse_nesting(section.heading)
+  for keyword in ["stands", "in", "for"] { line.skip(keyword) }
+  paper = names.document_named(section.name, section.heading)
+  loop {
+    name = line.name()
+    named = names.document_named(name, line)
+    if named == paper { fail line.mistake("'{name}' can't stand in for itself") }
+    if not stand_ins.add(paper, named) {
+      fail line.mistake("'{section.name}' already stands in for '{name}'")
+    }
+
+    if not line.eat_comma() { return line.finish() }
+  }
+}
+
+fn read_ways(names: Names, section: Section, edit stand_ins: StandIns) -> List<Way> {
   var common = Way { name: none, restrictions: [], requirements: [] }
   var ways = List<Way>(), way_names = Map<Text, Size>(), last_heading: Line? = none
   for (line, entries) in with_entries(section.body) {
@@ -101,6 +129,13 @@ fn read_ways(names: Names, section: Section) -> List<Way> {
       declare(edit way_names, name, line)  // An order says which way to take by its name alone.
       ways.push(Way { ..common, name })
       last_heading = line
+    } else if line.peek() == "stands" {
+      if not ways.is_empty() {
+        fail line.mistake("this is about the whole document, so move it above the first way")
+      }
+
+      add_stand_in(names, section, line, edit stand_ins)
+      phrases.refuse_entries(entries)
     } else if last_heading is some(heading) {
       refuse_outside_way(line, heading)
       for entry in entries { refuse_outside_way(entry, heading) }

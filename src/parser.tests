@@ -156,8 +156,11 @@ test "a line isn't read as the equal of the one that it's indented under" {
 const outline: List<(Int, Text)> = [
   (0, "condition c"),
   (0, "paper X"),
+  (1, "stands in for A"),
+  (1, "stands in for B"),
   (0, "document A"),
   (1, "only if c"),
+  (1, "stands in for X"),
   (1, "needs any 1 of"),
   (2, "- X"),
   (2, "- A"),
@@ -316,4 +319,44 @@ test "'strictly' stands only before 'needs', and may still be part of a name" {
   ] {
     expect mistake_in(above + wrong).starts_with("4: ")
   }
+}
+
+test "a stand-in is for declared papers other than itself, each named once" {
+  above = "paper A\npaper B\ncondition c\n{each("paper", "document")} ID\n stands in for A\n"
+  expect mistake_in(above + " stands in for B, Later\npaper Later") == "none"
+  for (names, message) in [
+    ("B, Gone", "no document or paper is named 'Gone'"),
+    ("c", "no document or paper is named 'c'"),
+    ("B, id", "'id' can't stand in for itself"),
+    ("a", "'ID' already stands in for 'a'"),
+    ("B, \"B\"", "'ID' already stands in for '\"B\"'"),
+    ("", "expected a name at the end of the line"),
+    ("B,", "expected a name at the end of the line"),
+  ] {
+    expect mistake_in("{above} stands in for {names}") == "6: {message}"
+  }
+
+  for wrong in [
+    "stands for B",
+    "stands in for B or A",
+    "stands in for B and A",
+    "if c, stands in for B",
+    "- B",
+  ] {
+    expect mistake_in("{above} {wrong}").starts_with("6: ")
+  }
+}
+
+test "only a whole document or paper stands in" {
+  line = "{each("", " ", "  ")}stands in for A"
+  expect mistake_in("paper A\ndocument B\n way one\n{line}")
+    == "4: this is about the whole document, so move it above the first way"
+  expect mistake_in("paper A\nprofile P\n{line}").starts_with("3: expected 'is'")
+  expect mistake_in("paper A\ncondition c\n{line}").starts_with("3: expected 'document'")
+  expect mistake_in("{line}\npaper A").starts_with("1: expected 'document'")
+}
+
+test "'stands in for' may still be part of a name" {
+  text = "paper stands in for A\ndocument B stands in for A\n needs any 1 of\n  - stands in for A"
+  expect parse(text).documents[1].ways[0].requirements[0].alternatives == [:list(1, [[:paper(0)]])]
 }

@@ -8,6 +8,10 @@ pub data Names { documents: Map<Text, Size> = Map(), conditions: Map<Text, Size>
 
 pub fn Names.document(self, edit line: Line) -> Size {
   name = line.name()
+  @document_named(name, line)
+}
+
+pub fn Names.document_named(self, name: Str, line: Line) -> Size {
   @documents.get(lines.name_key(name))
     else fail line.mistake("no document or paper is named '{name}'")
 }
