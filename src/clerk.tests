@@ -89,6 +89,10 @@ fn Page.order(edit self, indent: Str, world: World, goals: [Text], waived: [Int]
     expect brought.filter(thing => not things.has(thing))
       == excused.map(need => "the waiver of line {need.line}")
     expect route.works(brought, waived)
+    for need in route.needs {
+      if need.is_asked and not excused.has(need) { check_first_taken(need, things, brought) }
+    }
+
     expect not things.has(route.document)
     ways = world.routes.filter(other => other.document == route.document)
     expect ways.first_where(way => way.works(things, waived))?.name == title
@@ -100,6 +104,16 @@ fn Page.order(edit self, indent: Str, world: World, goals: [Text], waived: [Int]
   for spare in obtained {
     without = world.reach(obtained.filter(document => document != spare), waived)
     expect goals.any(goal => not without.has(goal))
+  }
+}
+
+// The first alternative that works is taken, and for a single entry, the first thing that fills it.
+fn check_first_taken(need: Need, things: [Text], brought: [Text]) {
+  first = need.choices.first_where(choice => choice.filled_by(things) == choice.count)
+    else panic("line {need.line} isn't met")
+  expect first.filled_by(brought) == first.count
+  if first.entries is [entry] and entry.first_where(thing => things.has(thing)) is some(thing) {
+    expect brought.has(thing)
   }
 }
 

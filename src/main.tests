@@ -1007,3 +1007,13 @@ test "a stand-in for two entries of a list fills only one of them" with scenario
       .contains("1. Apply for Loan, with Citizenship, National ID, witness Hari\n")
   })
 }
+
+test "with stand-ins, --fewest and --waive agree with the model" (seed: u64) with scenarios {
+  var district = model.random_district(seed, is_harsh: true, has_stand_ins: true)
+  with_file(copy district.text, () => {
+    check_command("in --fewest", district.worlds)
+    option = waive_some(edit district, seed)
+    check_command("in {option}", district.worlds)
+    check_command("in --fewest {option}", district.worlds)
+  })
+}

@@ -199,11 +199,17 @@ const witness_kinds: List<(Text, List<Text>)> = [
 data Applicant { is_local: Bool, is_married: Bool }
 
 // Writes the documents, and works out what they mean for one applicant.
-type Builder { rng: Rng, applicant: Applicant, is_harsh: Bool, lines: List<Text> }
+type Builder {
+  rng: Rng,
+  applicant: Applicant,
+  is_harsh: Bool,
+  lines: List<Text>,
+  stands_in_for: Map<Text, List<Text>> = Map(),
+}
 
 // A harsh office has more ways and asks more for an outside paper, so that it often takes several
 // waivers.
-pub fn random_district(seed: u64, is_harsh: Bool = false) -> District {
+pub fn random_district(seed: u64, is_harsh: Bool = false, has_stand_ins: Bool = false) -> District {
   var rng = random.new(seed), documents = List<Text>(), profiles = List<Text>()
   var worlds = List<World>()
   documents_seed = u64(rng.below(1 << 40))
@@ -212,6 +218,7 @@ pub fn random_district(seed: u64, is_harsh: Bool = false) -> District {
 
     // The seed is the same each time, and so are the lines.
     var builder = Builder { rng: random.new(documents_seed), applicant, is_harsh, lines: [] }
+    if has_stand_ins { builder.choose_stand_ins() }
     routes = builder.documents()
     documents = builder.lines
 
@@ -259,11 +266,54 @@ fn random_wants(edit rng: Rng) -> List<Text> {
   }
 }
 
+fn Builder.choose_stand_ins(edit self) {
+  for paper in papers {
+    var others = papers.filter(other => other != paper)
+    @rng.shuffle(edit others)
+    others.truncate(@pick([0, 0, 0, 1, 1, 2, 3]))
+    @stands_in_for[paper] = others
+  }
+}
+
+// Says what this paper stands in for, with up to two names on each line.
+fn Builder.write_stand_ins(edit self, paper: Text) {
+  named = @stands_in_for.get(paper) else return
+  for names in named.chunks(2) { @lines.push("  stands in for {names.join(", ")}") }
+}
+
+// Whoever has the paper passes for having the named one.
+fn Builder.passes(self, paper: Text, named: Text) -> Bool {
+  paper == named or (@stands_in_for.get(paper) is some(others) and others.has(named))
+}
+
+// All that an applicant for this document could show for the named paper, in the order of trying.
+fn Builder.accepted(self, document: Text, named: Text) -> List<Text> {
+  [named] + papers.filter(paper => paper != named and paper != document and @passes(paper, named))
+}
+
+// What's asked of a witness, and those who would do.
+fn Builder.witness_kind(edit self) -> (Text, List<Text>) {
+  if @stands_in_for.is_empty() or @rng.below(2) == 0 { return @pick(witness_kinds) }
+  (first, second) = (@pick(papers), @pick(papers))
+  is_either = @rng.below(3) > 0
+  holders: List<(Text, Text)> = [("witness Hari", "A"), ("witness Ram", "B")]
+  who = holders.filter(((_, paper)) => {
+    [first, second].count(named => @passes(paper, named)) >= if is_either { 1 } else { 2 }
+  })
+
+  (
+    " who hold {first} {if is_either { "or" } else { "and hold" }} {second}",
+    who.map(each => each.0),
+  )
+}
+
 fn Builder.documents(edit self) -> List<Route> {
   @lines.extend(["condition local", "condition married", "paper Outside"])
+  @write_stand_ins("Outside")
   var routes = List<Route>()
   for document in issued {
     @lines.push("document {document}")
+    @write_stand_ins(document)
     var common = Route { document, name: document, bars: [], needs: [] }
     if not @is_harsh or @rng.below(8) == 0 { common = @extend(common) }
     if not @is_harsh and @rng.below(3) > 0 {
@@ -313,11 +363,11 @@ fn Builder.extend(edit self, take route: Route) -> Route {
   }
 
   count = if @is_harsh { @pick([1, 1, 1, 2]) } else { @pick([0, 1, 1, 1, 2, 2]) }
-  for _ in 0..count { route.needs.push(@need(route.name)) }
+  for _ in 0..count { route.needs.push(@need(route.document, route.name)) }
   route
 }
 
-fn Builder.need(edit self, title: Str) -> Need {
+fn Builder.need(edit self, document: Text, title: Str) -> Need {
   var prefix = "", is_asked = true
   if @rng.below(if @is_harsh { 20 } else { 5 }) == 0 {
     (words, is_met) = @condition()
@@ -330,19 +380,19 @@ fn Builder.need(edit self, title: Str) -> Need {
   for _ in 0..@rng.below(2) + if shape < 3 { 1 } else { 0 } {
     paper = @paper()
     words.push(paper)
-    choices.push(Choice { count: 1, entries: [[paper]] })
+    choices.push(Choice { count: 1, entries: [@accepted(document, paper)] })
   }
 
   if shape == 3 {
     count = 1 + @rng.below(2)
-    (description, who) = @pick(witness_kinds)
+    (description, who) = @witness_kind()
     words.push("{count} witnesses{description}")
     choices.push(Choice { count, entries: List.filled(count, who) })
   } else if shape > 3 {
     var list = Choice { count: 2 + @rng.below(2), entries: [] }
     words.push("any {list.count} of")
     for _ in 0..list.count + @rng.below(2) {
-      (written, entry) = @entry()
+      (written, entry) = @entry(document)
       entries.push(written)
       list.entries.push(entry)
     }
@@ -361,9 +411,10 @@ fn Builder.need(edit self, title: Str) -> Need {
 }
 
 // A list's entry as it's written, and all that could fill it.
-fn Builder.entry(edit self) -> (Text, List<Text>) {
+fn Builder.entry(edit self, document: Text) -> (Text, List<Text>) {
   named = List.filled_by(1 + @rng.below(3), _ => @paper())
-  if @rng.below(3) > 0 { return (named.join(" or "), named) }
-  (description, who) = @pick(witness_kinds)
-  ("{named.join(" or ")} or witness{description}", named + who)
+  accepted = named.flat_map(paper => @accepted(document, paper))
+  if @rng.below(3) > 0 { return (named.join(" or "), accepted) }
+  (description, who) = @witness_kind()
+  ("{named.join(" or ")} or witness{description}", accepted + who)
 }

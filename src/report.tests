@@ -63,3 +63,12 @@ test "harsh offices lead to every answer on the fewest waivers, and each agrees 
   kinds = sizes + ["No waivers are enough", "Choice 2:", " more.\n"]
   expect kinds.filter(kind => reports.count(kind) < 20) == []
 }
+
+test "offices with stand-ins lead to every kind of line, and each agrees with the model" {
+  var reports = ""
+  for seed in 0..1000 {
+    reports.add(check(model.random_district(u64(seed), has_stand_ins: true)))
+  }
+
+  expect kinds_of_line.filter(kind => reports.count(kind) < 10) == []
+}
