@@ -48,6 +48,17 @@ expect_exit 1 circle
 expect_count 1 'Circle: '
 expect_count 300 '(breaks a circle)'
 
+# So can one whose every link is a stand-in.
+awk 'BEGIN {
+  for (i = 0; i < 300; i++) {
+    print "paper Old" i "\ndocument D" i "\n stands in for Old" i "\n needs Old" (i + 1) % 300
+  }
+  print "profile P\n wants D0"
+}' > replaced
+expect_exit 1 replaced
+expect_count 1 'Circle: '
+expect_count 300 '(breaks a circle)'
+
 # Someone who needs no waiver isn't kept waiting by a circle of 3,000 other documents.
 awk 'BEGIN {
   for (i = 0; i < 3000; i++) print "document D" i "\n needs D" (i + 1) % 3000
@@ -97,6 +108,11 @@ expect_count 5 'Fewest waivers: more than 4'
 
 # Any four documents will do, each by any of its ways, which makes 3,547,965 choices.
 fewest_in_tangle 4 40
+expect_count 5 'And 3547955 more.'
+
+# Those lists name every document, so stand-ins could only change the count by counting twice.
+awk '{ print } /^document/ { n++; print " stands in for D" n % 40 ", D" (n + 1) % 40 }' tangle > standing
+(ulimit -t 10; expect_exit 1 standing --fewest)
 expect_count 5 'And 3547955 more.'
 
 # A circle of 300 documents that the goal doesn't wait for isn't searched.
