@@ -1,8 +1,10 @@
 // Lets one paper stand in for another, by adding it as an alternative wherever a `needs` line names
 // the other. Everything that's worked out afterward then treats it like any other paper.
 import ./matching { Evidence, Pick }
-import ./office { Criteria, Demand, Document, Item, Person, Profile, Requirement, Trait, Way }
-import ./rules
+import ./office {
+  Criteria, Demand, Document, Item, Person, Profile, Requirement, Trait, Waiver, Way,
+}
+import ./rules { Application }
 
 // The papers that stand in for each one, in the order in which they were added.
 pub type StandIns { by_named: Map<Size, List<Size>> }
@@ -11,7 +13,13 @@ pub spec fn StandIns.has(self, paper: Size, named: Size) -> Bool {
   @by_named.get(named) is some(papers) and papers.has(paper)
 }
 
-pub fn StandIns.new() -> StandIns { StandIns { by_named: Map() } }
+pub fn StandIns.new() -> StandIns {
+  claim every paper: Size {
+    every named: Size { not result.has(paper, named) }
+  }
+
+  StandIns { by_named: Map() }
+}
 
 // Returns false if the paper stands in for that one already.
 pub fn StandIns.add(edit self, paper: Size, named: Size) -> Bool {
@@ -94,7 +102,7 @@ spec fn StandIns.satisfies(
     and every pick in picks { @fits(owner, profile, demand, pick) }
 }
 
-pub spec fn StandIns.meets(
+spec fn StandIns.meets(
   self,
   owner: Size,
   profile: Profile,
@@ -218,4 +226,42 @@ fn StandIns.taken_for(self, named: Size) -> List<Size> {
 // In its own lines, a document stands in only in a witness's hands.
 fn StandIns.from_applicant(self, owner: Size, named: Size) -> List<Size> {
   @taken_for(named).filter(paper => paper == named or paper != owner)
+}
+
+// Whatever stands in for a goal, an order that gets it applies for it and meets its written lines.
+pub proof fn a_stand_in_never_gets_the_document(
+  stand_ins: StandIns,
+  written: [Document],
+  wide: [Document],
+  profile: Profile,
+  waivers: [Waiver],
+  order: [Application],
+  goal: Size,
+) {
+  require stand_ins.are_widened(written, wide), not profile.applicant.papers.has(goal)
+  require rules.leads_to(wide, profile, waivers, order, goal)
+  claim any step in order {
+    step.document == goal and stand_ins.is_in_order(written, profile, waivers, step)
+  }
+}
+
+pub spec fn StandIns.is_in_order(
+  self,
+  written: [Document],
+  profile: Profile,
+  waivers: [Waiver],
+  application: Application,
+) -> Bool {
+  Application { document, way, answers } = application
+  document < written.size
+    and way < written[document].ways.size
+    and rules.may_use(profile, written[document].ways[way])
+    and answers.size == written[document].ways[way].requirements.size
+    and every at, line in written[document].ways[way].requirements {
+      if answers[at] is :shown(_, picks) {
+        @meets(document, profile, line, picks)
+      } else {
+        rules.is_accepted(profile, line, rules.waives(waivers, document, line), answers[at])
+      }
+    }
 }
