@@ -91,9 +91,10 @@ Profile: Lost every paper
 
 It works with `--profile` and `--waive`, counts only further waivers, and has the usual exit code.
 
-With 40 documents, 100 `needs` lines and five profiles, the slowest office tried took 3 seconds. The
-work can grow faster than the fourth power of the blocked documents behind a profile's goals: one
-profile that wanted 100 separately blocked documents took 3 seconds, and with 150 it took 22.
+With 40 documents, 100 `needs` lines and five profiles, the slowest office tried took 3 seconds, or
+3.5 with every document standing in for every other. The work can grow faster than the fourth power
+of the blocked documents behind a profile's goals: one profile that wanted 100 separately blocked
+documents took 3 seconds, and with 150 it took 22.
 
 ## Writing the file
 
@@ -140,6 +141,29 @@ Under a profile:
 | `witness Hari who is local and holds A, B` | Hari will come to any application. |
 | `wants A, B` | The goals. Without any, it's every document that they lack and may apply for. |
 
+## Stand-ins
+
+Under a `document` or a `paper`, and above any way, one or more lines may say what it stands in for:
+
+```text
+document National ID
+  stands in for Citizenship, Voter card
+  needs Birth record
+```
+
+Whoever has National ID then passes for having those wherever a `needs` line names them, even on a
+strict line or as what a witness must hold.
+
+- It works one way, and doesn't chain. In its own lines, a document stands in only in a witness's
+  hands.
+- It's still one paper, so it fills only one entry of a list.
+- Goals, "Starts with", "Can obtain" and "Cannot obtain" mean the documents themselves.
+- A step, or "has only", names the paper that's really shown. The named paper is tried first, then
+  its stand-ins in the order declared, and then the next alternative.
+- Lines are quoted as written. Circles, what's in the way, waivers and `--fewest` treat a stand-in
+  like any other paper that would help the line.
+- A name that isn't declared, the declaration's own name and a name that's given twice are refused.
+
 ## What's proved, and what's tested
 
 These are proved of the findings that the report is written from, for every office and profile.
@@ -177,6 +201,15 @@ These are proved for `--fewest`, by `is_right` in src/fewest.stet.
   for no document twice.
 - The goals for which no waivers are enough are just those that no set of waivers would get.
 
+These are proved of stand-ins, in src/stand_ins.stet. They're added to the lines as the file is
+read, so all of the above holds with them.
+
+- A line takes just what it names and what stands in directly for that, from the applicant or in a
+  witness's hands. In its own lines, a document stands in only in a witness's. Nothing else changes,
+  and with no stand-ins nothing changes at all.
+- An order only gets a document that the applicant lacks by applying for it, with each of its lines
+  met, waived or not asked, whatever stands in for it.
+
 That a choice gets every goal is checked on every call, since the search is proved never to wrongly
 find nothing, but not that what it finds works. The program would stop rather than print a bad one.
 
@@ -186,6 +219,7 @@ library doesn't prove the path that it finds. The program would stop rather than
 The proofs start after the file is read and stop before the report is worded. These are only tested:
 
 - Reading the file, which gives each paper, witness and line its own number, and choosing a profile.
+- Reading `stands in for` lines, refusing bad ones, and the order in which stand-ins are tried.
 - Reading the list for `--waive`, and refusing a bad one.
 - Wording and printing the report, including "(breaks a circle)", and returning the exit code.
 - That a trapped goal has a circle, that every line on a circle is shown on one, and that the
@@ -196,5 +230,5 @@ The proofs start after the file is read and stop before the report is worded. Th
 - That the program always finishes with an answer.
 
 The main tests read every line of both reports back, with the summary and the exit code, and compare
-it with a brute-force model. Their random offices have five documents and up to four profiles, and
-test/run.sh runs a few very large ones.
+it with a brute-force model. Their random offices have five documents and up to four profiles, with
+and without stand-ins, and test/run.sh runs a few very large ones.
