@@ -166,68 +166,73 @@ strict line or as what a witness must hold.
 
 ## What's proved, and what's tested
 
-These are proved of the findings that the report is written from, for every office and profile.
-src/rules.stet says what a clerk would accept, and `examine` and `rank_exceptions` in
-src/findings.stet have the main claims. They all take the lines given to `--waive` as met, and it's
-proved that granting those changes no other line, and never a strict one.
+The proofs hold for every office and profile. They start after the file and the options are read, and
+stop before the report is worded. They take the lines given to `--waive` as met.
+
+These are proved for the usual report. src/rules.stet says what a clerk would accept, and `examine`
+and `rank_exceptions` in src/findings.stet have the main claims.
 
 - A profile is checked for the goals that it names, or else for each document that it lacks and may
   apply for.
-- What it can obtain, with what it starts with, is just what some order of applications would get.
-- Each order reaches its goal, and meets every requirement with papers that are held by then.
-- No document is shown in its own application, or in an earlier one.
-- No paper or witness counts twice toward a list.
+- A document counts as obtainable just when the applicant starts with it, or some order of
+  applications would get it.
+- Each order reaches its goal. It meets every line that's asked and not waived, with witnesses or
+  with papers that are held by then.
+- An applicant never shows a document when applying for it, or earlier. A witness may hold their own.
+- No paper or witness counts twice toward a list. One may still meet two separate lines.
 - Each suggested waiver, with no further one, makes the order that's given with it workable.
 - A goal is only called blocked if no order of applications could obtain it.
 - Every single waiver that's allowed, and would make a blocked goal obtainable, is suggested.
 - A strict line is never suggested, and no order waives one.
+- `--waive` changes only the lines that it's given, and never a strict one.
 - A blocked goal is trapped if it could be had were documents allowed to vouch for each other, and
   otherwise has a dead end.
 - Each line that's given as in the way belongs to a document that's out of reach. It closes a way to
   the applicant, or can't be met with all that they can obtain.
-- No such line is left out for a blocked goal, or for any other document that has one given.
+- All such lines are given for a blocked goal. For any other document, either all are given or none.
 - Each document on a circle is out of reach, and has an unmet line that the next would count toward.
 - The summary lists a waiver with just those blocked profiles that it lets obtain every one of their
   goals. No waiver that frees a profile is left out, and those that free the most come first.
-- The yes or no behind exit codes 0 and 1 is whether every goal of the profiles checked can be
-  obtained.
+- The overall verdict, which decides between exit codes 0 and 1, is a pass just when every profile
+  checked can obtain every goal. The same goes for `--fewest`.
 
 These are proved for `--fewest`, by `is_right` in src/fewest.stet.
 
-- No smaller set of waivers than the number given would free the profile, and there's at least one
-  choice, each with just that number. "More than 4" means that no four would.
+- "Fewest waivers: 3" means that no two would free the profile, and likewise for other numbers. It
+  comes with at least one choice, and each has just three waivers. "More than 4" means that no four
+  would do.
 - Every waiver in a choice is allowed, and none is spare.
 - A choice's order meets each line that isn't waived with papers that are held by then, and applies
   for no document twice.
-- The goals for which no waivers are enough are just those that no set of waivers would get.
+- "No waivers are enough for" names just those goals that no set of waivers would get.
 
 These are proved of stand-ins, in src/stand_ins.stet. They're added to the lines as the file is
 read, so all of the above holds with them.
 
-- A line takes just what it names and what stands in directly for that, from the applicant or in a
-  witness's hands. In its own lines, a document stands in only in a witness's. Nothing else changes,
-  and with no stand-ins nothing changes at all.
-- An order only gets a document that the applicant lacks by applying for it, with each of its lines
-  met, waived or not asked, whatever stands in for it.
+- Where a line names a paper, it takes just that paper and its direct stand-ins, whether it's asked of
+  the applicant or of a witness. In its own lines, a document stands in only in a witness's hands.
+- Stand-ins change nothing else, and an office that has none isn't changed at all.
+- A stand-in never gets the applicant the document that it stands in for. They still have to apply
+  for that, and meet each of its lines that's asked and not waived.
 
-That a choice gets every goal is checked on every call, since the search is proved never to wrongly
-find nothing, but not that what it finds works. The program would stop rather than print a bad one.
+These two aren't proved, but are checked on every call. The program would stop rather than print a
+bad choice or a broken circle.
 
-That a circle's links join up and return to its start is checked on every call, since the graph
-library doesn't prove the path that it finds. The program would stop rather than print a broken one.
+- A choice from `--fewest` gets every goal.
+- A circle's links join up and return to its start.
 
-The proofs start after the file is read and stop before the report is worded. These are only tested:
+These are only tested:
 
 - Reading the file, which gives each paper, witness and line its own number, and choosing a profile.
 - Reading `stands in for` lines, refusing bad ones, and the order in which stand-ins are tried.
-- Reading the list for `--waive`, and refusing a bad one.
+- Reading the list for `--waive`, refusing a bad one, and using a good one for the report.
 - Wording and printing the report, including "(breaks a circle)", and returning the exit code.
 - That a trapped goal has a circle, that every line on a circle is shown on one, and that the
   explanation covers just those documents that lie behind the goal.
 - "(has only ...)", and the outside papers that are missing.
 - That an order has no spare application, and takes the first way and alternative that work.
 - That the choices printed are the first ten, all different and in order, and the count of the rest.
-- That the program always finishes with an answer.
+- That the program always finishes with an answer, and how fast it is.
 
 The main tests read every line of both reports back, with the summary and the exit code, and compare
 it with a brute-force model. Their random offices have five documents and up to four profiles, with
