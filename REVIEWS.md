@@ -71,3 +71,89 @@ A free applicant can look blocked:
 8. `needs a witness who holds Citizenship or Electricity bill` doesn't take the applicant's own bill.
 9. A National ID that stands in for Citizenship and Voter card doesn't meet "any 2 of" those, though
    it meets a line for each, and "a witness who holds" both. This is the open question in NOTES.md.
+
+## 2027-01-08, second review, at 3bf1f66
+
+One new bug, in reading the file. No panic was found, and no wrong answer once a file is read as it
+was meant. The code hasn't changed since the review above, so its speed bug is still open.
+
+### What was tried
+- 2,000 random offices of 10 to 16 documents, with three profiles each, against a new brute-force
+  model of `--fewest`. They agreed on the number of waivers, the first ten choices and "And N more"
+  (329 cases), and no "more than 4" choice had a spare waiver (477 cases).
+- The same offices, written or run two ways. These all agreed:
+  - Stand-ins, and the same file with each `or` written out by hand.
+  - That file, and the program from before stand-ins (00cbd3e), byte for byte. The two were also as
+    fast as each other on offices of 200 to 3,000 documents.
+  - `--waive`, and deleting those lines. A printed choice that's given to `--waive` exits with 0.
+  - `--profile`, and that profile's part of the whole report.
+- 20,000 damaged copies of the sample, with lines and words dropped, repeated, joined or indented.
+  Each was refused with a line's number, or got a report that quoted the lines that it cited.
+- Punctuation around keywords, spellings of one name, headings that are commented out, UTF-16, and
+  repeated, empty or joined options.
+- Time and memory for profiles with no `wants` line, and for lists with many witnesses.
+
+### Bug 1: a rule in brackets is taken as part of a name, and a blocked applicant passes
+
+```text
+condition married
+paper Spouse's citizenship
+paper Father's citizenship
+document Citizenship
+  way by descent
+    needs Father's citizenship
+  way by marriage (if married)
+    needs Spouse's citizenship
+profile Unmarried partner
+  holds Spouse's citizenship
+```
+
+- **Right:** exit 2, naming line 7. README.md says that the name of a document or a way needs quotes
+  if it has `needs` or `if`, which is there so that a rule can't be lost in a name. The file is
+  refused that way with `(only if married)`, `( if married)` or no brackets.
+- **Seen:** `1. Apply for Citizenship (by marriage (if married)), with Spouse's citizenship`, then
+  `Unmarried partner: can obtain every goal`, and exit 0. `--fewest` says `Fewest waivers: 0`.
+- Likewise, `document Passport (needs Citizenship)` and `way by post (needs R)` are accepted, and with
+  no lines below them are granted to someone who holds nothing. `(strictly needs Citizenship)` is
+  refused.
+- A witness's name should need quotes for `is` or `holds`, but `witness Hari (holds Citizenship)` is
+  accepted and he holds nothing, which shows a false dead end. `witness Hari (is local)` meets
+  `needs a witness who is not local`.
+
+### For the owner to decide
+These are in addition to the nine above. All were run.
+
+A blocked applicant can look free:
+1. `witness राम बहादुर` and `witness रामबहादुर` meet `needs 2 witnesses`. NOTES.md says that names
+   which differ only in spacing or in quotes are the same, but that holds only for the amount of space
+   between words, and for straight quotes. `Hari` and `“Hari”` are two people as well.
+2. Commenting out just a heading gives its lines to the declaration above. With `#profile Rich` and
+   its `holds A` below `profile Poor`, Poor starts with A and passes.
+3. A profile that has no `wants` line and forgets `is adult` isn't checked for any `only if adult`
+   document. If those are all that there are, it "has nothing to apply for", and the exit code is 0.
+4. No heading or summary says that `--waive` was given. With `--fewest`, a saved report can say just
+   `Fewest waivers: 0` of someone who is blocked without those waivers.
+
+An answer can be slow or unhelpful:
+
+5. `--fewest` takes minutes on large, simple offices when a profile has no `wants` line. README.md
+   warns of the growth, but its largest figure is 22 seconds. The office below took 184 seconds to say
+   `more than 4`, and its usual report took 0.1. A sparse random one, with 300 documents and five
+   profiles, took 76 seconds, or 2 with ten goals each.
+
+   ```sh
+   awk 'BEGIN {
+     print "paper Photo"
+     for (i = 0; i < 200; i++) print "document D" i "\n needs Photo"
+     print "profile P"
+   }' > office.txt
+   ```
+6. The choice for `more than 4` can be far from the smallest. Where 30 goals each need one document
+   that's declared above them and has five unmet lines, it lists 30 waivers, though those five would do.
+7. "(has only ...)" describes the alternative with the most to show, and not the one that's nearest to
+   being met. For `needs 5 witnesses or any 2 of [X; G]`, someone with X and two witnesses "has only"
+   the witnesses, though they're just one paper short.
+
+For whoever fixes the first review's speed bug: witnesses add to it. At that size, with two stand-ins
+a document, "any 2 of" the photo and one entry of three random documents took 2.8 seconds. It took 12
+with five witnesses, five `- a witness` entries and "any 7 of".
