@@ -1,3 +1,4 @@
+import random
 import unicode
 import ./model
 
@@ -224,27 +225,100 @@ test "a rule on the same line as a name doesn't silently become part of it" {
     == "3: describe the witness after 'who', or put the name in quotes if 'is' is part of it"
 }
 
+const rule_openings: List<Text> = [
+  "needs", "strictly", "if", "only", "stands", "is", "holds", "wants",
+]
+
 test "no rule is lost along with a line break or a 'who'" (seed: u64) {
-  all = model.random_district(seed).text.lines().map(line => "{line}")
+  district = model.random_district(seed, has_stand_ins: seed % 2 == 0)
+  all = district.text.lines().map(line => "{line}")
   for at in 1..all.size {
     // A profile's name is a description, which may well have such words.
     if all[at - 1].starts_with("profile ") { continue }
-    keyword = all[at].words().first()
-    if keyword is not some("needs" | "strictly" | "if" | "only" | "is" | "holds" | "wants") {
-      continue
-    }
-
-    for gap in [" ", ", ", ": "] {
-      expect mistake_in("{all[..at].join("\n")}{gap}{all[at..].join("\n")}") != "none"
+    keyword = all[at].words().first() else continue
+    if not rule_openings.has(keyword) { continue }
+    (above, rule, below) = (all[..at].join("\n"), all[at].trim(), all[at + 1..].join("\n"))
+    for joined in [
+      " {rule}",
+      ", {rule}",
+      ": {rule}",
+      ":{rule}",
+      " ({rule})",
+      " {rule.upper_ascii()}",
+    ] {
+      expect mistake_in("{above}{joined}\n{below}") != "none"
     }
   }
 
   for at, line in all {
     if not line.contains(" who ") { continue }
-    for gap in [" ", ", ", " Who ", " that "] {
+    for gap in [" ", ", ", " Who ", " that ", " (", "-"] {
       var damaged = copy all
       damaged[at] = line.replace(" who ", gap)
       expect mistake_in(damaged.join("\n")).starts_with("{at + 1}: ")
+    }
+  }
+}
+
+// Each kind of declaration, with NAME on line 2, and the words that its name can't have.
+const declarations: List<(Text, List<Text>)> = [
+  ("\ndocument NAME", ["needs", "if", "stands in for"]),
+  ("\npaper NAME", ["stands in for"]),
+  ("document A\n way NAME\n  needs A", ["needs", "if"]),
+  ("profile P\n witness NAME", ["is", "are", "holds", "hold", "wants"]),
+  ("\ncondition NAME", []),
+  ("\nprofile NAME", []),
+]
+
+fn advises_quotes(declaration: Str, name: Str) -> Bool {
+  mistake = mistake_in(declaration.replace("NAME", name))
+  if mistake == "none" { return false }
+  expect mistake.starts_with("2: ") and mistake.contains(", or put the name in quotes if '")
+  true
+}
+
+test "a name is refused for just its own kind's words, in any case, unless it's quoted" (
+  seed: u64,
+) {
+  var rng = random.new(seed)
+  for (declaration, refused) in declarations {
+    for words in declarations.flat_map(each => each.1) {
+      var spelling = ""
+      for char in words.chars {
+        spelling.push_char(if rng.below(2) == 0 { char } else { unicode.upper_char(char) })
+        if rng.below(9) == 0 { spelling.push_char('\u{200d}') }
+      }
+
+      for name in [copy spelling, "X {spelling}", "{spelling} Y", "X {spelling} Y"] {
+        expect advises_quotes(declaration, name) == refused.has(words)
+        expect not advises_quotes(declaration, "\"{name}\"")
+      }
+    }
+  }
+}
+
+test "only a letter, a mark or a number, of any script, makes a rule's word part of a longer one" {
+  cases = declarations.flat_map(((declaration, refused)) => {
+    refused.map(words => (copy declaration, copy words))
+  })
+
+  for code in 0..=0x10ffff {
+    char = Char.of(u32(code)) else continue
+    kind = unicode.category(char).label
+    if kind.starts_with("C") or char.is_unsafe_to_print() or char is '"' { continue }
+    if unicode.is_default_ignorable(char) { continue }
+    is_apart = not ["L", "M", "N"].any(letter => kind.starts_with(letter))
+
+    // The rarer characters take turns at the cases.
+    at = code % cases.size
+    for (declaration, words) in if code < 0x1000 { cases[..] } else { cases[at..at + 1] } {
+      for name in [
+        "X{char}{words} Y",
+        "X {words}{char}Y",
+        "X {words.replace(" ", "{char}")}{char}Y",
+      ] {
+        expect (name, advises_quotes(declaration, name)) == (name, is_apart)
+      }
     }
   }
 }
