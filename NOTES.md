@@ -16,7 +16,8 @@
 10. When I'm told the fewest waivers, no smaller set would free me. When I'm told that none are enough, none are.
 11. A strict line is never waived, in any suggestion or order.
 12. A stand-in never gets me the document that it stands in for, unless I apply for that and meet its lines.
-13. A file with no `stands in for` line gets the same answers as it did before there were stand-ins, as quickly.
+13. Every file that's still accepted gets the same answers as it did before rule 14, at least as quickly.
+14. A rule is never silently taken as part of a declared name, if it has one of the words that README.md lists for that kind of name.
 
 ## Other rules that a user would notice
 - A waiver drops one whole `needs` line. It never just accepts fewer items of a list.
@@ -26,8 +27,9 @@
 - One stand-in may pass for several of the papers that a witness has to hold, since those aren't a list.
 - A stand-in may fill a list's entry though the named paper is held, if that paper is shown for another entry.
 - Two papers may each stand in for the other, and a stand-in is taken in the lines of the document that it stands in for.
-- A `stands in for` line goes anywhere above the first way, and only commas join its names. On a declaration's own line, those words are just part of the name.
+- A `stands in for` line goes anywhere above the first way, and only commas join its names.
 - A profile's name is only a label.
+- In looking for a rule's words in a name, a symbol or `_` counts as punctuation, a digit makes a longer word, and invisible characters are ignored. So `stands-in-for` and `by_post_if_abroad` are refused, and `Form IF2` isn't. Curly quotes don't quote a name.
 - Look-alike letters make different names, and counts keep to the digits 0 to 9.
 - A paper is never used up and never expires, and a document that's held is never applied for again.
 - No application can be left out of a printed order, but another route may be shorter. The first way and alternative that work at the time are taken.

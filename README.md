@@ -106,9 +106,20 @@ Letters that only look alike make different names, such as a Latin and a Cyrilli
 take only the digits 0 to 9, so `needs २ witnesses` is refused.
 
 Put a name in double quotes if it has a comma, a word like `#2`, or one of the words `and`, `any`,
-`not`, `or`, `who`, `witness` and `witnesses`. Where it's declared, the name of a document or a way
-also needs quotes if it has `needs` or `if`, and a witness's if it has `is`, `are`, `holds`, `hold`
-or `wants`. A profile's name is only a label, whatever it says.
+`not`, `or`, `who`, `witness` and `witnesses`.
+
+So that a rule isn't lost in a name, some more words need quotes, but only where the name is declared:
+
+| The name of | Needs quotes if it has |
+|-|-|
+| a document or a way | `needs` or `if` |
+| a document or a paper | `stands in for` |
+| a witness | `is`, `are`, `holds`, `hold` or `wants` |
+
+These count in any case, and whatever punctuation touches them, so `way by marriage (If married)` is
+refused, and `document "Special Needs Card"` needs its quotes. They don't count inside a longer
+word, such as `Certificate` or `Iswari`. **Other wording, such as `(married only)`, is just part of
+a name, and restricts nobody.** A profile's name is only a label, whatever it says.
 
 Declare these, in any order:
 

@@ -165,13 +165,21 @@ pub fn Line.title(edit self) -> Text {
   title
 }
 
-// Refuses the name that was just read if one of these words, outside quotes, suggests that it has
-// swallowed a rule.
-pub fn Line.refuse_in_name(self, keywords: [Text], advice: Str) {
-  for token in @tokens[..@at] {
-    if keywords.has(token.text) {
-      fail @mistake("{advice}, or put the name in quotes if '{token.text}' is part of it")
+// Refuses the name that comes next if one of these phrases, outside quotes, suggests that it has
+// swallowed a rule. It looks at the rest of the line, or up to the keyword `until`.
+pub fn Line.refuse_in_name(self, phrases: [Text], advice: Str, until: Str? = none) {
+  var words = " "
+  for token in @tokens[@at..] {
+    if token.kind is not :word { continue }
+    if until == token.text { break }
+    for word in unicode.split_where(token.text, unicode.is_punctuation_or_symbol) {
+      key = name_key(word)
+      if not key.is_empty() { words.add("{key} ") }
     }
+  }
+
+  if phrases.first_where(phrase => words.contains(" {phrase} ")) is some(found) {
+    fail @mistake("{advice}, or put the name in quotes if '{found}' is part of it")
   }
 }
 

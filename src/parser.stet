@@ -49,8 +49,12 @@ fn into_sections(take all: List<Line>) -> List<Section> {
     if Kind.all.first_where(kind => line.peek() == kind.name) is some(kind) {
       line.refuse_nesting(none)
       line.skip(kind.name)
-      name = if kind is :profile { line.title() } else { declared_name(edit line) }
       if kind is :document { refuse_rule_in_name(line) }
+      if kind is :document | :paper {
+        line.refuse_in_name(["stands in for"], "start a new line for the stand-in")
+      }
+
+      name = if kind is :profile { line.title() } else { declared_name(edit line) }
       sections.push(Section { kind, name, heading: line })
     } else {
       edit section = sections.last() else fail expected_declaration(line)
@@ -124,8 +128,8 @@ fn read_ways(names: Names, section: Section, edit stand_ins: StandIns) -> List<W
       line.refuse_nesting(section.heading)
       var heading = copy line
       heading.skip("way")
-      name = heading.title()
       refuse_rule_in_name(heading)
+      name = heading.title()
       declare(edit way_names, name, line)  // An order says which way to take by its name alone.
       ways.push(Way { ..common, name })
       last_heading = line
@@ -216,9 +220,13 @@ fn read_profile(names: Names, take section: Section) -> Profile {
       profile.wants.push_unique(names.document(edit line))
       while line.eat_comma() { profile.wants.push_unique(names.document(edit line)) }
     } else if line.eat("witness") {
+      line.refuse_in_name(
+        ["is", "are", "holds", "hold"],
+        "describe the witness after 'who'",
+        until: "who",
+      )
+      line.refuse_in_name(["wants"], "start a new line for the goals", until: "who")
       var witness = Witness { name: line.name(), person: Person {} }
-      line.refuse_in_name(["is", "are", "holds", "hold"], "describe the witness after 'who'")
-      line.refuse_in_name(["wants"], "start a new line for the goals")
       declare(edit witness_names, witness.name, line)
       if line.eat("who") { phrases.describe(names, edit line, edit witness.person) }
       profile.witnesses.push(witness)

@@ -323,6 +323,17 @@ test "only a letter, a mark or a number, of any script, makes a rule's word part
   }
 }
 
+test "the advice is the same if the rule follows quotes, or has a comma or a reserved word" {
+  expect advises_quotes(
+    "\ndocument NAME",
+    each("\"ID\" stands in for A", "ID stands in for A, B", "ID (needs A or B)"),
+  )
+  expect advises_quotes(
+    "profile P\n witness NAME",
+    each("\"Hari\" is local", "Hari (who is local)"),
+  )
+}
+
 test "a name may have a rule's words in quotes, or where they can't be a rule" {
   expect mistake_in(
     each(
@@ -430,7 +441,7 @@ test "only a whole document or paper stands in" {
   expect mistake_in("{line}\npaper A").starts_with("1: expected 'document'")
 }
 
-test "'stands in for' may still be part of a name" {
-  text = "paper stands in for A\ndocument B stands in for A\n needs any 1 of\n  - stands in for A"
+test "'stands in for' may be part of a name, which needs quotes only where it's declared" {
+  text = "paper \"stands in for A\"\ndocument B\n needs any 1 of\n  - stands in for A"
   expect parse(text).documents[1].ways[0].requirements[0].alternatives == [:list(1, [[:paper(0)]])]
 }
