@@ -1109,3 +1109,15 @@ test "a rule's words are fine in quotes, in a longer word or in a profile's name
     """
   with_file(text, () => { expect run_command("in") == CommandResult { stdout } })
 }
+
+test "the refusal of 'Stands in for' says that 'stands in for' may go there" with scenarios {
+  with_file(
+    "paper Citizenship\n{each("document", "paper")} ID\n  Stands in for Citizenship\nprofile P",
+    () => {
+      outcome = run_command("in")
+      expect outcome.exit_code == 2 and outcome.stdout == ""
+      expect outcome.stderr.starts_with("kagaj: in:3: ")
+        and outcome.stderr.contains("'stands in for'")
+    },
+  )
+}
