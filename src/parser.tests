@@ -212,6 +212,21 @@ test "however a file is indented, it's refused unless it means what it looks lik
   }
 }
 
+test "a line that begins with a capital is told of the keyword that it should have" {
+  all = outline.map(((depth, words)) => "{" ".repeat(2 * depth)}{words}")
+  for at, (depth, words) in outline {
+    if depth == 0 or words.starts_with("-") { continue }
+    keyword = words.cut(' ').0
+    var damaged = copy all
+    damaged[at] = all[at].replace(keyword, keyword.upper_ascii())
+    mistake = mistake_in(damaged.join("\n"))
+    expect mistake.starts_with("{at + 1}: ")
+
+    // Whatever follows a way, and isn't indented under it, is refused for that first.
+    expect mistake.contains(if words == "way two" { "indent this" } else { "'{keyword}" })
+  }
+}
+
 test "a reserved word in a name needs quotes" {
   expect mistake_in("paper Land and house tax").contains("put the name in quotes")
   expect mistake_in("paper \"Land and house tax\"") == "none"
