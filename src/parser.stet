@@ -93,7 +93,10 @@ fn declare(edit positions: Map<Text, Size>, name: Str, line: Line) {
 
 fn read_paper(names: Names, section: Section, edit stand_ins: StandIns) {
   for line in section.body {
-    if line.peek() != "stands" { fail expected_declaration(line) }
+    if line.peek() != "stands" {
+      fail line.expected("'document', 'paper', 'condition', 'profile' or 'stands in for'")
+    }
+
     add_stand_in(names, section, line, edit stand_ins)
   }
 }
@@ -196,7 +199,7 @@ fn add_rule(names: Names, take line: Line, entries: [Line], edit way: Way) {
     asked_of = phrases.conditions(names, edit line)
     if not line.eat_comma() { fail line.expected("', needs'") }
   } else if line.peek() is not some("needs" | "strictly") {
-    fail line.expected("'needs', 'if', 'only if' or 'way'")
+    fail line.expected("'needs', 'if', 'only if', 'way' or, above any way, 'stands in for'")
   }
 
   force: Force = if line.eat("strictly") { :strict } else { :waivable }
