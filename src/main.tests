@@ -1121,3 +1121,20 @@ test "the refusal of 'Stands in for' says that 'stands in for' may go there" wit
     },
   )
 }
+
+test "a way that hasn't been filled in is refused" with scenarios {
+  text = """
+    paper Application form
+    paper Father's citizenship
+    document Citizenship
+      needs Application form
+      way by descent
+        needs Father's citizenship
+      way by marriage
+        # ask the registrar what this takes
+
+    profile Orphan
+      holds Application form
+    """
+  expect_refused(text, 7, "this way has no line of its own, so fill it in or remove it")
+}
