@@ -323,7 +323,10 @@ fn Builder.documents(edit self) -> List<Route> {
 
     for way in ["one", "two", "three"].first_items(if @is_harsh { 3 } else { 2 }) {
       @lines.push(" way {way}")
-      routes.push(@extend(Route { ..common, name: "{document} ({way})" }))
+      var route = Route { ..common, name: "{document} ({way})" }
+      heading = @lines.size
+      while @lines.size == heading { route = @extend(route) }  // A way has to have a line.
+      routes.push(route)
     }
   }
 

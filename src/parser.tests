@@ -128,6 +128,31 @@ test "a way inside another doesn't silently drop the outer one's lines" {
   expect mistake_in("document A\n way one\n  needs A\n  way two").starts_with("4: a way can't be")
 }
 
+test "whichever way loses all of its lines, the file is refused at that way" (seed: u64) {
+  district = model.random_district(seed, is_harsh: seed % 3 == 0, has_stand_ins: seed % 2 == 0)
+  all = district.text.lines().map(line => "{line}")
+  for at, heading in all {
+    if not heading.starts_with(" way ") { continue }
+    (above, below) = (all[..at + 1].join("\n"), all[at + 1..])
+    end = below.find_where(line => not line.starts_with("  ")) else panic("profiles come last")
+    rest = below[end..].join("\n")
+    for filler in ["", "\n", "  # needs A\n"] {
+      expect mistake_in("{above}\n{filler}{rest}").starts_with("{at + 1}: this way has no line")
+    }
+
+    for line in ["only if local", "needs A", "if local, strictly needs A"] {
+      expect mistake_in("{above}\n  {line}\n{rest}") == "none"
+    }
+  }
+}
+
+test "the first empty way is named, even at the file's end, but a document may have no lines" {
+  expect mistake_in("document A\n way one{each("", "\n way two")}")
+    .starts_with("2: this way has no")
+  expect parse("document A").documents[0].ways
+    == [Way { name: none, restrictions: [], requirements: [] }]
+}
+
 test "a document's ways have different names, but another document may use them too" {
   expect mistake_in("document A\n way one\n  needs A\n way One") == "4: 'One' is declared twice"
   expect mistake_in("document A\n way one\ndocument B\n way one") == "none"
