@@ -16,8 +16,9 @@
 10. When I'm told the fewest waivers, no smaller set would free me. When I'm told that none are enough, none are.
 11. A strict line is never waived, in any suggestion or order.
 12. A stand-in never gets me the document that it stands in for, unless I apply for that and meet its lines.
-13. Every file that's still accepted gets the same answers as it did before rule 14, at least as quickly.
+13. Every file that's still accepted gets the same answers as it did before rules 14 and 15, at least as quickly.
 14. A rule is never silently taken as part of a declared name, if it has one of the words that README.md lists for that kind of name.
+15. A way that I haven't filled in never gets anyone a document.
 
 ## Other rules that a user would notice
 - A waiver drops one whole `needs` line. It never just accepts fewer items of a list.

@@ -143,6 +143,9 @@ Under a document, every line has to be met:
 | `only if adult` | Nobody else may apply. This is never waived. |
 | `way by descent` | The lines indented below are one route, and any one route is enough. Lines above the first way apply to all of them. |
 
+A way is refused unless it has a line of its own, though one `only if` is enough. A document with no
+lines and no ways is open to all.
+
 Under a profile:
 
 | Line | Means |

@@ -28,7 +28,9 @@ test "a shared line is listed once, and a closed way only for why it's closed" {
     document Goal
       needs A
       way one
+        only if not married
       way two
+        only if not married
       way three
         only if married
         needs B
@@ -38,5 +40,5 @@ test "a shared line is listed once, and a closed way only for why it's closed" {
     profile P
     """
   expect first_obstacles(text)
-    == [Obstacle { document: 0, line: 2, waits_for: [1] }, Obstacle { document: 0, line: 6 }]
+    == [Obstacle { document: 0, line: 2, waits_for: [1] }, Obstacle { document: 0, line: 8 }]
 }

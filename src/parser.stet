@@ -120,11 +120,11 @@ fn add_stand_in(names: Names, section: Section, take line: Line, edit stand_ins:
 
 fn read_ways(names: Names, section: Section, edit stand_ins: StandIns) -> List<Way> {
   var common = Way { name: none, restrictions: [], requirements: [] }
-  var ways = List<Way>(), way_names = Map<Text, Size>(), last_heading: Line? = none
+  var ways = List<Way>(), way_names = Map<Text, Size>(), headings = List<Line>()
   for (line, entries) in with_entries(section.body) {
     if line.peek() == "way" {
       phrases.refuse_entries(entries)
-      if last_heading is some(above) and line.is_under(above) {
+      if headings.last() is some(above) and line.is_under(above) {
         fail line.mistake("a way can't be inside another, so give each route all of its lines")
       }
 
@@ -135,7 +135,7 @@ fn read_ways(names: Names, section: Section, edit stand_ins: StandIns) -> List<W
       name = heading.title()
       declare(edit way_names, name, line)  // An order says which way to take by its name alone.
       ways.push(Way { ..common, name })
-      last_heading = line
+      headings.push(line)
     } else if line.peek() == "stands" {
       if not ways.is_empty() {
         fail line.mistake("this is about the whole document, so move it above the first way")
@@ -143,7 +143,7 @@ fn read_ways(names: Names, section: Section, edit stand_ins: StandIns) -> List<W
 
       add_stand_in(names, section, line, edit stand_ins)
       phrases.refuse_entries(entries)
-    } else if last_heading is some(heading) {
+    } else if headings.last() is some(heading) {
       refuse_outside_way(line, heading)
       for entry in entries { refuse_outside_way(entry, heading) }
       line.refuse_nesting(heading)
@@ -151,6 +151,12 @@ fn read_ways(names: Names, section: Section, edit stand_ins: StandIns) -> List<W
     } else {
       line.refuse_nesting(section.heading)
       add_rule(names, line, entries, edit common)
+    }
+  }
+
+  for at, way in ways {
+    if way.restrictions == common.restrictions and way.requirements == common.requirements {
+      fail headings[at].mistake("this way has no line of its own, so fill it in or remove it")
     }
   }
 

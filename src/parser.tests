@@ -11,6 +11,7 @@ const sample = """
         - Photo or Citizenship
         - a witness
     way by birth, or otherwise
+      only if adult
 
   paper Photo
   condition adult
@@ -27,7 +28,7 @@ test "each way has the common lines, and then its own" {
   [citizenship, photo] = parse(sample).documents else panic("two were declared")
   expect photo == Document { name: "Photo", ways: [] }
   expect citizenship.ways.map(way => way.name else "") == ["by descent", "by birth, or otherwise"]
-  expect citizenship.ways.map(way => way.restrictions.map(each => each.line)) == [[2], [2]]
+  expect citizenship.ways.map(way => way.restrictions.map(each => each.line)) == [[2], [2, 9]]
   expect citizenship.ways.map(way => way.requirements.map(each => each.line)) == [[3, 5], [3]]
   expect citizenship.ways[0].requirements[1] == Requirement {
     line: 5,
@@ -88,15 +89,16 @@ fn look_alikes() -> List<Text> {
 
 test "names that look the same are one name, wherever they're declared or used" {
   for spelling in look_alikes() {
-    for (above, keyword) in [
-      ("", "paper"),
-      ("", "condition"),
-      ("", "profile"),
-      ("profile P", "witness"),
-      ("document A", "way"),
+    for (above, keyword, body) in [
+      ("", "paper", ""),
+      ("", "condition", ""),
+      ("", "profile", ""),
+      ("profile P", "witness", ""),
+      ("document A", "way", "\n needs A"),
     ] {
-      expect mistake_in("{above}\n{keyword} Hari Lal\n{keyword} {spelling}").ends_with("twice")
-      expect mistake_in("{above}\n{keyword} Hari Pal\n{keyword} {spelling}") == "none"
+      second = "{keyword} {spelling}{body}"
+      expect mistake_in("{above}\n{keyword} Hari Lal{body}\n{second}").ends_with("twice")
+      expect mistake_in("{above}\n{keyword} Hari Pal{body}\n{second}") == "none"
     }
 
     declared = "paper Hari Lal\ncondition Hari Lal\nprofile P"
@@ -155,7 +157,7 @@ test "the first empty way is named, even at the file's end, but a document may h
 
 test "a document's ways have different names, but another document may use them too" {
   expect mistake_in("document A\n way one\n  needs A\n way One") == "4: 'One' is declared twice"
-  expect mistake_in("document A\n way one\ndocument B\n way one") == "none"
+  expect mistake_in("document A\n way one\n  needs B\ndocument B\n way one\n  needs A") == "none"
 }
 
 test "a paper indented under a witness doesn't silently go to the applicant" {
@@ -378,7 +380,7 @@ test "a name may have a rule's words in quotes, or where they can't be a rule" {
   expect mistake_in(
     each(
       "document \"Special needs card\"\nprofile P\n wants Special needs card",
-      "document A\n way \"if the father is dead\"",
+      "document A\n way \"if the father is dead\"\n  needs A",
       "profile P\n witness \"Whoever is at home\"",
       "condition father is a citizen\npaper Special needs card\nprofile Widow who is poor",
     )

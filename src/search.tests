@@ -8,14 +8,15 @@ fn tally_of(documents: [Document], profile: Profile, size: Size) -> (Int, List<L
 }
 
 fn tally_in(text: Str, size: Size) -> (Int, List<List<Int>>) {
-  parsed = parser.parse("{text}\npaper Lost\nprofile P")
+  parsed = parser.parse("{text}\npaper Lost\npaper Form\nprofile P\nholds Form")
   tally_of(parsed.documents, parsed.profiles[0], size)
 }
 
 test "a set is counted once, whichever order or way it's used in" {
-  text = "document A\nneeds Lost\nway one\nway two\ndocument B\nneeds Lost"
+  text =
+    "document A\nneeds Lost\nway one\n needs Form\nway two\n needs Form\ndocument B\nneeds Lost"
   expect tally_in(text, 1) == (0, [])
-  expect tally_in(text, 2) == (1, [[2, 6]])
+  expect tally_in(text, 2) == (1, [[2, 8]])
 }
 
 test "a document that was passed over is tried again once another of its ways is cheap enough" {
