@@ -1,7 +1,7 @@
 # Notes
 
 ## Open questions about the spec
-- If National ID stands in for both Citizenship and Voter card, does it alone meet "any 2 of" those two? I kept rule 3, so it fills just one entry.
+None.
 
 ## Rules that must always hold
 1. If I follow a printed order, I have what each application asks for before I make it.
@@ -39,7 +39,7 @@
 - A way that's closed to the applicant is reported by its `only if` line alone.
 - A waiver frees a profile, in the summary, only if it frees all of that profile's blocked goals.
 - Reading stops at one mistake, and gives its line. A name that isn't declared, a name declared twice, two ways of one document with the same name, and a list with fewer entries than it asks for are mistakes, and so is a file with no profile.
-- Names that differ only in case, in spacing, in quotes or by invisible characters, such as a zero-width joiner, are the same name. A name has to have something that can be seen.
+- Names that differ only in case, in the amount of space between words, in straight double quotes or by invisible characters, such as a zero-width joiner, are the same name. `राम बहादुर` and `रामबहादुर` are different names, and so are `Hari` and `“Hari”`. A name has to have something that can be seen.
 - `--profile` may be given only once.
 - `--waive` takes only digits and commas, so a space, a sign or a stray comma is refused. `04` is line 4.
 - A step doesn't mention a granted line that isn't asked of the applicant, or is on another way.

@@ -19,8 +19,8 @@ pub type Line {
 // These end a name, so a name that has one of them has to be quoted.
 const reserved: List<Text> = ["and", "any", "not", "or", "who", "witness", "witnesses"]
 
-// Two spellings are the same name if they have the same key. Case, spacing and quotes don't count.
-// Nor do invisible characters, since keyboards differ over Nepali's joiners.
+// Two spellings are the same name if they have the same key. Case, extra spaces and straight
+// quotes don't count. Nor do invisible characters, since keyboards differ over Nepali's joiners.
 pub fn name_key(name: Str) -> Text {
   var visible = ""
   for char in name.chars {

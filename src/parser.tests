@@ -430,6 +430,11 @@ test "look-alike letters make different names, and counts keep to the digits 0 t
   expect mistake_in("document A\n needs २ witnesses") == "2: expected a number, but found '२'"
 }
 
+test "a missing space, or curly quotes, make a different name" {
+  expect mistake_in("profile P\nwitness राम बहादुर\nwitness रामबहादुर\nwitness Hari\nwitness “Hari”")
+    == "none"
+}
+
 test "'strictly' stands only before 'needs', and may still be part of a name" {
   above = "condition c\npaper strictly private\ndocument A\n"
   text = each("strictly needs A", "if c, strictly needs strictly private")
