@@ -120,3 +120,56 @@ expect_count 5 'And 3547955 more.'
 printf ' needs Lost\n needs Lost\n needs Lost\n needs Lost\nprofile P\n wants Goal\n' >> beside
 (ulimit -t 10; expect_exit 1 beside --fewest)
 expect_count 1 'Fewest waivers: 4'
+
+# Prints 40 documents with 100 lists, each of a photo that nobody holds and $1 entries of $2
+# documents. If $3 is 1, every document stands in for every other.
+photo_office() {
+  awk -v entries="$1" -v width="$2" -v has_stand_ins="$3" 'BEGIN {
+    print "paper Photo"
+    for (i = 0; i < 40; i++) {
+      print "document D" i
+      for (j = 0; j < 40; j++) if (has_stand_ins && j != i) print " stands in for D" j
+      for (way = 0; way < 2 + i % 2; way++) {
+        printf " way %d\n  needs any %d of\n   - Photo", way, entries + 1
+        for (at = 0; at < entries * width; at++) {
+          printf "%s D%d", at % width ? " or" : "\n   -", (i + way + 1 + at) % 40
+        }
+        print ""
+      }
+    }
+    for (i = 0; i < 5; i++) print "profile P" i
+  }'
+}
+
+# Each document of the file $1 takes a waiver, and the choice has that of its last line.
+expect_a_waiver_each() {
+  (ulimit -t 10; expect_exit 1 "$1" --fewest)
+  awk '
+    /^document/ { n++; name[n] = $2 }
+    /^ way/ { way[n] = " (" $2 ")" }
+    /^ *needs/ { line[n] = NR; text[n] = $0; sub(/^ */, "", text[n]); list[n] = "" }
+    /^ *- / { sub(/^ *- /, ""); list[n] = list[n] (list[n] ? "; " : " [") $0 }
+    /^profile/ {
+      print (profiles++ ? "\n" : "") "Profile: " $2 "\n  Fewest waivers: more than 4\n  Choice 1:"
+      for (i = 1; i <= n; i++) {
+        print "    Waive line " line[i] ", " name[i] way[i] ": " text[i] (list[i] ? list[i] "]" : "")
+      }
+      for (i = 1; i <= n; i++) {
+        print "      " i ". Apply for " name[i] way[i] ", with the waiver of line " line[i]
+      }
+    }' "$1" | cmp - out
+}
+
+photo_office 3 3 1 > photo
+expect_a_waiver_each photo
+photo_office 3 1 1 > narrow
+expect_a_waiver_each narrow
+photo_office 2 20 0 > wide
+expect_a_waiver_each wide
+
+awk 'BEGIN {
+  print "paper Photo"
+  for (i = 0; i < 200; i++) print "document D" i "\n needs Photo"
+  print "profile P"
+}' > separate
+expect_a_waiver_each separate
