@@ -1,10 +1,12 @@
 // Keeps track of an applicant's unmet lines as they gain papers. A search asks about each line a
 // great many times, so this counts the new papers that a line names before it tries to match them.
+import hint
 import ./counter
 import ./matching { Pick }
 import ./obstacles
 import ./office { Demand, Document, Profile, Requirement, Waiver, Way }
 import ./rules
+import ./seating { Seating }
 
 // All that's held, and the part of it that has been gained since the routes were found.
 pub data Holdings { held: Set<Size>, gained: List<Size> = [] }
@@ -16,8 +18,9 @@ pub type Route { hurdles: List<Hurdle> }
 data Hurdle { requirement: Requirement, gaps: List<Gap> }
 
 // It would take at least `size` more of the papers that an alternative names to meet it. They're
-// marked by position, since looking them up in a Set took half of a search's time.
-data Gap { size: Int, is_named: List<Bool> }
+// marked by position, since looking them up in a Set took half of a search's time. That many
+// may still not fill a list, which its seating decides.
+data Gap { size: Int, is_named: List<Bool>, seating: Seating? }
 
 // Here and below, `base` is what was held when the routes were found.
 pub spec fn Holdings.grew_from(self, base: Set<Size>) -> Bool {
@@ -43,7 +46,7 @@ pub spec fn Route.stands_for(self, profile: Profile, base: Set<Size>, way: Way) 
 
 spec fn Hurdle.is_measured(self, profile: Profile, base: Set<Size>) -> Bool {
   every holdings: Holdings {
-    if holdings.grew_from(base) and (every gap in @gaps { gap.is_open(holdings) }) {
+    if holdings.grew_from(base) and (every gap in @gaps { gap.remains(holdings) }) {
       rules.is_unmet(profile, holdings.held, @requirement)
     }
   }
@@ -51,10 +54,14 @@ spec fn Hurdle.is_measured(self, profile: Profile, base: Set<Size>) -> Bool {
 
 spec fn Gap.measures(self, profile: Profile, base: Set<Size>, demand: Demand) -> Bool {
   every holdings: Holdings {
-    if holdings.grew_from(base) and @is_open(holdings) {
+    if holdings.grew_from(base) and @remains(holdings) {
       counter.is_beyond(profile, holdings.held, demand)
     }
   }
+}
+
+spec fn Gap.remains(self, holdings: Holdings) -> Bool {
+  @is_open(holdings) or (@seating is some(seating) and seating.is_short(holdings.gained))
 }
 
 pub fn Holdings.add(edit self, paper: Size) {
@@ -92,7 +99,7 @@ fn gap_in(profile: Profile, held: Set<Size>, demand: Demand) -> Gap {
   shown = counter.gather(profile, held, demand).size
   named = obstacles.papers_in(demand)
   is_named = List.filled_by((named.max() else 0) + 1, paper => named.has(paper))
-  gap = Gap { size: demand.count() - shown, is_named }
+  gap = Gap { size: demand.count() - shown, is_named, seating: Seating.of(profile, held, demand) }
   prove every paper in named { gap.names(paper) }
   prove every holdings: Holdings {
     if holdings.grew_from(held) and gap.is_open(holdings) {
@@ -106,13 +113,25 @@ fn gap_in(profile: Profile, held: Set<Size>, demand: Demand) -> Gap {
     }
   }
 
+  prove every holdings: Holdings {
+    if holdings.grew_from(held)
+        and gap.seating is some(seating)
+        and seating.is_short(holdings.gained) {
+      counter.is_beyond(profile, holdings.held, demand)
+    }
+  } by {
+    if gap.seating is some(seating) {
+      seating.cannot_be_met(profile, held, demand, holdings.held, holdings.gained)
+    }
+  }
+
   gap
 }
 
 fn Gap.names(self, paper: Size) -> Bool { paper < @is_named.size and @is_named[paper] }
 
 fn Gap.is_open(self, holdings: Holdings) -> Bool {
-  holdings.gained.count(paper => @names(paper)) < @size
+  holdings.gained.size < @size or holdings.gained.count(paper => @names(paper)) < @size
 }
 
 // Each way that the applicant may use has a line that's neither met nor waived.
@@ -176,15 +195,31 @@ pub fn Route.shortfall(
   waivers
 }
 
-fn Hurdle.is_met(self, profile: Profile, holdings: Holdings) -> Bool {
+inline fn Hurdle.is_met(self, profile: Profile, holdings: Holdings) -> Bool {
   claim every base: Set<Size> {
     if @is_measured(profile, base) and holdings.grew_from(base) and not result {
       rules.is_unmet(profile, holdings.held, @requirement)
     }
   }
 
-  not @gaps.all(gap => gap.is_open(holdings))
-    and counter.meet(profile, holdings.held, @requirement) is not none
+  not @gaps.all(gap => gap.is_open(holdings)) and @is_matched(profile, holdings)
+}
+
+fn Hurdle.is_matched(self, profile: Profile, holdings: Holdings) -> Bool {
+  claim result
+    or rules.is_unmet(profile, holdings.held, @requirement)
+    or every gap in @gaps { gap.remains(holdings) }
+
+  hint.no_inline()  // Most lines never get this far, and the search's loop is faster without it.
+  for gap in @gaps {
+    if gap.seating is some(seating) {
+      if seating.is_met(holdings.gained) { return true }
+    } else if not gap.is_open(holdings) {
+      return counter.meet(profile, holdings.held, @requirement) is not none
+    }
+  }
+
+  false
 }
 
 pub spec fn includes(waivers: [Waiver], part: [Waiver]) -> Bool {

@@ -40,3 +40,10 @@ test "the search finds what trying every set does" (seed: u64) {
   check(model.random_district(seed))
   check(model.random_district(seed, is_harsh: true))
 }
+
+test "a list is searched alike, however many entries it has" {
+  lost = "\n - Lost".repeat(each(1, 62, 63, 100))
+  text = "document A\nneeds Lost\ndocument B\nneeds Lost\ndocument C\nstrictly needs any 2 of{lost}\n - A or B\n - A"
+  expect tally_in(text, 1) == (0, [])
+  expect tally_in(text, 2) == (1, [[2, 4]])
+}
