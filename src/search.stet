@@ -127,6 +127,12 @@ fn Search.explore(
   }
 
   if budget == 0 { return Tally {} }
+  prove every waivers: List<Waiver> {
+    if @is_stuck(holdings.held, waivers) { @is_stuck(at_first.held, waivers) }
+  }
+
+  // With one waiver left, trying each is about as quick as looking ahead.
+  if budget > 1 and @is_futile(holdings, budget, tried_above) { return Tally {} }
 
   var tally = Tally {}, tried = copy tried_above
   for document in 0..@documents.size {
@@ -150,11 +156,45 @@ fn Search.explore(
     }
   }
 
-  prove every waivers: List<Waiver> {
-    if @is_stuck(holdings.held, waivers) { @is_stuck(at_first.held, waivers) }
-  }
-
   tally
+}
+
+// Whether a goal would be missing even if every untried shortfall within the budget were waived.
+fn Search.is_futile(self, at_first: Holdings, budget: Size, tried: Set<List<Waiver>>) -> Bool {
+  proved require at_first.grew_from(@base)
+  claim if result { @is_exhausted(at_first.held, budget, tried) }
+
+  var holdings = copy at_first
+  loop {
+    var has_gained = false
+    for document in 0..@documents.size {
+      invariant holdings.grew_from(@base)
+        and every paper in at_first.held { holdings.held.has(paper) }
+      invariant has_gained or every waivers: List<Waiver> {
+        if waivers.size <= budget and is_untried(waivers, tried) {
+          every done in 0..document {
+            holdings.held.has(done) or @is_barred(done, holdings.held, waivers)
+          }
+        }
+      }
+
+      if holdings.held.has(document) { continue }
+      shortfalls = @shortfalls(holdings, document)
+      if shortfalls.all(shortfall => shortfall.size > budget or tried.has(shortfall)) { continue }
+      holdings.add(document)
+      has_gained = true
+    }
+
+    if @goals.all(goal => holdings.held.has(goal)) { return false }
+    if has_gained { continue }
+    prove every waivers: List<Waiver> {
+      if waivers.size <= budget and is_untried(waivers, tried) {
+        @stops_at(holdings.held, at_first.held, waivers)
+      }
+    }
+
+    return true
+  }
 }
 
 // Counts the untried sets that get this document next.
@@ -206,14 +246,6 @@ fn Search.try_document(
 
     tally.add(shortfalls, shortfall.size, rest, edit tried)
   }
-
-  prove every waivers: List<Waiver> {
-    every shortfall in shortfalls {
-      if includes(waivers, shortfall) { shortfall.size <= waivers.size }
-    }
-  } by {
-    pigeonhole(shortfall, waiver => waiver, waivers)
-  }
 }
 
 // The waivers that each of the document's ways would take now.
@@ -221,11 +253,21 @@ fn Search.shortfalls(self, holdings: Holdings, document: Size) -> List<List<Waiv
   proved require holdings.grew_from(@base) and document < @documents.size
   claim every shortfall in result { hurdles.is_for(document, shortfall) }
   claim every waivers: List<Waiver> {
-    (any shortfall in result { includes(waivers, shortfall) })
-      or @is_barred(document, holdings.held, waivers)
+    (any shortfall in result {
+      includes(waivers, shortfall) and shortfall.size <= waivers.size
+    }) or @is_barred(document, holdings.held, waivers)
   }
 
-  @routes[document].filter_map(route => route.shortfall(@profile, holdings, document))
+  shortfalls = @routes[document].filter_map(route => route.shortfall(@profile, holdings, document))
+  prove every waivers: List<Waiver> {
+    every shortfall in shortfalls {
+      if includes(waivers, shortfall) { shortfall.size <= waivers.size }
+    }
+  } by {
+    pigeonhole(shortfall, waiver => waiver, waivers)
+  }
+
+  shortfalls
 }
 
 // Adds all that can be obtained with these papers, or returns none if that gets every goal.

@@ -47,3 +47,12 @@ test "a list is searched alike, however many entries it has" {
   expect tally_in(text, 1) == (0, [])
   expect tally_in(text, 2) == (1, [[2, 4]])
 }
+
+test "a document that was passed over may still follow from those that weren't" {
+  text = "document A\nneeds D\ndocument B\nneeds Lost\ndocument C\nneeds Lost\ndocument D\nneeds B\nneeds C\nneeds Lost"
+  expect tally_in(text, 2) == (0, [])
+  expect tally_in(text, 3) == (1, [[4, 6, 10]])
+  circle =
+    "document A\nneeds D\ndocument B\nneeds Lost\ndocument C\nneeds Lost\ndocument D\nneeds A"
+  expect tally_in(circle, 3) == (2, [[2, 4, 6], [4, 6, 8]])
+}
