@@ -3,7 +3,7 @@ import ./hurdles
 import ./office { Document, Profile, Waiver }
 import ./planning { Progress }
 import ./rules { Application }
-import ./search
+import ./search { Search }
 import ./verdicts
 
 // Beyond this many waivers, the smallest sets aren't searched for.
@@ -70,10 +70,11 @@ pub fn find(documents: [Document], profile: Profile) -> Fewest {
 
   if not hopeless.is_empty() { return :hopeless(hopeless) }
 
+  search = Search(documents, profile, held)
   for size in 1..max_searched + 1 {
     invariant rules.takes_more_than(documents, profile, size - 1)
 
-    tally = search.find(documents, profile, held, size)
+    tally = search.find(size)
     if tally.first.is_empty() { continue }
     choices = tally.first.map(waivers => plan(documents, profile, waivers))
     return :exactly(size, choices, tally.count - choices.size)

@@ -14,22 +14,22 @@ const max_listed = 10
 pub data Tally { count: Int = 0, first: List<List<Waiver>> = [] }
 
 // Each document's routes, for an applicant who holds `base`.
-type Search {
-  documents: [Document],
-  profile: read Profile,
-  goals: [Size],
+pub type Search {
+  pub readonly documents: [Document],
+  pub readonly profile: read Profile,
+  goals: List<Size>,
   base: Set<Size>,
   routes: List<List<Route>>,
 }
   claim @routes.size == @documents.size
     and every id, document in @documents { hurdles.cover(@routes[id], @profile, @base, document) }
+  claim every paper in @profile.applicant.papers { @base.has(paper) }
+  claim every goal in @goals { rules.is_goal(@documents, @profile, goal) }
 
-// Finds the sets of `size` waivers that free a profile, which can obtain `held` without any. The
-// tally is only right if no smaller set would do.
-pub fn find(documents: [Document], profile: Profile, held: Set<Size>, size: Size) -> Tally {
+// `held` is all that the profile can obtain without any waiver.
+pub fn Search.new(documents: [Document], profile: Profile, held: Set<Size>) -> Search {
   proved require every paper in profile.applicant.papers { held.has(paper) }
-  claim every waivers in result.first { waivers.size <= size }
-  claim if result.first.is_empty() { rules.takes_more_than(documents, profile, size) }
+  claim identical(result.documents, documents) and identical(result.profile, profile)
 
   // A paper that no goal waits for makes no difference. Calling it held keeps it from being tried.
   goals = profile.goals(documents)
@@ -39,24 +39,30 @@ pub fn find(documents: [Document], profile: Profile, held: Set<Size>, size: Size
   base.extend(office.ids(documents).filter(id => not behind.has(id)))
 
   routes = documents.map(document => hurdles.routes_to(profile, base, document))
-  search = Search { documents, profile, goals, base, routes }
+  Search { documents, profile, goals, base, routes }
+}
+
+// Finds the sets of `size` waivers that free the profile. The tally is only right if no smaller set
+// would do.
+pub fn Search.find(self, size: Size) -> Tally {
+  claim every waivers in result.first { waivers.size <= size }
+  claim if result.first.is_empty() { rules.takes_more_than(@documents, @profile, size) }
+
   var enough = Set<List<Size>>()
-  tally = search.explore(Holdings { held: search.base }, size, Set(), edit enough)
+  tally = @explore(Holdings { held: @base }, size, Set(), edit enough)
   prove every waivers: List<Waiver> {
-    if search.is_stuck(search.base, waivers) { not rules.is_free(documents, profile, waivers) }
+    if @is_stuck(@base, waivers) { not rules.is_free(@documents, @profile, waivers) }
   } by {
     prove every limit: Set<Size> {
-      if search.stops_at(limit, search.base, waivers) {
-        not rules.is_free(documents, profile, waivers)
-      }
+      if @stops_at(limit, @base, waivers) { not rules.is_free(@documents, @profile, waivers) }
     } by {
-      prove every id in 0..documents.size {
-        if not limit.has(id) { counter.is_refused(documents, profile, waivers, limit, id) }
+      prove every id in 0..@documents.size {
+        if not limit.has(id) { counter.is_refused(@documents, @profile, waivers, limit, id) }
       } by {
-        hurdles.a_barred_document_is_refused(documents, profile, waivers, limit, id)
+        hurdles.a_barred_document_is_refused(@documents, @profile, waivers, limit, id)
       }
 
-      planning.stays_blocked(documents, profile, waivers, limit)
+      planning.stays_blocked(@documents, @profile, waivers, limit)
     }
   }
 

@@ -3,7 +3,7 @@ import ./parser
 
 // The count, and the lines of each set that's listed.
 fn tally_of(documents: [Document], profile: Profile, size: Size) -> (Int, List<List<Int>>) {
-  tally = find(documents, profile, profile.applicant.papers, size)
+  tally = Search(documents, profile, profile.applicant.papers).find(size)
   (tally.count, tally.first.map(waivers => waivers.map(waiver => waiver.line)))
 }
 
