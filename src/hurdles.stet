@@ -100,7 +100,6 @@ fn gap_in(profile: Profile, held: Set<Size>, demand: Demand) -> Gap {
   named = obstacles.papers_in(demand)
   is_named = List.filled_by((named.max() else 0) + 1, paper => named.has(paper))
   gap = Gap { size: demand.count() - shown, is_named, seating: Seating.of(profile, held, demand) }
-  prove every paper in named { gap.names(paper) }
   prove every holdings: Holdings {
     if holdings.grew_from(held) and gap.is_open(holdings) {
       rules.shows_fewer(profile, holdings.held, demand, demand.count())

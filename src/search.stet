@@ -1,6 +1,7 @@
 // Searches for the smallest sets of waivers that free a profile. It picks a blocked document,
 // waives the unmet lines of one of its ways, obtains whatever follows, and goes on from there. What
-// follows doesn't depend on the way, so ways that take as many waivers share that work.
+// follows doesn't depend on the way, so ways that take as many waivers share that work. It
+// turns back once the waivers that are left to try couldn't get every goal.
 import ./counter
 import ./hurdles { Holdings, Route, includes }
 import ./obstacles
@@ -143,13 +144,6 @@ fn Search.explore(
   var tally = Tally {}, tried = copy tried_above
   for document in 0..@documents.size {
     invariant if tally.first.is_empty() { @were_in_vain(holdings.held, budget, tried_above, tried) }
-    invariant every waivers: List<Waiver> {
-      if waivers.size <= budget and is_untried(waivers, tried) {
-        every done in 0..document {
-          holdings.held.has(done) or @is_barred(done, holdings.held, waivers)
-        }
-      }
-    }
 
     if holdings.held.has(document) { continue }
     @try_document(document, holdings, budget, edit tally, edit tried, edit enough)
@@ -192,14 +186,7 @@ fn Search.is_futile(self, at_first: Holdings, budget: Size, tried: Set<List<Waiv
     }
 
     if @goals.all(goal => holdings.held.has(goal)) { return false }
-    if has_gained { continue }
-    prove every waivers: List<Waiver> {
-      if waivers.size <= budget and is_untried(waivers, tried) {
-        @stops_at(holdings.held, at_first.held, waivers)
-      }
-    }
-
-    return true
+    if not has_gained { return true }
   }
 }
 

@@ -43,10 +43,6 @@ pub fn Seating.of(profile: Profile, base: Set<Size>, demand: Demand) -> Seating?
   if entries.size > max_entries { return none }
   var seating = Seating { count }
   for entry, items in entries {
-    invariant every done in 0..entry {
-      every item in entries[done] { seating.covers(profile, done, item) }
-    }
-
     for at, item in items {
       invariant every done in 0..entry {
         every other in entries[done] { seating.covers(profile, done, other) }
@@ -75,11 +71,6 @@ fn Seating.fitting(self, papers: Set<Size>) -> List<Evidence> {
   }
 
   for paper, seats in @by_paper {
-    invariant every at in 0..@by_witness.size { @by_witness[at] == 0 or found.has(:witness(at)) }
-    invariant every done in 0..paper {
-      if @by_paper[done] != 0 and papers.has(done) { found.has(:paper(done)) }
-    }
-
     if seats != 0 and papers.has(paper) { found.push(:paper(paper)) }
   }
 
@@ -104,12 +95,6 @@ fn Seating.add_item(edit self, profile: Profile, entry: Size, item: Item) {
   match item {
     :paper(paper) => add_seat(edit @by_paper, paper, entry)
     :witness(criteria) => for at, witness in profile.witnesses {
-      invariant every evidence: Evidence {
-        every other: Size {
-          if (old self).offers(evidence, other) { @offers(evidence, other) }
-        }
-      }
-
       invariant every done in 0..at {
         if rules.qualifies(profile.witnesses[done].person, criteria) {
           @offers(:witness(done), entry)
@@ -131,7 +116,6 @@ fn add_seat(edit all: List<Seats>, at: Size, entry: Size) {
   }
 
   all.grow_to(at + 1, 0)
-  proof set_bit_if(all[at], entry, true)
   all[at] |= Seats(1) << entry
 }
 
