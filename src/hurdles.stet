@@ -1,6 +1,5 @@
 // Keeps track of an applicant's unmet lines as they gain papers. A search asks about each line a
 // great many times, so this counts the new papers that a line names before it tries to match them.
-import hint
 import ./counter
 import ./matching { Pick }
 import ./obstacles
@@ -209,7 +208,6 @@ fn Hurdle.is_matched(self, profile: Profile, holdings: Holdings) -> Bool {
     or rules.is_unmet(profile, holdings.held, @requirement)
     or every gap in @gaps { gap.remains(holdings) }
 
-  hint.no_inline()  // Most lines never get this far, and the search's loop is faster without it.
   for gap in @gaps {
     if gap.seating is some(seating) {
       if seating.is_met(holdings.gained) { return true }
