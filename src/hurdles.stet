@@ -208,11 +208,12 @@ fn Hurdle.is_matched(self, profile: Profile, holdings: Holdings) -> Bool {
     or rules.is_unmet(profile, holdings.held, @requirement)
     or every gap in @gaps { gap.remains(holdings) }
 
-  for gap in @gaps {
+  for at, gap in @gaps {
     if gap.seating is some(seating) {
       if seating.is_met(holdings.gained) { return true }
     } else if not gap.is_open(holdings) {
-      return counter.meet(profile, holdings.held, @requirement) is not none
+      return @requirement.alternatives[at] is :paper(_)
+        or counter.meet(profile, holdings.held, @requirement) is not none
     }
   }
 
