@@ -91,10 +91,19 @@ Profile: Lost every paper
 
 It works with `--profile` and `--waive`, counts only further waivers, and has the usual exit code.
 
-With 40 documents, 100 `needs` lines and five profiles, the slowest office tried took 3 seconds, or
-3.5 with every document standing in for every other. The work can grow faster than the fourth power
-of the blocked documents behind a profile's goals: one profile that wanted 100 separately blocked
-documents took 3 seconds, and with 150 it took 22.
+With 40 documents, 100 `needs` lines and five profiles, it usually takes a second or two. The slowest
+of 600 dense random offices of that size took 6 seconds. For 200 documents that each need one missing
+photo, it takes a tenth of a second.
+
+These are still slow, when it takes four waivers or more:
+
+- **Many blocked documents behind a profile's goals.** The work can grow faster than their fourth
+  power, above all if those that hold up the rest are declared last. Where everything waited for the
+  last five, 100 documents took 10 seconds, 150 a minute and 200 three minutes. With those five
+  declared first, 200 took a tenth of a second. A short `wants` line helps too.
+- **Very long lines,** even in an office of 40 documents. With 70 entries in every list, one took 35
+  seconds, since a list of more than 64 is checked a slower way. With 40 outside papers as
+  alternatives on every line, one took 11.
 
 ## Writing the file
 
@@ -229,15 +238,18 @@ read, so all of the above holds with them.
 - A stand-in never gets the applicant the document that it stands in for. They still have to apply
   for that, and meet each of its lines that's asked and not waived.
 
-These two aren't proved, but are checked on every call. The program would stop rather than print a
-bad choice or a broken circle.
+These aren't proved, but are checked on every call. The program would stop rather than print a bad
+choice, too high a number or a broken circle.
 
 - A choice from `--fewest` gets every goal.
+- A list that `--fewest` finds to be unmet as it searches really is. The proof that no fewer waivers
+  would do rests on this check.
 - A circle's links join up and return to its start.
 
 These are only tested:
 
 - Reading the file, which gives each paper, witness and line its own number, and choosing a profile.
+- Refusing a name that has a rule's words, and a way that has no line of its own.
 - Reading `stands in for` lines, refusing bad ones, and the order in which stand-ins are tried.
 - Reading the list for `--waive`, refusing a bad one, and using a good one for the report.
 - Wording and printing the report, including "(breaks a circle)", and returning the exit code.
@@ -250,4 +262,5 @@ These are only tested:
 
 The main tests read every line of both reports back, with the summary and the exit code, and compare
 it with a brute-force model. Their random offices have five documents and up to four profiles, with
-and without stand-ins, and test/run.sh runs a few very large ones.
+and without stand-ins, and test/run.sh runs a few very large ones. test/fewest.sh times `--fewest` on
+random large ones.
