@@ -2,6 +2,7 @@
 import random
 import server/scenarios { CommandResult, run_command, write_file }
 import ./clerk
+import ./command { expect_refused, expect_report, refusal, run_on, with_file }
 import ./model { District, World }
 
 const two_documents = """
@@ -28,10 +29,6 @@ const two_documents = """
     wants Citizenship
   """
 
-fn with_file(text: Str, scene: fn()) {
-  scenarios.run(main, autostart: false, files: [("in", text)], scene)
-}
-
 test "a workable order is printed" with scenarios {
   stdout = """
     Profile: Has neighbours
@@ -48,9 +45,7 @@ test "a workable order is printed" with scenarios {
       Has neighbours: can obtain every goal
 
     """
-  with_file(two_documents, () => {
-    expect run_command("in --profile 'has neighbours'") == CommandResult { stdout }
-  })
+  expect_report(two_documents, "--profile 'has neighbours'", exit_code: 0, stdout)
 }
 
 test "a trapped goal is printed with its circle and its waivers" with scenarios {
@@ -88,10 +83,8 @@ test "a trapped goal is printed with its circle and its waivers" with scenarios 
         frees: Alone
 
     """
-  with_file(two_documents, () => {
-    expect run_command("in -p Alone") == CommandResult { exit_code: 1, stdout }
-    expect run_command("in").exit_code == 1
-  })
+  expect_report(two_documents, "-p Alone", exit_code: 1, stdout)
+  expect run_on(two_documents).exit_code == 1
 }
 
 test "a dead end is printed with its reasons" with scenarios {
@@ -119,7 +112,7 @@ test "a dead end is printed with its reasons" with scenarios {
           Old card: not held, and not issued here
         No single waiver makes it obtainable.
     """
-  with_file(text, () => { expect run_command("in").stdout.contains(reasons) })
+  expect run_on(text).stdout.contains(reasons)
 }
 
 test "the summary ranks waivers by how many profiles they free completely" with scenarios {
@@ -159,14 +152,13 @@ test "the summary ranks waivers by how many profiles they free completely" with 
         frees: Wants C
 
     """
-  with_file(text, () => { expect run_command("in").stdout.ends_with(summary) })
+  expect run_on(text).stdout.ends_with(summary)
 }
 
 test "a profile with no goals is checked for all that it may apply for" with scenarios {
-  with_file(two_documents + "\nprofile Child", () => {
-    stdout = run_command("in -p Child").stdout
-    expect stdout.contains("\n  Recommendation: ") and not stdout.contains("\n  Citizenship: ")
-  })
+  text = two_documents + "\nprofile Child"
+  stdout = run_on(text, "-p Child").stdout
+  expect stdout.contains("\n  Recommendation: ") and not stdout.contains("\n  Citizenship: ")
 }
 
 fn check_command(arguments: Str, worlds: [World]) {
@@ -202,13 +194,11 @@ test "names are printed and chosen as they were written" with scenarios {
       holds Deed, "witness Hari"
       witness Hari
     """
-  with_file(text, () => {
-    stdout = run_command("in").stdout
-    expect stdout.contains(`line 5, A: needs "Deed or lease"`)
-    expect stdout.contains(`with the waiver of line 5, "witness Hari", witness Hari`)
-    expect stdout.starts_with("Profile: Earns under 50,000\n")
-    expect run_command("in -p 'Earns under 50,000'").stdout == stdout
-  })
+  stdout = run_on(text).stdout
+  expect stdout.contains(`line 5, A: needs "Deed or lease"`)
+  expect stdout.contains(`with the waiver of line 5, "witness Hari", witness Hari`)
+  expect stdout.starts_with("Profile: Earns under 50,000\n")
+  expect run_on(text, "-p 'Earns under 50,000'").stdout == stdout
 }
 
 const awkward_parts: List<Text> = [",", ", ", " ,", " or ", " and ", " witness ", " #", " is ", " "]
@@ -227,10 +217,6 @@ test "renaming a paper and a profile changes only their names" (seed: u64) with 
   })
 }
 
-fn refusal(message: Str) -> CommandResult {
-  CommandResult { exit_code: 2, stderr: "kagaj: {message}\n" }
-}
-
 test "input that can't be used exits with 2" with scenarios {
   with_file(two_documents, () => {
     expect run_command("gone") == refusal("gone: no such file or folder")
@@ -244,19 +230,16 @@ test "input that can't be used exits with 2" with scenarios {
 }
 
 test "a second --profile doesn't silently replace the first" with scenarios {
-  with_file(two_documents, () => {
-    outcome = run_command("in -p Alone --profile 'Has neighbours'")
-    expect outcome.exit_code == 2 and outcome.stdout == ""
-  })
+  outcome = run_on(two_documents, "-p Alone --profile 'Has neighbours'")
+  expect outcome.exit_code == 2 and outcome.stdout == ""
 }
 
 test "a strict line is never suggested, but those of the document that it names are"
     with scenarios {
-  with_file("document A\n strictly needs B\ndocument B\n needs A\nprofile P\n wants A", () => {
-    stdout = run_command("in").stdout
-    expect stdout.count("line 2") == 1 and stdout.contains("  line 2, A: strictly needs B\n")
-    expect stdout.contains("Waive line 4, B: needs A (breaks a circle)")
-  })
+  text = "document A\n strictly needs B\ndocument B\n needs A\nprofile P\n wants A"
+  stdout = run_on(text).stdout
+  expect stdout.count("line 2") == 1 and stdout.contains("  line 2, A: strictly needs B\n")
+  expect stdout.contains("Waive line 4, B: needs A (breaks a circle)")
 }
 
 // Grants some of the district's waivers, and returns the option that does the same.
@@ -326,10 +309,7 @@ test "a suggested waiver is a further one, beside those granted" with scenarios 
         frees: Lost every paper
 
     """
-  with_file(passport_office, () => {
-    expect run_command("in --waive 10 --profile 'Lost every paper'")
-      == CommandResult { exit_code: 1, stdout }
-  })
+  expect_report(passport_office, "--waive 10 --profile 'Lost every paper'", exit_code: 1, stdout)
 }
 
 test "a step names each granted line that's asked, even if it could be met" with scenarios {
@@ -367,9 +347,7 @@ test "a step names each granted line that's asked, even if it could be met" with
       Student: can obtain every goal
 
     """
-  with_file(text, () => {
-    expect run_command("in --waive 6,5") == CommandResult { stdout }
-  })
+  expect_report(text, "--waive 6,5", exit_code: 0, stdout)
 }
 
 test "--waive refuses all but different lines that may be waived" with scenarios {
@@ -433,9 +411,7 @@ test "--fewest prints each smallest choice, with its order" with scenarios {
       Fewest waivers: 0
 
     """
-  with_file(passport_office, () => {
-    expect run_command("in --fewest") == CommandResult { exit_code: 1, stdout }
-  })
+  expect_report(passport_office, "--fewest", exit_code: 1, stdout)
 }
 
 test "--fewest counts only further waivers, for all of the goals together" with scenarios {
@@ -476,9 +452,7 @@ test "--fewest counts only further waivers, for all of the goals together" with 
           1. Apply for Bank account, with the waiver of line 15
 
     """
-  with_file(text, () => {
-    expect run_command("in --fewest --waive 7") == CommandResult { exit_code: 1, stdout }
-  })
+  expect_report(text, "--fewest --waive 7", exit_code: 1, stdout)
 }
 
 test "--fewest names the goals that no waivers would reach" with scenarios {
@@ -508,9 +482,7 @@ test "--fewest names the goals that no waivers would reach" with scenarios {
       Fewest waivers: 0
 
     """
-  with_file(text, () => {
-    expect run_command("in --fewest") == CommandResult { exit_code: 1, stdout }
-  })
+  expect_report(text, "--fewest", exit_code: 1, stdout)
 }
 
 test "--fewest gives one choice if it takes more than 4 waivers" with scenarios {
@@ -551,9 +523,7 @@ test "--fewest gives one choice if it takes more than 4 waivers" with scenarios 
           1. Apply for Land certificate, with the waiver of line 7, the waiver of line 8, Photo, the waiver of line 10, the waiver of line 11
 
     """
-  with_file(text, () => {
-    expect run_command("in --fewest") == CommandResult { exit_code: 1, stdout }
-  })
+  expect_report(text, "--fewest", exit_code: 1, stdout)
 }
 
 test "--fewest prints ten choices, and counts the others" with scenarios {
@@ -633,9 +603,7 @@ test "--fewest prints ten choices, and counts the others" with scenarios {
       And 1 more.
 
     """
-  with_file(text, () => {
-    expect run_command("in --profile Newcomer --fewest") == CommandResult { exit_code: 1, stdout }
-  })
+  expect_report(text, "--profile Newcomer --fewest", exit_code: 1, stdout)
 }
 
 test "a stand-in meets a strict line, but isn't the document itself" with scenarios {
@@ -683,9 +651,7 @@ test "a stand-in meets a strict line, but isn't the document itself" with scenar
         frees: Student
 
     """
-  with_file(text, () => {
-    expect run_command("in") == CommandResult { exit_code: 1, stdout }
-  })
+  expect_report(text, "", exit_code: 1, stdout)
 }
 
 test "a document can't stand in for itself" with scenarios {
@@ -698,9 +664,7 @@ test "a document can't stand in for itself" with scenarios {
     profile Student
       wants National ID
     """
-  with_file(text, () => {
-    expect run_command("in") == refusal("in:4: 'national id' can't stand in for itself")
-  })
+  expect run_on(text) == refusal("in:4: 'national id' can't stand in for itself")
 }
 
 test "a stand-in counts in a list, and in a witness's hands" with scenarios {
@@ -758,9 +722,7 @@ test "a stand-in counts in a list, and in a witness's hands" with scenarios {
         frees: Newcomer
 
     """
-  with_file(text, () => {
-    expect run_command("in") == CommandResult { exit_code: 1, stdout }
-  })
+  expect_report(text, "", exit_code: 1, stdout)
 }
 
 test "a stand-in works one way, and doesn't chain" with scenarios {
@@ -797,9 +759,7 @@ test "a stand-in works one way, and doesn't chain" with scenarios {
       Fewest waivers: 0
 
     """
-  with_file(text, () => {
-    expect run_command("in --fewest") == CommandResult { exit_code: 1, stdout }
-  })
+  expect_report(text, "--fewest", exit_code: 1, stdout)
 }
 
 test "a step names the first paper that's taken, with stand-ins in the order declared"
@@ -855,7 +815,7 @@ test "a step names the first paper that's taken, with stand-ins in the order dec
       Student: can obtain every goal
 
     """
-  with_file(text, () => { expect run_command("in") == CommandResult { stdout } })
+  expect_report(text, "", exit_code: 0, stdout)
 }
 
 test "a circle may run through a stand-in" with scenarios {
@@ -901,9 +861,7 @@ test "a circle may run through a stand-in" with scenarios {
         frees: Lost every paper
 
     """
-  with_file(text, () => {
-    expect run_command("in") == CommandResult { exit_code: 1, stdout }
-  })
+  expect_report(text, "", exit_code: 1, stdout)
 }
 
 test "in its own lines, a document stands in only for a witness" with scenarios {
@@ -941,9 +899,7 @@ test "in its own lines, a document stands in only for a witness" with scenarios 
         frees: Lost every paper
 
     """
-  with_file(text, () => {
-    expect run_command("in") == CommandResult { exit_code: 1, stdout }
-  })
+  expect_report(text, "", exit_code: 1, stdout)
 }
 
 test "--fewest and --waive reach a goal through a stand-in" with scenarios {
@@ -976,9 +932,7 @@ test "--fewest and --waive reach a goal through a stand-in" with scenarios {
           3. Apply for Bank account, with National ID
 
     """
-  with_file(text, () => {
-    expect run_command("in --fewest --waive 8") == CommandResult { exit_code: 1, stdout }
-  })
+  expect_report(text, "--fewest --waive 8", exit_code: 1, stdout)
 }
 
 test "a stand-in for two entries of a list fills only one of them" with scenarios {
@@ -1000,12 +954,10 @@ test "a stand-in for two entries of a list fills only one of them" with scenario
       holds National ID, Citizenship
       witness Hari who holds National ID
     """
-  with_file(text, () => {
-    one = run_command("in -p One")
-    expect one.exit_code == 1 and one.stdout.contains("] (has only National ID)\n")
-    expect run_command("in -p Two").stdout
-      .contains("1. Apply for Loan, with Citizenship, National ID, witness Hari\n")
-  })
+  one = run_on(text, "-p One")
+  expect one.exit_code == 1 and one.stdout.contains("] (has only National ID)\n")
+  expect run_on(text, "-p Two").stdout
+    .contains("1. Apply for Loan, with Citizenship, National ID, witness Hari\n")
 }
 
 test "with stand-ins, --fewest and --waive agree with the model" (seed: u64) with scenarios {
@@ -1015,14 +967,6 @@ test "with stand-ins, --fewest and --waive agree with the model" (seed: u64) wit
     option = waive_some(edit district, seed)
     check_command("in {option}", district.worlds)
     check_command("in --fewest {option}", district.worlds)
-  })
-}
-
-// The file is refused with no report, for a mistake on this line.
-fn expect_refused(text: Str, line: Int, message: Str) {
-  with_file(text, () => {
-    expect run_command("in") == refusal("in:{line}: {message}")
-    expect run_command("in --fewest") == refusal("in:{line}: {message}")
   })
 }
 
@@ -1107,19 +1051,14 @@ test "a rule's words are fine in quotes, in a longer word or in a profile's name
       Child (needs help if abroad): can obtain every goal
 
     """
-  with_file(text, () => { expect run_command("in") == CommandResult { stdout } })
+  expect_report(text, "", exit_code: 0, stdout)
 }
 
 test "the refusal of 'Stands in for' says that 'stands in for' may go there" with scenarios {
-  with_file(
-    "paper Citizenship\n{each("document", "paper")} ID\n  Stands in for Citizenship\nprofile P",
-    () => {
-      outcome = run_command("in")
-      expect outcome.exit_code == 2 and outcome.stdout == ""
-      expect outcome.stderr.starts_with("kagaj: in:3: ")
-        and outcome.stderr.contains("'stands in for'")
-    },
-  )
+  text = "paper Citizenship\n{each("document", "paper")} ID\n  Stands in for Citizenship\nprofile P"
+  outcome = run_on(text)
+  expect outcome.exit_code == 2 and outcome.stdout == ""
+  expect outcome.stderr.starts_with("kagaj: in:3: ") and outcome.stderr.contains("'stands in for'")
 }
 
 test "a way that hasn't been filled in is refused" with scenarios {
