@@ -3,7 +3,7 @@ import random
 import server/scenarios { CommandResult, run_command, write_file }
 import ./clerk
 import ./command { expect_refused, expect_report, refusal, run_on, with_file }
-import ./model { District, World }
+import ./model { World }
 
 const two_documents = """
   condition adult
@@ -161,23 +161,28 @@ test "a profile with no goals is checked for all that it may apply for" with sce
   expect stdout.contains("\n  Recommendation: ") and not stdout.contains("\n  Citizenship: ")
 }
 
-fn check_command(arguments: Str, worlds: [World]) {
-  outcome = run_command(arguments)
-  if arguments.contains("--fewest") {
-    clerk.check_fewest(worlds, outcome.stdout)
-  } else {
-    clerk.check(worlds, outcome.stdout)
-  }
-
+// Has the clerk check both reports on these worlds, and checks their exit codes.
+fn expect_agreement(options: Str, worlds: [World]) {
   is_anyone_blocked = worlds.any(world => not world.blocked_goals().is_empty())
-  expect outcome.exit_code == (if is_anyone_blocked { 1 } else { 0 }) and outcome.stderr == ""
+  (usual, fewest_only) = (run_command("in {options}"), run_command("in --fewest {options}"))
+  clerk.check(worlds, usual.stdout)
+  clerk.check_fewest(worlds, fewest_only.stdout)
+  for outcome in [usual, fewest_only] {
+    expect outcome.exit_code == (if is_anyone_blocked { 1 } else { 0 }) and outcome.stderr == ""
+  }
 }
 
-test "the command's report and exit code agree with the model" (seed: u64) with scenarios {
-  district = model.random_district(seed)
-  with_file(district.text, () => {
-    check_command("in", district.worlds)
-    for world in district.worlds { check_command("in -p {world.name}", [world]) }
+test "both reports agree with the model, with any options" (seed: u64) with scenarios {
+  var district =
+    model.random_district(seed, is_harsh: each(false, true), has_stand_ins: each(false, true))
+  with_file(copy district.text, () => {
+    for is_waiving in [false, true] {
+      granted: List<Int> = if is_waiving { district.grant_some(seed) } else { [] }
+      list = granted.map(line => "{line}").join(",")
+      option = if list.is_empty() { "" } else { "--waive {list}" }
+      expect_agreement(option, district.worlds)
+      for world in district.worlds { expect_agreement("{option} -p {world.name}", [world]) }
+    }
   })
 }
 
@@ -240,18 +245,6 @@ test "a strict line is never suggested, but those of the document that it names 
   stdout = run_on(text).stdout
   expect stdout.count("line 2") == 1 and stdout.contains("  line 2, A: strictly needs B\n")
   expect stdout.contains("Waive line 4, B: needs A (breaks a circle)")
-}
-
-// Grants some of the district's waivers, and returns the option that does the same.
-fn waive_some(edit district: District, seed: u64) -> Text {
-  granted = district.grant_some(seed).map(line => "{line}")
-  if granted.is_empty() { "" } else { "--waive {granted.join(",")}" }
-}
-
-test "the report takes granted lines as met, as the model does" (seed: u64) with scenarios {
-  var district = model.random_district(seed)
-  option = waive_some(edit district, seed)
-  with_file(district.text, () => check_command("in {option}", district.worlds))
 }
 
 const passport_office = """
@@ -377,17 +370,6 @@ test "--waive refuses all but different lines that may be waived" with scenarios
     expect second.stderr.contains("--waive was given twice")
     write_file("in", two_documents)  // Its line 4 is an `only if`.
     expect run_command("in --waive 4") == refusal("--waive: line 4 isn't a 'needs' line")
-  })
-}
-
-test "--fewest agrees with the model, also with --waive and --profile" (seed: u64) with scenarios {
-  var district = model.random_district(seed, is_harsh: true)
-  with_file(copy district.text, () => {
-    check_command("in --fewest", district.worlds)
-    option = waive_some(edit district, seed)
-    for world in district.worlds {
-      check_command("in --fewest {option} -p {world.name}", [world])
-    }
   })
 }
 
@@ -958,16 +940,6 @@ test "a stand-in for two entries of a list fills only one of them" with scenario
   expect one.exit_code == 1 and one.stdout.contains("] (has only National ID)\n")
   expect run_on(text, "-p Two").stdout
     .contains("1. Apply for Loan, with Citizenship, National ID, witness Hari\n")
-}
-
-test "with stand-ins, --fewest and --waive agree with the model" (seed: u64) with scenarios {
-  var district = model.random_district(seed, is_harsh: true, has_stand_ins: true)
-  with_file(copy district.text, () => {
-    check_command("in --fewest", district.worlds)
-    option = waive_some(edit district, seed)
-    check_command("in {option}", district.worlds)
-    check_command("in --fewest {option}", district.worlds)
-  })
 }
 
 fn or_quote(advice: Str, words: Str) -> Text {
