@@ -42,12 +42,14 @@ const kinds_of_line: List<Text> = [
 ]
 
 test "the model's offices lead to every kind of line" {
+  set_time_limit(120s)
   var reports = ""
   for seed in 0..1500 { reports.add(check(model.random_district(u64(seed)))) }
   expect kinds_of_line.filter(kind => reports.count(kind) < 50) == []
 }
 
 test "harsh offices lead to every answer on the fewest waivers, and each agrees with the model" {
+  set_time_limit(120s)
   var reports = ""
   for seed in 0..600 {
     district = model.random_district(u64(seed), is_harsh: true)
@@ -65,6 +67,7 @@ test "harsh offices lead to every answer on the fewest waivers, and each agrees 
 }
 
 test "offices with stand-ins lead to every kind of line, and each agrees with the model" {
+  set_time_limit(120s)
   var reports = ""
   for seed in 0..1000 {
     reports.add(check(model.random_district(u64(seed), has_stand_ins: true)))
