@@ -4,162 +4,7 @@ import server/scenarios { CommandResult, run_command, write_file }
 import ./clerk
 import ./command { expect_refused, expect_report, refusal, run_on, with_file }
 import ./model { World }
-
-const two_documents = """
-  condition adult
-  paper Photo
-  document Citizenship
-    only if adult
-    needs Recommendation
-  document Recommendation
-    way by record
-      needs Citizenship
-    way by inquiry
-      needs Photo
-      needs 2 witnesses
-  profile Has neighbours
-    is adult
-    holds Photo
-    witness Hari
-    witness Gita
-    wants Citizenship, Photo
-  profile Alone
-    is adult
-    holds Photo
-    wants Citizenship
-  """
-
-test "a workable order is printed" with scenarios {
-  stdout = """
-    Profile: Has neighbours
-      Starts with: Photo
-      Can obtain: Citizenship, Recommendation
-
-      Citizenship: obtainable
-        1. Apply for Recommendation (by inquiry), with Photo, witness Hari, witness Gita
-        2. Apply for Citizenship, with Recommendation
-
-      Photo: already held
-
-    Summary
-      Has neighbours: can obtain every goal
-
-    """
-  expect_report(two_documents, "--profile 'has neighbours'", exit_code: 0, stdout)
-}
-
-test "a trapped goal is printed with its circle and its waivers" with scenarios {
-  stdout = """
-    Profile: Alone
-      Starts with: Photo
-      Can obtain: nothing
-      Cannot obtain: Citizenship, Recommendation
-
-      Citizenship: TRAPPED in a circle
-        Circle: Citizenship -> Recommendation -> Citizenship
-          line 5, Citizenship: needs Recommendation
-          line 8, Recommendation (by record): needs Citizenship
-        Also in the way:
-          line 11, Recommendation (by inquiry): needs 2 witnesses
-        Any one of these waivers makes it obtainable:
-          Waive line 5, Citizenship: needs Recommendation (breaks a circle)
-            1. Apply for Citizenship, with the waiver of line 5
-          Waive line 8, Recommendation (by record): needs Citizenship (breaks a circle)
-            1. Apply for Recommendation (by record), with the waiver of line 8
-            2. Apply for Citizenship, with Recommendation
-          Waive line 11, Recommendation (by inquiry): needs 2 witnesses
-            1. Apply for Recommendation (by inquiry), with Photo, the waiver of line 11
-            2. Apply for Citizenship, with Recommendation
-
-    Summary
-      Alone: TRAPPED in a circle for Citizenship
-
-    Single waivers that free a whole profile
-      line 5, Citizenship: needs Recommendation
-        frees: Alone
-      line 8, Recommendation (by record): needs Citizenship
-        frees: Alone
-      line 11, Recommendation (by inquiry): needs 2 witnesses
-        frees: Alone
-
-    """
-  expect_report(two_documents, "-p Alone", exit_code: 1, stdout)
-  expect run_on(two_documents).exit_code == 1
-}
-
-test "a dead end is printed with its reasons" with scenarios {
-  text = """
-    condition adult
-    paper Photo
-    paper Old card
-    document Card
-      way as an adult
-        only if adult
-      way as a child
-        needs Old card
-        needs any 2 of
-          - Photo
-          - Photo or Old card
-    profile Child
-      holds Photo
-    """
-  reasons = """
-      Card: BLOCKED by a dead end
-        In the way:
-          line 6, Card (as an adult): only if adult
-          line 8, Card (as a child): needs Old card
-          line 9, Card (as a child): needs any 2 of [Photo; Photo or Old card] (has only Photo)
-          Old card: not held, and not issued here
-        No single waiver makes it obtainable.
-    """
-  expect run_on(text).stdout.contains(reasons)
-}
-
-test "the summary ranks waivers by how many profiles they free completely" with scenarios {
-  text = """
-    paper Lost
-    document A
-      needs B
-    document B
-      needs A
-    document C
-      needs Lost
-    profile Wants A
-      wants A
-    profile Wants both
-      wants A, B
-    profile Wants A and C
-      wants A, C
-    profile Has it all
-      holds A, B, C
-    profile Wants C
-      wants C
-    """
-  summary = """
-    Summary
-      Wants A: TRAPPED in a circle for A
-      Wants both: TRAPPED in a circle for A, B
-      Wants A and C: TRAPPED in a circle for A; BLOCKED by a dead end for C; no single waiver is enough
-      Has it all: has nothing to apply for
-      Wants C: BLOCKED by a dead end for C
-
-    Single waivers that free a whole profile
-      line 3, A: needs B
-        frees: Wants A; Wants both
-      line 5, B: needs A
-        frees: Wants A; Wants both
-      line 7, C: needs Lost
-        frees: Wants C
-
-    """
-  expect run_on(text).stdout.ends_with(summary)
-}
-
-test "a profile with no goals is checked for all that it may apply for" with scenarios {
-  text = two_documents + "\nprofile Child"
-  stdout = run_on(text, "-p Child").stdout
-  expect stdout.contains("\n  Recommendation: ") and not stdout.contains("\n  Citizenship: ")
-}
+import ./samples { passport_office, two_documents }
 
 // Has the clerk check both reports on these worlds, and checks their exit codes.
 fn expect_agreement(options: Str, worlds: [World]) {
@@ -238,36 +83,6 @@ test "a second --profile doesn't silently replace the first" with scenarios {
   outcome = run_on(two_documents, "-p Alone --profile 'Has neighbours'")
   expect outcome.exit_code == 2 and outcome.stdout == ""
 }
-
-test "a strict line is never suggested, but those of the document that it names are"
-    with scenarios {
-  text = "document A\n strictly needs B\ndocument B\n needs A\nprofile P\n wants A"
-  stdout = run_on(text).stdout
-  expect stdout.count("line 2") == 1 and stdout.contains("  line 2, A: strictly needs B\n")
-  expect stdout.contains("Waive line 4, B: needs A (breaks a circle)")
-}
-
-const passport_office = """
-  paper Electricity bill
-  paper Hospital record
-  document Ward letter
-    needs any 2 of
-      - Citizenship
-      - Electricity bill
-      - a witness
-  document Citizenship
-    needs Ward letter
-    needs Hospital record
-  document Passport
-    strictly needs Citizenship
-  profile Lost every paper
-    witness Hari
-    wants Passport
-  profile Householder
-    holds Electricity bill, Hospital record
-    witness Hari
-    wants Passport
-  """
 
 test "a suggested waiver is a further one, beside those granted" with scenarios {
   stdout = """
