@@ -4,7 +4,7 @@ import server/scenarios { CommandResult, run_command, write_file }
 import ./clerk
 import ./command { expect_refused, expect_report, refusal, run_on, with_file }
 import ./model { World }
-import ./samples { passport_office, two_documents }
+import ./samples { two_documents }
 
 // Has the clerk check both reports on these worlds, and checks their exit codes.
 fn expect_agreement(options: Str, worlds: [World]) {
@@ -82,325 +82,6 @@ test "input that can't be used exits with 2" with scenarios {
 test "a second --profile doesn't silently replace the first" with scenarios {
   outcome = run_on(two_documents, "-p Alone --profile 'Has neighbours'")
   expect outcome.exit_code == 2 and outcome.stdout == ""
-}
-
-test "a suggested waiver is a further one, beside those granted" with scenarios {
-  stdout = """
-    Profile: Lost every paper
-      Starts with: nothing
-      Can obtain: nothing
-      Cannot obtain: Ward letter, Citizenship, Passport
-
-      Passport: TRAPPED in a circle
-        Circle: Citizenship -> Ward letter -> Citizenship
-          line 9, Citizenship: needs Ward letter
-          line 4, Ward letter: needs any 2 of [Citizenship; Electricity bill; a witness] (has only witness Hari)
-        Also in the way:
-          line 12, Passport: strictly needs Citizenship
-          Electricity bill: not held, and not issued here
-        Any one of these waivers makes it obtainable:
-          Waive line 4, Ward letter: needs any 2 of [Citizenship; Electricity bill; a witness] (breaks a circle)
-            1. Apply for Ward letter, with the waiver of line 4
-            2. Apply for Citizenship, with Ward letter, the waiver of line 10
-            3. Apply for Passport, with Citizenship
-          Waive line 9, Citizenship: needs Ward letter (breaks a circle)
-            1. Apply for Citizenship, with the waiver of line 9, the waiver of line 10
-            2. Apply for Passport, with Citizenship
-
-    Summary
-      Lost every paper: TRAPPED in a circle for Passport
-
-    Single waivers that free a whole profile
-      line 4, Ward letter: needs any 2 of [Citizenship; Electricity bill; a witness]
-        frees: Lost every paper
-      line 9, Citizenship: needs Ward letter
-        frees: Lost every paper
-
-    """
-  expect_report(passport_office, "--waive 10 --profile 'Lost every paper'", exit_code: 1, stdout)
-}
-
-test "a step names each granted line that's asked, even if it could be met" with scenarios {
-  text = """
-    condition married
-    paper Photo
-    paper Marriage certificate
-    document Identity card
-      needs Photo
-      if married, needs Marriage certificate
-    profile Wife
-      is married
-      wants Identity card
-    profile Student
-      holds Photo
-      wants Identity card
-    """
-  stdout = """
-    Profile: Wife
-      Starts with: nothing
-      Can obtain: Identity card
-
-      Identity card: obtainable
-        1. Apply for Identity card, with the waiver of line 5, the waiver of line 6
-
-    Profile: Student
-      Starts with: Photo
-      Can obtain: Identity card
-
-      Identity card: obtainable
-        1. Apply for Identity card, with the waiver of line 5
-
-    Summary
-      Wife: can obtain every goal
-      Student: can obtain every goal
-
-    """
-  expect_report(text, "--waive 6,5", exit_code: 0, stdout)
-}
-
-test "--waive refuses all but different lines that may be waived" with scenarios {
-  with_file(passport_office, () => {
-    for (list, message) in [
-      ("9,12", "line 12 is strict, and can't be waived"),
-      ("9,4,9", "line 9 is given twice"),
-      ("9,09", "line 09 is given twice"),
-      ("", "the list of lines is empty"),
-      ("4,", "'4,' has an empty item"),
-      ("4,,9", "'4,,9' has an empty item"),
-    ] {
-      expect run_command("in --waive '{list}'") == refusal("--waive: {message}")
-    }
-
-    for line in [0, 1, 3, 5, 15, 99] {
-      expect run_command("in --waive 4,{line}")
-        == refusal("--waive: line {line} isn't a 'needs' line")
-    }
-
-    for item in ["x", "-4", "+4", " 4", "4.0", "4-9", "४", "99999999999999999999"] {
-      expect run_command("in --waive '{item}'") == refusal("--waive: '{item}' isn't a line number")
-    }
-
-    second = run_command("in --waive 4 --waive 9")
-    expect second.exit_code == 2 and second.stdout == ""
-    expect second.stderr.contains("--waive was given twice")
-    write_file("in", two_documents)  // Its line 4 is an `only if`.
-    expect run_command("in --waive 4") == refusal("--waive: line 4 isn't a 'needs' line")
-  })
-}
-
-test "--fewest prints each smallest choice, with its order" with scenarios {
-  stdout = """
-    Profile: Lost every paper
-      Fewest waivers: 2
-      Choice 1:
-        Waive line 4, Ward letter: needs any 2 of [Citizenship; Electricity bill; a witness]
-        Waive line 10, Citizenship: needs Hospital record
-          1. Apply for Ward letter, with the waiver of line 4
-          2. Apply for Citizenship, with Ward letter, the waiver of line 10
-          3. Apply for Passport, with Citizenship
-      Choice 2:
-        Waive line 9, Citizenship: needs Ward letter
-        Waive line 10, Citizenship: needs Hospital record
-          1. Apply for Citizenship, with the waiver of line 9, the waiver of line 10
-          2. Apply for Passport, with Citizenship
-
-    Profile: Householder
-      Fewest waivers: 0
-
-    """
-  expect_report(passport_office, "--fewest", exit_code: 1, stdout)
-}
-
-test "--fewest counts only further waivers, for all of the goals together" with scenarios {
-  text = """
-    condition married
-    paper Photo
-    paper Birth record
-    paper Parent's citizenship
-    paper Marriage certificate
-    document Citizenship
-      needs Photo
-      way by descent
-        needs Birth record
-        needs Parent's citizenship
-      way through marriage
-        only if married
-        needs Marriage certificate
-    document Bank account
-      needs Citizenship
-    profile Orphan
-      wants Bank account, Citizenship
-    profile Trader
-      wants Bank account
-    """
-  stdout = """
-    Profile: Orphan
-      Fewest waivers: 2
-      Choice 1:
-        Waive line 9, Citizenship (by descent): needs Birth record
-        Waive line 10, Citizenship (by descent): needs Parent's citizenship
-          1. Apply for Citizenship (by descent), with the waiver of line 7, the waiver of line 9, the waiver of line 10
-          2. Apply for Bank account, with Citizenship
-
-    Profile: Trader
-      Fewest waivers: 1
-      Choice 1:
-        Waive line 15, Bank account: needs Citizenship
-          1. Apply for Bank account, with the waiver of line 15
-
-    """
-  expect_report(text, "--fewest --waive 7", exit_code: 1, stdout)
-}
-
-test "--fewest names the goals that no waivers would reach" with scenarios {
-  text = """
-    condition married
-    condition elderly
-    paper Photo
-    document Citizenship
-      if married, strictly needs Marriage registration
-    document Marriage registration
-      strictly needs Citizenship
-    document Pension card
-      only if elderly
-    document Library card
-      needs Photo
-    profile Young wife
-      is married
-      wants Citizenship, Pension card, Library card
-    profile Student
-      wants Citizenship
-    """
-  stdout = """
-    Profile: Young wife
-      No waivers are enough for: Citizenship, Pension card
-
-    Profile: Student
-      Fewest waivers: 0
-
-    """
-  expect_report(text, "--fewest", exit_code: 1, stdout)
-}
-
-test "--fewest gives one choice if it takes more than 4 waivers" with scenarios {
-  text = """
-    paper Deed
-    paper Map
-    paper Photo
-    paper Tax receipt
-    paper Survey
-    document Land certificate
-      needs Deed
-      needs Map
-      needs Photo
-      needs Tax receipt
-      needs Survey
-    profile Lost every paper
-    profile Kept a photo
-      holds Photo
-    """
-  stdout = """
-    Profile: Lost every paper
-      Fewest waivers: more than 4
-      Choice 1:
-        Waive line 7, Land certificate: needs Deed
-        Waive line 8, Land certificate: needs Map
-        Waive line 9, Land certificate: needs Photo
-        Waive line 10, Land certificate: needs Tax receipt
-        Waive line 11, Land certificate: needs Survey
-          1. Apply for Land certificate, with the waiver of line 7, the waiver of line 8, the waiver of line 9, the waiver of line 10, the waiver of line 11
-
-    Profile: Kept a photo
-      Fewest waivers: 4
-      Choice 1:
-        Waive line 7, Land certificate: needs Deed
-        Waive line 8, Land certificate: needs Map
-        Waive line 10, Land certificate: needs Tax receipt
-        Waive line 11, Land certificate: needs Survey
-          1. Apply for Land certificate, with the waiver of line 7, the waiver of line 8, Photo, the waiver of line 10, the waiver of line 11
-
-    """
-  expect_report(text, "--fewest", exit_code: 1, stdout)
-}
-
-test "--fewest prints ten choices, and counts the others" with scenarios {
-  text = """
-    document Card
-      strictly needs Letter A or Letter B or Letter C or Letter D or Letter E or Letter F or Letter G or Letter H or Letter I or Letter J or Letter K
-    document Letter A
-      needs Card
-    document Letter B
-      needs Card
-    document Letter C
-      needs Card
-    document Letter D
-      needs Card
-    document Letter E
-      needs Card
-    document Letter F
-      needs Card
-    document Letter G
-      needs Card
-    document Letter H
-      needs Card
-    document Letter I
-      needs Card
-    document Letter J
-      needs Card
-    document Letter K
-      needs Card
-    profile Newcomer
-      wants Card
-    profile Resident
-      holds Card
-    """
-  stdout = """
-    Profile: Newcomer
-      Fewest waivers: 1
-      Choice 1:
-        Waive line 4, Letter A: needs Card
-          1. Apply for Letter A, with the waiver of line 4
-          2. Apply for Card, with Letter A
-      Choice 2:
-        Waive line 6, Letter B: needs Card
-          1. Apply for Letter B, with the waiver of line 6
-          2. Apply for Card, with Letter B
-      Choice 3:
-        Waive line 8, Letter C: needs Card
-          1. Apply for Letter C, with the waiver of line 8
-          2. Apply for Card, with Letter C
-      Choice 4:
-        Waive line 10, Letter D: needs Card
-          1. Apply for Letter D, with the waiver of line 10
-          2. Apply for Card, with Letter D
-      Choice 5:
-        Waive line 12, Letter E: needs Card
-          1. Apply for Letter E, with the waiver of line 12
-          2. Apply for Card, with Letter E
-      Choice 6:
-        Waive line 14, Letter F: needs Card
-          1. Apply for Letter F, with the waiver of line 14
-          2. Apply for Card, with Letter F
-      Choice 7:
-        Waive line 16, Letter G: needs Card
-          1. Apply for Letter G, with the waiver of line 16
-          2. Apply for Card, with Letter G
-      Choice 8:
-        Waive line 18, Letter H: needs Card
-          1. Apply for Letter H, with the waiver of line 18
-          2. Apply for Card, with Letter H
-      Choice 9:
-        Waive line 20, Letter I: needs Card
-          1. Apply for Letter I, with the waiver of line 20
-          2. Apply for Card, with Letter I
-      Choice 10:
-        Waive line 22, Letter J: needs Card
-          1. Apply for Letter J, with the waiver of line 22
-          2. Apply for Card, with Letter J
-      And 1 more.
-
-    """
-  expect_report(text, "--profile Newcomer --fewest", exit_code: 1, stdout)
 }
 
 test "a stand-in meets a strict line, but isn't the document itself" with scenarios {

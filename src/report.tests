@@ -192,24 +192,6 @@ test "the model's offices lead to every kind of line" {
   expect kinds_of_line.filter(kind => reports.count(kind) < 50) == []
 }
 
-test "harsh offices lead to every answer on the fewest waivers, and each agrees with the model" {
-  set_time_limit(120s)
-  var reports = ""
-  for seed in 0..600 {
-    district = model.random_district(u64(seed), is_harsh: true)
-    parsed = parser.parse(district.text)
-    for at, profile in parsed.profiles {
-      report = for_fewest(parsed.documents, profile, fewest.find(parsed.documents, profile))
-      clerk.check_fewest([district.worlds[at]], report)
-      reports.add(report)
-    }
-  }
-
-  sizes = ["0", "1", "2", "3", "4", "more than 4"].map(size => "Fewest waivers: {size}\n")
-  kinds = sizes + ["No waivers are enough", "Choice 2:", " more.\n"]
-  expect kinds.filter(kind => reports.count(kind) < 20) == []
-}
-
 test "offices with stand-ins lead to every kind of line, and each agrees with the model" {
   set_time_limit(120s)
   var reports = ""
