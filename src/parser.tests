@@ -51,7 +51,8 @@ test "a profile has an applicant, witnesses and goals" {
   }
 }
 
-fn mistake_in(text: Str) -> Text {
+// The line and message of the file's first mistake, or "none".
+pub fn mistake_in(text: Str) -> Text {
   _ = parse(text) catch e { return "{e.line}: {e.message}" }
   "none"
 }
@@ -451,41 +452,6 @@ test "'strictly' stands only before 'needs', and may still be part of a name" {
   ] {
     expect mistake_in(above + wrong).starts_with("4: ")
   }
-}
-
-test "a stand-in is for declared papers other than itself, each named once" {
-  above = "paper A\npaper B\ncondition c\n{each("paper", "document")} ID\n stands in for A\n"
-  expect mistake_in(above + " stands in for B, Later\npaper Later") == "none"
-  for (names, message) in [
-    ("B, Gone", "no document or paper is named 'Gone'"),
-    ("c", "no document or paper is named 'c'"),
-    ("B, id", "'id' can't stand in for itself"),
-    ("a", "'ID' already stands in for 'a'"),
-    ("B, \"B\"", "'ID' already stands in for '\"B\"'"),
-    ("", "expected a name at the end of the line"),
-    ("B,", "expected a name at the end of the line"),
-  ] {
-    expect mistake_in("{above} stands in for {names}") == "6: {message}"
-  }
-
-  for wrong in [
-    "stands for B",
-    "stands in for B or A",
-    "stands in for B and A",
-    "if c, stands in for B",
-    "- B",
-  ] {
-    expect mistake_in("{above} {wrong}").starts_with("6: ")
-  }
-}
-
-test "only a whole document or paper stands in" {
-  line = "{each("", " ", "  ")}stands in for A"
-  expect mistake_in("paper A\ndocument B\n way one\n{line}")
-    == "4: this is about the whole document, so move it above the first way"
-  expect mistake_in("paper A\nprofile P\n{line}").starts_with("3: expected 'is'")
-  expect mistake_in("paper A\ncondition c\n{line}").starts_with("3: expected 'document'")
-  expect mistake_in("{line}\npaper A").starts_with("1: expected 'document'")
 }
 
 test "'stands in for' may be part of a name, which needs quotes only where it's declared" {
