@@ -1,5 +1,4 @@
 // These tests run the real main on a simulated machine.
-import random
 import server/scenarios { CommandResult, run_command, write_file }
 import ./clerk
 import ./command { expect_refused, expect_report, refusal, run_on, with_file }
@@ -28,42 +27,6 @@ test "both reports agree with the model, with any options" (seed: u64) with scen
       expect_agreement(option, district.worlds)
       for world in district.worlds { expect_agreement("{option} -p {world.name}", [world]) }
     }
-  })
-}
-
-test "names are printed and chosen as they were written" with scenarios {
-  text = """
-    paper Deed
-    paper "Deed or lease"
-    paper "witness Hari"
-    document A
-      needs "Deed or lease"
-      needs "witness Hari"
-      needs a witness
-    profile Earns under 50,000
-      holds Deed, "witness Hari"
-      witness Hari
-    """
-  stdout = run_on(text).stdout
-  expect stdout.contains(`line 5, A: needs "Deed or lease"`)
-  expect stdout.contains(`with the waiver of line 5, "witness Hari", witness Hari`)
-  expect stdout.starts_with("Profile: Earns under 50,000\n")
-  expect run_on(text, "-p 'Earns under 50,000'").stdout == stdout
-}
-
-const awkward_parts: List<Text> = [",", ", ", " ,", " or ", " and ", " witness ", " #", " is ", " "]
-
-test "renaming a paper and a profile changes only their names" (seed: u64) with scenarios {
-  var rng = random.new(seed), name = "1"
-  for _ in 0..=rng.below(3) { name.add("{awkward_parts[rng.below(awkward_parts.size)]}क") }
-  paper = "\"{name}\""
-  profile = "{name.replace("#", "")} {paper}"
-  text = model.random_district(seed).text.replace("profile P", "profile Someone")
-  with_file(text, () => {
-    plain = run_command("in -p Someone")
-    stdout = plain.stdout.replace("Outside", paper).replace("Someone", profile)
-    write_file("in", text.replace("Outside", paper).replace("Someone", profile))
-    expect run_command("in -p '{profile}'") == CommandResult { exit_code: plain.exit_code, stdout }
   })
 }
 
@@ -166,21 +129,4 @@ test "a rule's words are fine in quotes, in a longer word or in a profile's name
 
     """
   expect_report(text, "", exit_code: 0, stdout)
-}
-
-test "a way that hasn't been filled in is refused" with scenarios {
-  text = """
-    paper Application form
-    paper Father's citizenship
-    document Citizenship
-      needs Application form
-      way by descent
-        needs Father's citizenship
-      way by marriage
-        # ask the registrar what this takes
-
-    profile Orphan
-      holds Application form
-    """
-  expect_refused(text, 7, "this way has no line of its own, so fill it in or remove it")
 }

@@ -1,5 +1,9 @@
+// How a file's lines make up its documents and profiles. Names and stand-ins have tests of their
+// own, in names.tests, rule_words.tests and stand_ins.tests.
 import random
 import unicode
+import server/scenarios
+import ./command { expect_refused }
 import ./model
 
 const sample = """
@@ -57,56 +61,6 @@ pub fn mistake_in(text: Str) -> Text {
   "none"
 }
 
-test "a paper or a witness can't be declared twice under two spellings" {
-  expect mistake_in("paper Voter card\ndocument voter  CARD") == "2: 'voter CARD' is declared twice"
-  expect mistake_in("paper \u{929}\npaper \u{928}\u{93c}").starts_with("2: ")
-  expect mistake_in("profile P\nwitness Hari\nwitness hari") == "3: 'hari' is declared twice"
-  expect mistake_in("profile P\nprofile p") == "2: 'p' is declared twice"
-}
-
-test "a character that can't be seen doesn't make one witness into two" {
-  expect mistake_in("profile P\nwitness सूर्य\nwitness सूर्\u{200d}य").ends_with("declared twice")
-  expect mistake_in("profile P\nwitness Hari Lal\nwitness \"Hari\u{a0}Lal\"").starts_with("3: ")
-  expect mistake_in("profile P\nwitness \u{200b}") == "2: this name has nothing that can be seen"
-}
-
-// "Hari Lal" with each of Unicode's spaces and invisible characters that a file may have.
-fn look_alikes() -> List<Text> {
-  var spellings = List<Text>()
-  for code in 0..=0x10ffff {
-    char = Char.of(u32(code)) else continue
-    if char.is_unsafe_to_print() { continue }
-    if char.is_space() {
-      spellings.extend(["Hari{char}Lal", "{char}Hari {char}Lal{char}"])
-    }
-
-    if unicode.is_default_ignorable(char) {
-      spellings.extend(["Ha{char}ri Lal", "{char} Hari {char} Lal{char}"])
-    }
-  }
-
-  spellings + spellings.map(spelling => "\"{spelling}\"")
-}
-
-test "names that look the same are one name, wherever they're declared or used" {
-  for spelling in look_alikes() {
-    for (above, keyword, body) in [
-      ("", "paper", ""),
-      ("", "condition", ""),
-      ("", "profile", ""),
-      ("profile P", "witness", ""),
-      ("document A", "way", "\n needs A"),
-    ] {
-      second = "{keyword} {spelling}{body}"
-      expect mistake_in("{above}\n{keyword} Hari Lal{body}\n{second}").ends_with("twice")
-      expect mistake_in("{above}\n{keyword} Hari Pal{body}\n{second}") == "none"
-    }
-
-    declared = "paper Hari Lal\ncondition Hari Lal\nprofile P"
-    expect mistake_in("{declared}\nis {spelling} and holds {spelling}") == "none"
-  }
-}
-
 test "a line that's out of place is refused" {
   expect mistake_in("needs A").starts_with("1: expected 'document'")
   expect mistake_in("paper A\n needs A").starts_with("2: expected 'document'")
@@ -129,6 +83,23 @@ test "a line after the ways doesn't silently join the last one" {
 
 test "a way inside another doesn't silently drop the outer one's lines" {
   expect mistake_in("document A\n way one\n  needs A\n  way two").starts_with("4: a way can't be")
+}
+
+test "a way that hasn't been filled in is refused" with scenarios {
+  text = """
+    paper Application form
+    paper Father's citizenship
+    document Citizenship
+      needs Application form
+      way by descent
+        needs Father's citizenship
+      way by marriage
+        # ask the registrar what this takes
+
+    profile Orphan
+      holds Application form
+    """
+  expect_refused(text, 7, "this way has no line of its own, so fill it in or remove it")
 }
 
 test "whichever way loses all of its lines, the file is refused at that way" (seed: u64) {
@@ -253,11 +224,6 @@ test "a line that begins with a capital is told of the keyword that it should ha
     // Whatever follows a way, and isn't indented under it, is refused for that first.
     expect mistake.contains(if words == "way two" { "indent this" } else { "'{keyword}" })
   }
-}
-
-test "a reserved word in a name needs quotes" {
-  expect mistake_in("paper Land and house tax").contains("put the name in quotes")
-  expect mistake_in("paper \"Land and house tax\"") == "none"
 }
 
 test "a rule on the same line as a name doesn't silently become part of it" {
@@ -388,23 +354,6 @@ test "a name may have a rule's words in quotes, or where they can't be a rule" {
   ) == "none"
 }
 
-test "a '#' doesn't silently cut a name short, or join a remark to it" {
-  expect mistake_in("paper Form #2\nprofile P\n holds Form #1")
-    == "1: put a space on each side of a comment's '#', or put the name in quotes"
-  expect mistake_in("profile P\n witness Hari# next door\n witness Hari").starts_with("2: put a")
-  expect mistake_in("paper Bill\nprofile P\n holds Bill #, Bill").starts_with("3: put a")
-}
-
-test "papers with different numbers are never taken for each other" {
-  (form, quote) = ("Form{each("", " ", "\t", "\u{a0}")}#", each("", "\""))
-  (one, two) = each(("1", "2"), ("१", "२"), ("A", "B"), ("क", "ख"))
-  declared = "paper {quote}{form}{one}{quote}\nprofile P"
-  expect mistake_in("{declared}\n holds {quote}{form}{two}{quote}") != "none"
-  if quote != "" {
-    expect mistake_in("{declared}\n holds \"{form}{one}\"") == "none"
-  }
-}
-
 test "a remark at the end of a line never changes what the file means" {
   remark = each("#", "# a remark", "#\ta remark", "## a remark")
   all = sample.lines().map(line => "{line}")
@@ -424,16 +373,6 @@ test "a damaged file is read or refused, without a panic" (position: u16, new_by
   index = Int(position) % input.size
   if new_byte is some(byte) { input[index] = byte } else { input.truncate(index) }
   _ = mistake_in(input.utf8_lossy())
-}
-
-test "look-alike letters make different names, and counts keep to the digits 0 to 9" {
-  expect mistake_in("paper A\npaper \u{410}\npaper \u{906}\npaper \u{905}\u{93e}") == "none"
-  expect mistake_in("document A\n needs २ witnesses") == "2: expected a number, but found '२'"
-}
-
-test "a missing space, or curly quotes, make a different name" {
-  expect mistake_in("profile P\nwitness राम बहादुर\nwitness रामबहादुर\nwitness Hari\nwitness “Hari”")
-    == "none"
 }
 
 test "'strictly' stands only before 'needs', and may still be part of a name" {
