@@ -1,7 +1,5 @@
 // How a file's lines make up its documents and profiles. Names and stand-ins have tests of their
 // own, in names.tests, rule_words.tests and stand_ins.tests.
-import random
-import unicode
 import server/scenarios
 import ./command { expect_refused }
 import ./model
@@ -226,134 +224,6 @@ test "a line that begins with a capital is told of the keyword that it should ha
   }
 }
 
-test "a rule on the same line as a name doesn't silently become part of it" {
-  expect mistake_in("document A\n way by descent, needs A")
-    == "2: start a new line for the rule, or put the name in quotes if 'needs' is part of it"
-  expect mistake_in("document A needs B\ndocument B needs A").starts_with("1: start a new line")
-  expect mistake_in("condition related\nprofile P\n witness Hari is related")
-    == "3: describe the witness after 'who', or put the name in quotes if 'is' is part of it"
-}
-
-const rule_openings: List<Text> = [
-  "needs", "strictly", "if", "only", "stands", "is", "holds", "wants",
-]
-
-test "no rule is lost along with a line break or a 'who'" (seed: u64) {
-  district = model.random_district(seed, has_stand_ins: seed % 2 == 0)
-  all = district.text.lines().map(line => "{line}")
-  for at in 1..all.size {
-    // A profile's name is a description, which may well have such words.
-    if all[at - 1].starts_with("profile ") { continue }
-    keyword = all[at].words().first() else continue
-    if not rule_openings.has(keyword) { continue }
-    (above, rule, below) = (all[..at].join("\n"), all[at].trim(), all[at + 1..].join("\n"))
-    for joined in [
-      " {rule}",
-      ", {rule}",
-      ": {rule}",
-      ":{rule}",
-      " ({rule})",
-      " {rule.upper_ascii()}",
-    ] {
-      expect mistake_in("{above}{joined}\n{below}") != "none"
-    }
-  }
-
-  for at, line in all {
-    if not line.contains(" who ") { continue }
-    for gap in [" ", ", ", " Who ", " that ", " (", "-"] {
-      var damaged = copy all
-      damaged[at] = line.replace(" who ", gap)
-      expect mistake_in(damaged.join("\n")).starts_with("{at + 1}: ")
-    }
-  }
-}
-
-// Each kind of declaration, with NAME on line 2, and the words that its name can't have.
-const declarations: List<(Text, List<Text>)> = [
-  ("\ndocument NAME", ["needs", "if", "stands in for"]),
-  ("\npaper NAME", ["stands in for"]),
-  ("document A\n way NAME\n  needs A", ["needs", "if"]),
-  ("profile P\n witness NAME", ["is", "are", "holds", "hold", "wants"]),
-  ("\ncondition NAME", []),
-  ("\nprofile NAME", []),
-]
-
-fn advises_quotes(declaration: Str, name: Str) -> Bool {
-  mistake = mistake_in(declaration.replace("NAME", name))
-  if mistake == "none" { return false }
-  expect mistake.starts_with("2: ") and mistake.contains(", or put the name in quotes if '")
-  true
-}
-
-test "a name is refused for just its own kind's words, in any case, unless it's quoted" (
-  seed: u64,
-) {
-  var rng = random.new(seed)
-  for (declaration, refused) in declarations {
-    for words in declarations.flat_map(each => each.1) {
-      var spelling = ""
-      for char in words.chars {
-        spelling.push_char(if rng.below(2) == 0 { char } else { unicode.upper_char(char) })
-        if rng.below(9) == 0 { spelling.push_char('\u{200d}') }
-      }
-
-      for name in [copy spelling, "X {spelling}", "{spelling} Y", "X {spelling} Y"] {
-        expect advises_quotes(declaration, name) == refused.has(words)
-        expect not advises_quotes(declaration, "\"{name}\"")
-      }
-    }
-  }
-}
-
-test "only a letter, a mark or a number, of any script, makes a rule's word part of a longer one" {
-  cases = declarations.flat_map(((declaration, refused)) => {
-    refused.map(words => (copy declaration, copy words))
-  })
-
-  for code in 0..=0x10ffff {
-    char = Char.of(u32(code)) else continue
-    kind = unicode.category(char).label
-    if kind.starts_with("C") or char.is_unsafe_to_print() or char is '"' { continue }
-    if unicode.is_default_ignorable(char) { continue }
-    is_apart = not ["L", "M", "N"].any(letter => kind.starts_with(letter))
-
-    // The rarer characters take turns at the cases.
-    at = code % cases.size
-    for (declaration, words) in if code < 0x1000 { cases[..] } else { cases[at..at + 1] } {
-      for name in [
-        "X{char}{words} Y",
-        "X {words}{char}Y",
-        "X {words.replace(" ", "{char}")}{char}Y",
-      ] {
-        expect (name, advises_quotes(declaration, name)) == (name, is_apart)
-      }
-    }
-  }
-}
-
-test "the advice is the same if the rule follows quotes, or has a comma or a reserved word" {
-  expect advises_quotes(
-    "\ndocument NAME",
-    each("\"ID\" stands in for A", "ID stands in for A, B", "ID (needs A or B)"),
-  )
-  expect advises_quotes(
-    "profile P\n witness NAME",
-    each("\"Hari\" is local", "Hari (who is local)"),
-  )
-}
-
-test "a name may have a rule's words in quotes, or where they can't be a rule" {
-  expect mistake_in(
-    each(
-      "document \"Special needs card\"\nprofile P\n wants Special needs card",
-      "document A\n way \"if the father is dead\"\n  needs A",
-      "profile P\n witness \"Whoever is at home\"",
-      "condition father is a citizen\npaper Special needs card\nprofile Widow who is poor",
-    )
-  ) == "none"
-}
-
 test "a remark at the end of a line never changes what the file means" {
   remark = each("#", "# a remark", "#\ta remark", "## a remark")
   all = sample.lines().map(line => "{line}")
@@ -391,9 +261,4 @@ test "'strictly' stands only before 'needs', and may still be part of a name" {
   ] {
     expect mistake_in(above + wrong).starts_with("4: ")
   }
-}
-
-test "'stands in for' may be part of a name, which needs quotes only where it's declared" {
-  text = "paper \"stands in for A\"\ndocument B\n needs any 1 of\n  - stands in for A"
-  expect parse(text).documents[1].ways[0].requirements[0].alternatives == [:list(1, [[:paper(0)]])]
 }
