@@ -222,6 +222,50 @@ test "--fewest prints ten choices, and counts the others" with scenarios {
   expect_report(text, "--profile Newcomer --fewest", exit_code: 1, stdout)
 }
 
+test "--fewest answers alike for lists of 64 and 65 entries" with scenarios {
+  deed = "\n    - Deed"
+  text = """
+    paper Deed
+    document Survey
+      needs Deed
+    document Map
+      needs Deed
+    document Loan
+      strictly needs any 2 of{deed.repeat(62)}
+        - Survey or Map
+        - Map
+    document Grant
+      strictly needs any 2 of{deed.repeat(63)}
+        - Survey or Map
+        - Map
+    profile Trader
+      wants Loan
+    profile Farmer
+      wants Grant
+    """
+  stdout = """
+    Profile: Trader
+      Fewest waivers: 2
+      Choice 1:
+        Waive line 3, Survey: needs Deed
+        Waive line 5, Map: needs Deed
+          1. Apply for Survey, with the waiver of line 3
+          2. Apply for Map, with the waiver of line 5
+          3. Apply for Loan, with Survey, Map
+
+    Profile: Farmer
+      Fewest waivers: 2
+      Choice 1:
+        Waive line 3, Survey: needs Deed
+        Waive line 5, Map: needs Deed
+          1. Apply for Survey, with the waiver of line 3
+          2. Apply for Map, with the waiver of line 5
+          3. Apply for Grant, with Survey, Map
+
+    """
+  expect_report(text, "--fewest", exit_code: 1, stdout)
+}
+
 test "harsh offices lead to every answer on the fewest waivers, and each agrees with the model" {
   set_time_limit(120s)
   var reports = ""

@@ -1,7 +1,7 @@
 // The command as a whole: its options, its exit codes, and its agreement with the model.
 import server/scenarios { CommandResult, run_command, write_file }
 import ./clerk
-import ./command { expect_refused, expect_report, refusal, run_on, with_file }
+import ./command { refusal, run_on, with_file }
 import ./model { World }
 import ./samples { two_documents }
 

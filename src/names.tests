@@ -109,6 +109,36 @@ test "names are printed and chosen as they were written" with scenarios {
   expect run_on(text, "-p 'Earns under 50,000'").stdout == stdout
 }
 
+test "Nepali names are read from a file with a byte-order mark, tabs and CR LF" with scenarios {
+  text = [
+    "\u{feff}# वडा कार्यालय",
+    "paper बिजुलीको बिल",
+    "document नागरिकता",
+    "\tneeds सिफारिस # वडाबाट",
+    "document सिफारिस",
+    "\tneeds नागरिकता or बिजुलीको   बिल",
+    "profile राम",
+    "profile सीता",
+    "\tholds बिजुलीको बिल",
+    "\twants नागरिकता",
+    "",
+  ].join("\r\n")
+  stdout = """
+    Profile: सीता
+      Starts with: बिजुलीको बिल
+      Can obtain: नागरिकता, सिफारिस
+
+      नागरिकता: obtainable
+        1. Apply for सिफारिस, with बिजुलीको बिल
+        2. Apply for नागरिकता, with सिफारिस
+
+    Summary
+      सीता: can obtain every goal
+
+    """
+  expect_report(text, "-p सीता", exit_code: 0, stdout)
+}
+
 const awkward_parts: List<Text> = [",", ", ", " ,", " or ", " and ", " witness ", " #", " is ", " "]
 
 test "renaming a paper and a profile changes only their names" (seed: u64) with scenarios {

@@ -79,6 +79,23 @@ test "a line after the ways doesn't silently join the last one" {
   expect mistake_in("document A\n way one\n  needs A\n needs A").starts_with("4: indent this")
 }
 
+test "the command refuses a line that isn't indented under the way above it" with scenarios {
+  text = """
+    paper Photo
+    paper Birth record
+    document Citizenship
+      way by birth
+        needs Birth record
+      needs Photo
+    profile Student
+    """
+  expect_refused(
+    text,
+    6,
+    "indent this under its way, or move it above the first way if all need it",
+  )
+}
+
 test "a way inside another doesn't silently drop the outer one's lines" {
   expect mistake_in("document A\n way one\n  needs A\n  way two").starts_with("4: a way can't be")
 }

@@ -92,6 +92,164 @@ test "a dead end is printed with its reasons" with scenarios {
   expect run_on(text).stdout.contains(reasons)
 }
 
+test "a goal may have no single waiver, and a profile may have nothing to apply for"
+    with scenarios {
+  text = """
+    condition adult
+    paper Photo
+    paper School certificate
+    paper Guardian's letter
+    document Identity card
+      way as an adult
+        only if adult
+        needs Photo
+      way as a child
+        needs School certificate
+        needs Guardian's letter
+    profile Child
+      holds Photo
+      wants Photo, Identity card
+    profile Card holder
+      holds Identity card
+    """
+  stdout = """
+    Profile: Child
+      Starts with: Photo
+      Can obtain: nothing
+      Cannot obtain: Identity card
+
+      Photo: already held
+
+      Identity card: BLOCKED by a dead end
+        In the way:
+          line 7, Identity card (as an adult): only if adult
+          line 10, Identity card (as a child): needs School certificate
+          line 11, Identity card (as a child): needs Guardian's letter
+          School certificate: not held, and not issued here
+          Guardian's letter: not held, and not issued here
+        No single waiver makes it obtainable.
+
+    Profile: Card holder
+      Starts with: Identity card
+      Can obtain: nothing
+
+    Summary
+      Child: BLOCKED by a dead end for Identity card; no single waiver is enough
+      Card holder: has nothing to apply for
+
+    """
+  expect_report(text, "", exit_code: 1, stdout)
+}
+
+test "one profile may meet a dead end and a circle where another is only trapped" with scenarios {
+  text = """
+    paper Photo
+    document Citizenship
+      needs Ward letter
+    document Ward letter
+      needs Citizenship
+      needs Photo
+    profile Lost every paper
+      wants Citizenship
+    profile Kept a photo
+      holds Photo
+      wants Ward letter
+    """
+  stdout = """
+    Profile: Lost every paper
+      Starts with: nothing
+      Can obtain: nothing
+      Cannot obtain: Citizenship, Ward letter
+
+      Citizenship: BLOCKED by a dead end and a circle
+        Circle: Citizenship -> Ward letter -> Citizenship
+          line 3, Citizenship: needs Ward letter
+          line 5, Ward letter: needs Citizenship
+        Also in the way:
+          line 6, Ward letter: needs Photo
+          Photo: not held, and not issued here
+        Any one of these waivers makes it obtainable:
+          Waive line 3, Citizenship: needs Ward letter (breaks a circle)
+            1. Apply for Citizenship, with the waiver of line 3
+
+    Profile: Kept a photo
+      Starts with: Photo
+      Can obtain: nothing
+      Cannot obtain: Citizenship, Ward letter
+
+      Ward letter: TRAPPED in a circle
+        Circle: Ward letter -> Citizenship -> Ward letter
+          line 5, Ward letter: needs Citizenship
+          line 3, Citizenship: needs Ward letter
+        Any one of these waivers makes it obtainable:
+          Waive line 3, Citizenship: needs Ward letter (breaks a circle)
+            1. Apply for Citizenship, with the waiver of line 3
+            2. Apply for Ward letter, with Citizenship, Photo
+          Waive line 5, Ward letter: needs Citizenship (breaks a circle)
+            1. Apply for Ward letter, with the waiver of line 5, Photo
+
+    Summary
+      Lost every paper: BLOCKED by a dead end and a circle for Citizenship
+      Kept a photo: TRAPPED in a circle for Ward letter
+
+    Single waivers that free a whole profile
+      line 3, Citizenship: needs Ward letter
+        frees: Lost every paper; Kept a photo
+      line 5, Ward letter: needs Citizenship
+        frees: Kept a photo
+
+    """
+  expect_report(text, "", exit_code: 1, stdout)
+}
+
+test "only the witnesses who qualify are counted" with scenarios {
+  text = """
+    condition related
+    paper Citizenship
+    paper Voter card
+    document Ward letter
+      needs 2 witnesses who are not related and hold Citizenship or Voter card
+    profile Newcomer
+      holds Voter card
+      witness Uncle who is related and holds Citizenship
+      witness Hari who holds Voter card
+      witness Gita
+    profile Resident
+      witness Hari who holds Voter card
+      witness Sita who holds Citizenship
+    """
+  stdout = """
+    Profile: Newcomer
+      Starts with: Voter card
+      Can obtain: nothing
+      Cannot obtain: Ward letter
+
+      Ward letter: BLOCKED by a dead end
+        In the way:
+          line 5, Ward letter: needs 2 witnesses who are not related and hold Citizenship or Voter card (has only witness Hari)
+        Any one of these waivers makes it obtainable:
+          Waive line 5, Ward letter: needs 2 witnesses who are not related and hold Citizenship or Voter card
+            1. Apply for Ward letter, with the waiver of line 5
+
+    Profile: Resident
+      Starts with: nothing
+      Can obtain: Ward letter
+
+      Ward letter: obtainable
+        1. Apply for Ward letter, with witness Hari, witness Sita
+
+    Summary
+      Newcomer: BLOCKED by a dead end for Ward letter
+      Resident: can obtain every goal
+
+    Single waivers that free a whole profile
+      line 5, Ward letter: needs 2 witnesses who are not related and hold Citizenship or Voter card
+        frees: Newcomer
+
+    """
+  expect_report(text, "", exit_code: 1, stdout)
+}
+
 test "a strict line is never suggested, but those of the document that it names are"
     with scenarios {
   text = "document A\n strictly needs B\ndocument B\n needs A\nprofile P\n wants A"

@@ -435,3 +435,33 @@ test "--fewest and --waive reach a goal through a stand-in" with scenarios {
     """
   expect_report(text, "--fewest --waive 8", exit_code: 1, stdout)
 }
+
+test "--fewest counts a stand-in for only one entry of a list" with scenarios {
+  text = """
+    paper Citizenship
+    paper Photo
+    document National ID
+      stands in for Citizenship, Voter card
+      needs Photo
+    document Voter card
+      needs Photo
+    document Loan
+      strictly needs any 2 of
+        - Citizenship
+        - Voter card
+    profile Farmer
+      wants Loan
+    """
+  stdout = """
+    Profile: Farmer
+      Fewest waivers: 2
+      Choice 1:
+        Waive line 5, National ID: needs Photo
+        Waive line 7, Voter card: needs Photo
+          1. Apply for National ID, with the waiver of line 5
+          2. Apply for Voter card, with the waiver of line 7
+          3. Apply for Loan, with National ID, Voter card
+
+    """
+  expect_report(text, "--fewest", exit_code: 1, stdout)
+}
