@@ -165,9 +165,9 @@ pub fn Line.title(edit self) -> Text {
   title
 }
 
-// Refuses the name that comes next if one of these phrases, outside quotes, suggests that it has
-// swallowed a rule. It looks at the rest of the line, or up to the keyword `until`.
-pub fn Line.refuse_in_name(self, phrases: [Text], advice: Str, until: Str? = none) {
+// The words outside quotes in the rest of the line, or up to the keyword `until`. Each is given by
+// its `name_key`, with no punctuation, and has a space on each side.
+pub fn Line.bare_words(self, until: Str?) -> Text {
   var words = " "
   for token in @tokens[@at..] {
     if token.kind is not :word { continue }
@@ -178,9 +178,7 @@ pub fn Line.refuse_in_name(self, phrases: [Text], advice: Str, until: Str? = non
     }
   }
 
-  if phrases.first_where(phrase => words.contains(" {phrase} ")) is some(found) {
-    fail @mistake("{advice}, or put the name in quotes if '{found}' is part of it")
-  }
+  words
 }
 
 pub fn Line.count(edit self) -> Size {

@@ -4,6 +4,7 @@ import ./office {
   Criteria, Document, Force, Office, Person, Profile, Requirement, Restriction, Way, Witness,
 }
 import ./phrases { Names }
+import ./rule_words
 import ./stand_ins { StandIns }
 
 type Kind = condition | paper | document | profile
@@ -49,11 +50,8 @@ fn into_sections(take all: List<Line>) -> List<Section> {
     if Kind.all.first_where(kind => line.peek() == kind.name) is some(kind) {
       line.refuse_nesting(none)
       line.skip(kind.name)
-      if kind is :document { refuse_rule_in_name(line) }
-      if kind is :document | :paper {
-        line.refuse_in_name(["stands in for"], "start a new line for the stand-in")
-      }
-
+      if kind is :document { rule_words.refuse_in_name(line, :document) }
+      if kind is :paper { rule_words.refuse_in_name(line, :paper) }
       name = if kind is :profile { line.title() } else { declared_name(edit line) }
       sections.push(Section { kind, name, heading: line })
     } else {
@@ -77,10 +75,6 @@ fn declared_name(edit line: Line) -> Text {
   name = line.name()
   line.finish()
   name
-}
-
-fn refuse_rule_in_name(heading: Line) {
-  heading.refuse_in_name(["needs", "if"], "start a new line for the rule")
 }
 
 // Refuses a second spelling of a name too, which would let one paper or person count twice.
@@ -131,7 +125,7 @@ fn read_ways(names: Names, section: Section, edit stand_ins: StandIns) -> List<W
       line.refuse_nesting(section.heading)
       var heading = copy line
       heading.skip("way")
-      refuse_rule_in_name(heading)
+      rule_words.refuse_in_name(heading, :way)
       name = heading.title()
       declare(edit way_names, name, line)  // An order says which way to take by its name alone.
       ways.push(Way { ..common, name })
@@ -229,12 +223,7 @@ fn read_profile(names: Names, take section: Section) -> Profile {
       profile.wants.push_unique(names.document(edit line))
       while line.eat_comma() { profile.wants.push_unique(names.document(edit line)) }
     } else if line.eat("witness") {
-      line.refuse_in_name(
-        ["is", "are", "holds", "hold"],
-        "describe the witness after 'who'",
-        until: "who",
-      )
-      line.refuse_in_name(["wants"], "start a new line for the goals", until: "who")
+      rule_words.refuse_in_name(line, :witness)
       var witness = Witness { name: line.name(), person: Person {} }
       declare(edit witness_names, witness.name, line)
       if line.eat("who") { phrases.describe(names, edit line, edit witness.person) }

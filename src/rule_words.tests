@@ -1,4 +1,3 @@
-// A name is refused if it has words that suggest that it has swallowed a rule.
 import random
 import unicode
 import server/scenarios
