@@ -12,6 +12,12 @@ type Kind = condition | paper | document | profile
 // A declaration, and the lines below it.
 data Section { kind: Kind, name: Text, heading: Line, body: List<Line> = [] }
 
+// One of a document's lines, and the list entries that follow it, without their dashes.
+data Statement { line: Line, entries: List<Line> = [] }
+
+// A `way` line, and the statements from there to the next one.
+data WaySection { heading: Statement, body: List<Statement> = [] }
+
 pub fn parse(text: Str) -> Office {
   sections = into_sections(lines.split(text))
 
@@ -29,14 +35,8 @@ pub fn parse(text: Str) -> Office {
   for section in sections {
     match section.kind {
       :condition => refuse_body(section)
-      :paper => {
-        read_paper(names, section, edit stand_ins)
-        documents.push(Document { name: section.name, ways: [] })
-      }
-      :document => {
-        ways = read_ways(names, section, edit stand_ins)
-        documents.push(Document { name: section.name, ways })
-      }
+      :paper => documents.push(read_paper(names, section, edit stand_ins))
+      :document => documents.push(read_document(names, section, edit stand_ins))
       :profile => profiles.push(read_profile(names, section))
     }
   }
@@ -85,7 +85,7 @@ fn declare(edit positions: Map<Text, Size>, name: Str, line: Line) {
   positions[key] = positions.size
 }
 
-fn read_paper(names: Names, section: Section, edit stand_ins: StandIns) {
+fn read_paper(names: Names, section: Section, edit stand_ins: StandIns) -> Document {
   for line in section.body {
     if line.peek() != "stands" {
       fail line.expected("'document', 'paper', 'condition', 'profile' or 'stands in for'")
@@ -93,6 +93,8 @@ fn read_paper(names: Names, section: Section, edit stand_ins: StandIns) {
 
     add_stand_in(names, section, line, edit stand_ins)
   }
+
+  Document { name: section.name, ways: [] }
 }
 
 // Reads "stands in for A, B".
@@ -112,49 +114,106 @@ fn add_stand_in(names: Names, section: Section, take line: Line, edit stand_ins:
   }
 }
 
-fn read_ways(names: Names, section: Section, edit stand_ins: StandIns) -> List<Way> {
-  var common = Way { name: none, restrictions: [], requirements: [] }
-  var ways = List<Way>(), way_names = Map<Text, Size>(), headings = List<Line>()
-  for (line, entries) in with_entries(section.body) {
-    if line.peek() == "way" {
-      phrases.refuse_entries(entries)
-      if headings.last() is some(above) and line.is_under(above) {
-        fail line.mistake("a way can't be inside another, so give each route all of its lines")
-      }
+fn read_document(names: Names, section: Section, edit stand_ins: StandIns) -> Document {
+  (above_ways, way_sections) = split_at_ways(into_statements(section.body))
+  common = read_common_lines(names, section, above_ways, edit stand_ins)
+  if way_sections.is_empty() { return Document { name: section.name, ways: [common] } }
 
-      line.refuse_nesting(section.heading)
-      var heading = copy line
-      heading.skip("way")
-      rule_words.refuse_in_name(heading, :way)
-      name = heading.title()
-      declare(edit way_names, name, line)  // An order says which way to take by its name alone.
-      ways.push(Way { ..common, name })
-      headings.push(line)
-    } else if line.peek() == "stands" {
-      if not ways.is_empty() {
-        fail line.mistake("this is about the whole document, so move it above the first way")
-      }
+  var ways = List<Way>(), way_names = Map<Text, Size>()
+  for at, way_section in way_sections {
+    heading = way_section.heading.line
+    refuse_misplaced_way(way_section.heading, section, way_sections[..at])
+    name = way_name(heading)
+    declare(edit way_names, name, heading)  // An order says which way to take by its name alone.
+    ways.push(read_way(names, way_section, Way { ..common, name }))
+  }
 
-      add_stand_in(names, section, line, edit stand_ins)
-      phrases.refuse_entries(entries)
-    } else if headings.last() is some(heading) {
-      refuse_outside_way(line, heading)
-      for entry in entries { refuse_outside_way(entry, heading) }
-      line.refuse_nesting(heading)
-      add_rule(names, line, entries, edit ways[ways.size - 1])
+  refuse_empty_ways(way_sections)
+  Document { name: section.name, ways }
+}
+
+fn into_statements(take body: List<Line>) -> List<Statement> {
+  var statements = List<Statement>()
+  for edit line in body {
+    if not statements.is_empty() and line.eat("-") {
+      statements[statements.size - 1].entries.push(line)
     } else {
-      line.refuse_nesting(section.heading)
-      add_rule(names, line, entries, edit common)
+      statements.push(Statement { line })
     }
   }
 
-  for at, way in ways {
-    if way.restrictions == common.restrictions and way.requirements == common.requirements {
-      fail headings[at].mistake("this way has no line of its own, so fill it in or remove it")
+  statements
+}
+
+// Returns the statements above the first way, and then each way with its own.
+fn split_at_ways(take statements: List<Statement>) -> (List<Statement>, List<WaySection>) {
+  var above_ways = List<Statement>(), way_sections = List<WaySection>()
+  for statement in take statements {
+    if statement.line.peek() == "way" {
+      way_sections.push(WaySection { heading: statement })
+    } else if edit way_sections.last() is some(way_section) {
+      way_section.body.push(statement)
+    } else {
+      above_ways.push(statement)
     }
   }
 
-  if ways.is_empty() { [common] } else { ways }
+  (above_ways, way_sections)
+}
+
+// Reads the lines above the first way. They're all that a document with no ways asks for, so they
+// make a way with no name.
+fn read_common_lines(
+  names: Names,
+  section: Section,
+  statements: [Statement],
+  edit stand_ins: StandIns,
+) -> Way {
+  var common = Way { name: none, restrictions: [], requirements: [] }
+  for statement in statements {
+    if statement.line.peek() == "stands" {
+      add_stand_in(names, section, statement.line, edit stand_ins)
+      phrases.refuse_entries(statement.entries)
+    } else {
+      statement.line.refuse_nesting(section.heading)
+      add_rule(names, statement.line, statement.entries, edit common)
+    }
+  }
+
+  common
+}
+
+fn refuse_misplaced_way(heading: Statement, document: Section, earlier: [WaySection]) {
+  phrases.refuse_entries(heading.entries)
+  if earlier.last() is some(above) and heading.line.is_under(above.heading.line) {
+    fail heading.line.mistake("a way can't be inside another, so give each route all of its lines")
+  }
+
+  heading.line.refuse_nesting(document.heading)
+}
+
+fn way_name(take heading: Line) -> Text {
+  heading.skip("way")
+  rule_words.refuse_in_name(heading, :way)
+  heading.title()
+}
+
+// Adds a way's own lines to those that it starts with.
+fn read_way(names: Names, section: WaySection, take way: Way) -> Way {
+  heading = section.heading.line
+  for statement in section.body {
+    Statement { line, entries } = statement
+    if line.peek() == "stands" {
+      fail line.mistake("this is about the whole document, so move it above the first way")
+    }
+
+    refuse_outside_way(line, heading)
+    for entry in entries { refuse_outside_way(entry, heading) }
+    line.refuse_nesting(heading)
+    add_rule(names, line, entries, edit way)
+  }
+
+  way
 }
 
 fn refuse_outside_way(line: Line, heading: Line) {
@@ -163,18 +222,12 @@ fn refuse_outside_way(line: Line, heading: Line) {
   }
 }
 
-// Pairs each line with the list entries that follow it, from which the dashes are removed.
-fn with_entries(take body: List<Line>) -> List<(Line, List<Line>)> {
-  var statements = List<(Line, List<Line>)>()
-  for edit line in body {
-    if not statements.is_empty() and line.eat("-") {
-      statements[statements.size - 1].1.push(line)
-    } else {
-      statements.push((line, []))
-    }
+// A way that nobody has filled in would give the document to all who meet the common lines. This is
+// looked for last, since a mistake further down, such as a nested way, may be why it's empty.
+fn refuse_empty_ways(sections: [WaySection]) {
+  if sections.first_where(section => section.body.is_empty()) is some(empty) {
+    fail empty.heading.line.mistake("this way has no line of its own, so fill it in or remove it")
   }
-
-  statements
 }
 
 fn add_rule(names: Names, take line: Line, entries: [Line], edit way: Way) {
