@@ -1,7 +1,7 @@
 // Decides how few waivers would let a profile obtain all of its goals together.
 import ./hurdles
 import ./office { Document, Profile, Waiver }
-import ./planning { Progress }
+import ./planning
 import ./rules { Application }
 import ./search { Search }
 import ./verdicts
@@ -54,11 +54,11 @@ pub fn find(documents: [Document], profile: Profile) -> Fewest {
   claim is_right(documents, profile, result)
 
   goals = profile.goals(documents)
-  held = reach(documents, profile, []).held
+  held = planning.reach(documents, profile, []).held
   if goals.all(goal => held.has(goal)) { return :zero }
 
   allowed = verdicts.all_waivers(documents).keys().sorted()
-  at_most = reach(documents, profile, allowed).held
+  at_most = planning.reach(documents, profile, allowed).held
   hopeless = goals.filter(goal => not at_most.has(goal))
   prove every goal: Size {
     every waivers: List<Waiver> {
@@ -83,25 +83,13 @@ pub fn find(documents: [Document], profile: Profile) -> Fewest {
   :many(plan(documents, profile, without_spares(documents, profile, allowed)))
 }
 
-// All that can be obtained with these waivers.
-fn reach(documents: [Document], profile: Profile, waivers: [Waiver]) -> Progress {
-  claim planning.is_honest(documents, profile, waivers, result)
-  claim every paper: Size {
-    result.held.has(paper) != rules.is_out_of_reach(documents, profile, waivers, paper)
-  }
-
-  progress = planning.obtain_all(documents, profile, waivers, planning.start(profile))
-  proof planning.stays_blocked(documents, profile, waivers, progress.held)
-  progress
-}
-
 fn plan(documents: [Document], profile: Profile, waivers: [Waiver]) -> Choice {
   proved require rules.has_no_spare(documents, profile, waivers)
   claim result.waivers == waivers and works(documents, profile, result)
   claim rules.is_free(documents, profile, result.waivers)
 
   goals = profile.goals(documents)
-  progress = reach(documents, profile, waivers)
+  progress = planning.reach(documents, profile, waivers)
 
   // The search isn't proved to find only sets that work, so the proof rests on this check.
   if goals.any(goal => not progress.held.has(goal)) { panic("a choice frees the profile") }
@@ -133,7 +121,7 @@ fn without_spares(documents: [Document], profile: Profile, enough: [Waiver]) -> 
     }
 
     others = kept.filter(waiver => waiver != spare)
-    held = reach(documents, profile, others).held
+    held = planning.reach(documents, profile, others).held
     if goals.all(goal => held.has(goal)) {
       kept = others
     } else {

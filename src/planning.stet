@@ -35,23 +35,42 @@ pub spec fn is_settled(
     }
 }
 
-pub fn start(profile: Profile) -> Progress {
-  Progress { order: [], held: profile.applicant.papers }
+// The progress is honest, and has just those papers that some order would get with these waivers.
+pub spec fn is_full_reach(
+  documents: [Document],
+  profile: Profile,
+  waivers: [Waiver],
+  progress: Progress,
+) -> Bool {
+  is_honest(documents, profile, waivers, progress)
+    and is_settled(documents, profile, waivers, progress.held)
+    and every paper: Size {
+      progress.held.has(paper) != rules.is_out_of_reach(documents, profile, waivers, paper)
+    }
 }
 
-// Carries on from `progress` until nothing more can be obtained.
-pub fn obtain_all(
+// All that can be obtained with these waivers.
+pub fn reach(documents: [Document], profile: Profile, waivers: [Waiver]) -> Progress {
+  claim is_full_reach(documents, profile, waivers, result)
+
+  reach_from(documents, profile, waivers, start(profile))
+}
+
+fn start(profile: Profile) -> Progress { Progress { order: [], held: profile.applicant.papers } }
+
+// The same, but carries on from `progress`.
+pub fn reach_from(
   documents: [Document],
   profile: Profile,
   waivers: [Waiver],
   take progress: Progress,
 ) -> Progress {
   proved require is_honest(documents, profile, waivers, progress)
-  claim is_honest(documents, profile, waivers, result)
-  claim is_settled(documents, profile, waivers, result.held)
+  claim is_full_reach(documents, profile, waivers, result)
 
   everything = office.ids(documents)
   obtain(documents, profile, waivers, everything, edit progress)
+  proof stays_out_of_reach(documents, profile, waivers, progress.held)
   progress
 }
 
@@ -118,18 +137,18 @@ pub fn order_for(
   claim rules.leads_to_all(documents, profile, waivers, result, goals)
 
   used = documents_behind(progress.order, goals)
-  var best = reach_by(documents, profile, waivers, used, goals)
+  var best = order_among(documents, profile, waivers, used, goals)
     else panic("the documents behind a goal are enough to obtain it")
   for spare in reverse used {
     others = best.map(application => application.document).filter(document => document != spare)
-    if reach_by(documents, profile, waivers, others, goals) is some(shorter) { best = shorter }
+    if order_among(documents, profile, waivers, others, goals) is some(shorter) { best = shorter }
   }
 
   best
 }
 
 // An order that reaches the goals by applying only for the candidates.
-fn reach_by(
+fn order_among(
   documents: [Document],
   profile: Profile,
   waivers: [Waiver],
@@ -167,31 +186,18 @@ pub proof fn stays_out_of_reach(
   profile: Profile,
   waivers: [Waiver],
   held: Set<Size>,
-  goal: Size,
-) {
-  require is_settled(documents, profile, waivers, held), not held.has(goal)
-  claim rules.is_out_of_reach(documents, profile, waivers, goal)
-
-  prove every order: List<Application> {
-    if rules.is_workable(documents, profile, waivers, order) {
-      not rules.has_after(profile, order, order.size, goal)
-    }
-  } by {
-    stays_within(documents, profile, waivers, held, order, order.size)
-  }
-}
-
-pub proof fn stays_blocked(
-  documents: [Document],
-  profile: Profile,
-  waivers: [Waiver],
-  held: Set<Size>,
 ) {
   require is_settled(documents, profile, waivers, held)
   claim every goal: Size {
     if not held.has(goal) { rules.is_out_of_reach(documents, profile, waivers, goal) }
+  }
+
+  prove every order: List<Application> {
+    if rules.is_workable(documents, profile, waivers, order) {
+      every at in 0..order.size { held.has(order[at].document) }
+    }
   } by {
-    stays_out_of_reach(documents, profile, waivers, held, goal)
+    stays_within(documents, profile, waivers, held, order, order.size)
   }
 }
 

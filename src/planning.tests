@@ -1,7 +1,7 @@
 import ./samples { holding, needing, outside_paper }
 
 fn steps_to(documents: [Document], profile: Profile, goal: Size) -> List<Size>? {
-  progress = obtain_all(documents, profile, [], start(profile))
+  progress = reach(documents, profile, [])
   if not progress.held.has(goal) { return none }
   order_for(documents, profile, [], progress, [goal]).map(application => application.document)
 }
@@ -29,7 +29,7 @@ test "an application that isn't needed is left out" {
 test "one order reaches several goals, with several waivers" {
   documents = [needing([[2]]), needing([[2], [1]]), needing([[2]]), needing([])]
   waivers = [Waiver { document: 1, line: 2 }, Waiver { document: 2, line: 1 }]
-  progress = obtain_all(documents, holding([]), waivers, start(holding([])))
+  progress = reach(documents, holding([]), waivers)
   order = order_for(documents, holding([]), waivers, progress, [1, 0])
   expect order.map(application => application.document) == [2, 0, 1]
 }

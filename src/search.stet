@@ -63,7 +63,7 @@ pub fn Search.find(self, size: Size) -> Tally {
         hurdles.a_barred_document_is_refused(@documents, @profile, waivers, limit, id)
       }
 
-      planning.stays_blocked(@documents, @profile, waivers, limit)
+      planning.stays_out_of_reach(@documents, @profile, waivers, limit)
     }
   }
 

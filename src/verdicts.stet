@@ -28,7 +28,7 @@ pub fn assess(documents: [Document], profile: Profile, goals: [Size]) -> Assessm
   // The search for waivers is slow, so it's only made for someone who needs one.
   claim if (every goal in goals { result.held.has(goal) }) { find_openings never called }
 
-  progress = planning.obtain_all(documents, profile, [], planning.start(profile))
+  progress = planning.reach(documents, profile, [])
   is_blocked = goals.any(goal => not progress.held.has(goal))
   openings: List<Opening> = if is_blocked {
     find_openings(documents, profile, progress)
@@ -39,12 +39,6 @@ pub fn assess(documents: [Document], profile: Profile, goals: [Size]) -> Assessm
   var outcomes = List<Outcome>()
   for goal in goals {
     outcomes.push(Outcome { goal, verdict: decide(documents, profile, progress, openings, goal) })
-  }
-
-  prove every paper: Size {
-    if not progress.held.has(paper) { rules.is_out_of_reach(documents, profile, [], paper) }
-  } by {
-    planning.stays_out_of_reach(documents, profile, [], progress.held, paper)
   }
 
   Assessment { held: progress.held, outcomes }
@@ -90,8 +84,7 @@ fn decide(
   openings: [Opening],
   goal: Size,
 ) -> Verdict {
-  proved require planning.is_honest(documents, profile, [], progress)
-  proved require planning.is_settled(documents, profile, [], progress.held)
+  proved require planning.is_full_reach(documents, profile, [], progress)
   proved require progress.held.has(goal)
     or are_all_openings(documents, profile, progress.held, openings)
   claim is_right(documents, profile, goal, result)
@@ -110,23 +103,22 @@ fn decide(
     if opening.progress.held.has(goal) {
       order = planning.order_for(documents, profile, [opening.waiver], opening.progress, [goal])
       remedies.push(Remedy { waiver: opening.waiver, order })
-    } else {
-      proof planning.stays_out_of_reach(
-        documents,
-        profile,
-        [opening.waiver],
-        opening.progress.held,
-        goal,
-      )
     }
+  }
+
+  prove every waiver: Waiver {
+    if planning.is_settled(documents, profile, [waiver], progress.held) {
+      rules.is_out_of_reach(documents, profile, [waiver], goal)
+    }
+  } by {
+    planning.stays_out_of_reach(documents, profile, [waiver], progress.held)
   }
 
   :blocked(remedies)
 }
 
 spec fn is_opening(documents: [Document], profile: Profile, opening: Opening) -> Bool {
-  planning.is_honest(documents, profile, [opening.waiver], opening.progress)
-    and planning.is_settled(documents, profile, [opening.waiver], opening.progress.held)
+  planning.is_full_reach(documents, profile, [opening.waiver], opening.progress)
     and rules.is_allowed(documents, opening.waiver)
 }
 
@@ -145,8 +137,7 @@ spec fn are_all_openings(
 
 // Tries each waiver once for the profile, so that its goals can share the work.
 fn find_openings(documents: [Document], profile: Profile, progress: Progress) -> List<Opening> {
-  proved require planning.is_honest(documents, profile, [], progress)
-  proved require planning.is_settled(documents, profile, [], progress.held)
+  proved require planning.is_full_reach(documents, profile, [], progress)
   claim are_all_openings(documents, profile, progress.held, result)
 
   waivers = all_waivers(documents).keys()
@@ -165,7 +156,7 @@ fn find_openings(documents: [Document], profile: Profile, progress: Progress) ->
 
     openings.push(Opening {
       waiver,
-      progress: planning.obtain_all(documents, profile, [waiver], progress),
+      progress: planning.reach_from(documents, profile, [waiver], progress),
     })
   }
 
