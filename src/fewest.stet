@@ -2,9 +2,9 @@
 import ./hurdles
 import ./office { Document, Profile, Waiver }
 import ./planning
+import ./remedies
 import ./rules { Application }
 import ./search { Search }
-import ./verdicts
 
 // Beyond this many waivers, the smallest sets aren't searched for.
 pub const max_searched = 4
@@ -57,7 +57,7 @@ pub fn find(documents: [Document], profile: Profile) -> Fewest {
   held = planning.reach(documents, profile, []).held
   if goals.all(goal => held.has(goal)) { return :zero }
 
-  allowed = verdicts.all_waivers(documents).keys().sorted()
+  allowed = remedies.all_waivers(documents).keys().sorted()
   at_most = planning.reach(documents, profile, allowed).held
   hopeless = goals.filter(goal => not at_most.has(goal))
   prove every goal: Size {

@@ -2,13 +2,16 @@
 import ./circles { Cause, Tangle }
 import ./obstacles { Obstacle }
 import ./office { Document, Profile, Waiver }
+import ./planning
+import ./remedies { Opening, Remedy }
 import ./rules { Application }
-import ./verdicts { Assessment, Remedy }
 
 // `held` is all that the applicant starts with or can obtain.
 pub data Findings { profile: Profile, held: Set<Size>, goals: List<Goal> }
-pub data Goal { document: Size, status: Status }
-pub type Status = obtainable(List<Application>) | blocked(Blockage)
+pub data Goal { document: Size, verdict: Verdict }
+
+// The order is empty if the applicant starts with the goal.
+pub type Verdict = obtainable(List<Application>) | blocked(Blockage)
 
 pub data Blockage {
   cause: Cause,
@@ -27,14 +30,15 @@ pub spec fn are_right(documents: [Document], found: Findings) -> Bool {
 }
 
 pub spec fn is_right(documents: [Document], profile: Profile, held: Set<Size>, goal: Goal) -> Bool {
-  match goal.status {
-    :obtainable(order) => verdicts.is_right(documents, profile, goal.document, :obtainable(order))
-    :blocked(blockage) => verdicts.is_right(
-      documents,
-      profile,
-      goal.document,
-      :blocked(blockage.remedies),
-    ) and is_explained(documents, profile, held, goal.document, blockage)
+  match goal.verdict {
+    :obtainable(order) => rules.leads_to(documents, profile, [], order, goal.document)
+      and rules.is_never_circular(order)
+    :blocked(blockage) => rules.is_out_of_reach(documents, profile, [], goal.document)
+      and (every remedy in blockage.remedies {
+        remedies.works(documents, profile, goal.document, remedy)
+      })
+      and remedies.leaves_none_out(documents, profile, goal.document, blockage.remedies)
+      and is_explained(documents, profile, held, goal.document, blockage)
   }
 }
 
@@ -63,24 +67,36 @@ pub spec fn is_explained(
 
 pub fn examine(documents: [Document], profile: Profile) -> Findings {
   claim identical(result.profile, profile) and are_right(documents, result)
+  claim result.goals.map(goal => goal.document) == profile.goals(documents)
 
-  Assessment { held, outcomes } = verdicts.assess(documents, profile, profile.goals(documents))
+  // The search for waivers is slow, so it's only made for someone who needs one.
+  claim if rules.is_free(documents, profile, []) { remedies.find_openings never called }
+
+  wanted = profile.goals(documents)
+  progress = planning.reach(documents, profile, [])
+  held = progress.held
+  openings: List<Opening> = if wanted.all(goal => held.has(goal)) {
+    []
+  } else {
+    remedies.find_openings(documents, profile, progress)
+  }
+
   all_obstacles = obstacles.find_all(documents, profile, held)
   tangle = Tangle(documents, profile, held, all_obstacles)
-  spec all_outcomes = outcomes
   var goals = List<Goal>()
-  for at, outcome in take outcomes {
+  for at, document in wanted {
     invariant goals.size == at and every done, goal in goals {
-      goal.document == all_outcomes[done].goal and is_right(documents, profile, held, goal)
+      goal.document == wanted[done] and is_right(documents, profile, held, goal)
     }
 
-    status: Status = match take outcome.verdict {
-      :obtainable(order) => :obtainable(order)
-      :blocked(remedies) =>
-        :blocked(explain(documents, all_obstacles, tangle, outcome.goal, remedies))
+    verdict: Verdict = if held.has(document) {
+      :obtainable(planning.order_for(documents, profile, [], progress, [document]))
+    } else {
+      found = remedies.for_goal(documents, profile, held, openings, document)
+      :blocked(explain(documents, all_obstacles, tangle, document, found))
     }
 
-    goals.push(Goal { document: outcome.goal, status })
+    goals.push(Goal { document, verdict })
   }
 
   Findings { profile, held, goals }
@@ -91,9 +107,9 @@ fn explain(
   all_obstacles: [List<Obstacle>],
   tangle: Tangle,
   goal: Size,
-  take remedies: List<Remedy>,
+  take its_remedies: List<Remedy>,
 ) -> Blockage {
-  claim identical(result.remedies, old remedies)
+  claim identical(result.remedies, old its_remedies)
   claim every profile: Profile {
     every held: Set<Size> {
       if obstacles.are_real(documents, profile, held, all_obstacles)
@@ -118,7 +134,7 @@ fn explain(
     cause: tangle.cause(goal),
     obstacles: cited,
     outside_papers: behind.filter(id => documents[id].ways.is_empty()),
-    remedies,
+    remedies: its_remedies,
   }
 }
 
@@ -127,7 +143,7 @@ pub fn Findings.is_blocked(self, documents: [Document]) -> Bool {
   proved require are_right(documents, self)
   claim result != rules.is_free(documents, @profile, [])
 
-  @goals.any(goal => goal.status is :blocked(_))
+  @goals.any(goal => goal.verdict is :blocked(_))
 }
 
 // The waivers that would each, alone, let the applicant obtain every goal that's blocked.
@@ -139,14 +155,14 @@ pub fn Findings.freeing_waivers(self, documents: [Document]) -> Set<Waiver> {
 
   var common: Set<Waiver>? = none
   for at, goal in @goals {
-    invariant (common is none) == every done in @goals[..at] { done.status is :obtainable(_) }
+    invariant (common is none) == every done in @goals[..at] { done.verdict is :obtainable(_) }
     invariant if common is some(so_far) {
       every waiver: Waiver {
         so_far.has(waiver) == every done in @goals[..at] { is_met_with(done, waiver) }
       }
     }
 
-    :blocked(blockage) = goal.status else continue
+    :blocked(blockage) = goal.verdict else continue
     waivers = Set.of(blockage.remedies.map(remedy => remedy.waiver))
     common = if common is some(so_far) { so_far.intersection(waivers) } else { waivers }
   }
@@ -161,14 +177,14 @@ pub fn Findings.freeing_waivers(self, documents: [Document]) -> Set<Waiver> {
 }
 
 spec fn is_met_with(goal: Goal, waiver: Waiver) -> Bool {
-  match goal.status {
+  match goal.verdict {
     :obtainable(_) => true
     :blocked(blockage) => any remedy in blockage.remedies { remedy.waiver == waiver }
   }
 }
 
 spec fn is_common_remedy(goals: [Goal], waiver: Waiver) -> Bool {
-  (any goal in goals { goal.status is :blocked(_) })
+  (any goal in goals { goal.verdict is :blocked(_) })
     and every goal in goals { is_met_with(goal, waiver) }
 }
 
@@ -181,7 +197,7 @@ proof fn a_common_remedy_frees(documents: [Document], found: Findings, waiver: W
     is_met_with(goal, waiver)
       != rules.is_out_of_reach(documents, found.profile, [waiver], goal.document)
   } by {
-    if goal.status is :obtainable(order) {
+    if goal.verdict is :obtainable(order) {
       prove rules.leads_to(documents, found.profile, [waiver], order, goal.document)
     }
   }

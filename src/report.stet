@@ -5,8 +5,8 @@ import ./findings { Blockage, Findings, Goal }
 import ./matching { Evidence }
 import ./obstacles { Obstacle }
 import ./office { Document, Profile, Waiver }
+import ./remedies { Remedy }
 import ./rules { Application }
-import ./verdicts { Remedy }
 
 // Writes about one profile.
 data Writer { documents: [Document], profile: read Profile, text: Text = "" }
@@ -72,7 +72,7 @@ fn standing(documents: [Document], found: Findings) -> Text {
   if not found.is_blocked(documents) { return "can obtain every goal" }
   var by_headline = Map<Text, List<Size>>()
   for goal in found.goals {
-    :blocked(blockage) = goal.status else continue
+    :blocked(blockage) = goal.verdict else continue
     by_headline.get_or_insert(headline(blockage.cause), []).push(goal.document)
   }
 
@@ -96,7 +96,7 @@ fn Writer.holdings(edit self, held: Set<Size>) {
 fn Writer.goal(edit self, goal: Goal) {
   name = @documents[goal.document].name
   @line(0, "")
-  match goal.status {
+  match goal.verdict {
     :obtainable([]) => @line(1, "{name}: already held")
     :obtainable(order) => {
       @line(1, "{name}: obtainable")

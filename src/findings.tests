@@ -1,10 +1,13 @@
 import ./samples { holding, needing, outside_paper }
 
+fn verdict_on(documents: [Document], papers: [Size], goal: Size) -> Verdict {
+  examine(documents, Profile { ..holding(papers), wants: [goal] }).goals[0].verdict
+}
+
 // Each waiver's document and line, and the order that follows from it.
 fn remedies_for(documents: [Document], goal: Size) -> List<(Size, Int, List<Size>)> {
-  verdict = assess(documents, holding([]), [goal]).outcomes[0].verdict
-  :blocked(remedies) = verdict else panic("the goal should be blocked")
-  remedies.map(remedy => {
+  :blocked(blockage) = verdict_on(documents, [], goal) else panic("the goal should be blocked")
+  blockage.remedies.map(remedy => {
     (remedy.waiver.document, remedy.waiver.line, remedy.order.map(step => step.document))
   })
 }
@@ -28,5 +31,5 @@ test "one waiver can meet two requirements further on" {
 }
 
 test "a goal that's held needs no application" {
-  expect assess([needing([[0]])], holding([0]), [0]).outcomes[0].verdict == :obtainable([])
+  expect verdict_on([needing([[0]])], [0], 0) == :obtainable([])
 }

@@ -1,63 +1,14 @@
-// Decides each of a profile's goals: an order that gets it, or else every single waiver that would.
+// Finds every single waiver that would get a blocked goal, and the order that each makes workable.
 import ./counter
 import ./office { Document, Profile, Waiver }
 import ./planning { Progress }
 import ./rules { Application }
 
-// `held` is all that the applicant starts with or can obtain without a waiver.
-pub data Assessment { held: Set<Size>, outcomes: List<Outcome> }
-pub data Outcome { goal: Size, verdict: Verdict }
-
-// The order is empty if the applicant starts with the goal.
-pub type Verdict = obtainable(List<Application>) | blocked(List<Remedy>)
-
 // A waiver, and the order that it makes workable.
 pub data Remedy { waiver: Waiver, order: List<Application> }
 
 // A waiver that frees something, and all that can be obtained with it.
-data Opening { waiver: Waiver, progress: Progress }
-
-pub fn assess(documents: [Document], profile: Profile, goals: [Size]) -> Assessment {
-  claim result.outcomes.size == goals.size
-  claim every at, outcome in result.outcomes {
-    outcome.goal == goals[at] and is_right(documents, profile, outcome.goal, outcome.verdict)
-  }
-
-  claim rules.is_all_within_reach(documents, profile, result.held)
-
-  // The search for waivers is slow, so it's only made for someone who needs one.
-  claim if (every goal in goals { result.held.has(goal) }) { find_openings never called }
-
-  progress = planning.reach(documents, profile, [])
-  is_blocked = goals.any(goal => not progress.held.has(goal))
-  openings: List<Opening> = if is_blocked {
-    find_openings(documents, profile, progress)
-  } else {
-    []
-  }
-
-  var outcomes = List<Outcome>()
-  for goal in goals {
-    outcomes.push(Outcome { goal, verdict: decide(documents, profile, progress, openings, goal) })
-  }
-
-  Assessment { held: progress.held, outcomes }
-}
-
-pub spec fn is_right(
-  documents: [Document],
-  profile: Profile,
-  goal: Size,
-  verdict: Verdict,
-) -> Bool {
-  match verdict {
-    :obtainable(order) =>
-      rules.leads_to(documents, profile, [], order, goal) and rules.is_never_circular(order)
-    :blocked(remedies) => rules.is_out_of_reach(documents, profile, [], goal)
-      and (every remedy in remedies { works(documents, profile, goal, remedy) })
-      and leaves_none_out(documents, profile, goal, remedies)
-  }
-}
+pub type Opening { waiver: Waiver, progress: Progress }
 
 pub spec fn works(documents: [Document], profile: Profile, goal: Size, remedy: Remedy) -> Bool {
   rules.leads_to(documents, profile, [remedy.waiver], remedy.order, goal)
@@ -77,21 +28,17 @@ pub spec fn leaves_none_out(
   }
 }
 
-fn decide(
+// `held` is all that can be obtained without a waiver.
+pub fn for_goal(
   documents: [Document],
   profile: Profile,
-  progress: Progress,
+  held: Set<Size>,
   openings: [Opening],
   goal: Size,
-) -> Verdict {
-  proved require planning.is_full_reach(documents, profile, [], progress)
-  proved require progress.held.has(goal)
-    or are_all_openings(documents, profile, progress.held, openings)
-  claim is_right(documents, profile, goal, result)
-
-  if progress.held.has(goal) {
-    return :obtainable(planning.order_for(documents, profile, [], progress, [goal]))
-  }
+) -> List<Remedy> {
+  proved require not held.has(goal) and are_all_openings(documents, profile, held, openings)
+  claim every remedy in result { works(documents, profile, goal, remedy) }
+  claim leaves_none_out(documents, profile, goal, result)
 
   var remedies = List<Remedy>()
   for at, opening in openings {
@@ -107,14 +54,14 @@ fn decide(
   }
 
   prove every waiver: Waiver {
-    if planning.is_settled(documents, profile, [waiver], progress.held) {
+    if planning.is_settled(documents, profile, [waiver], held) {
       rules.is_out_of_reach(documents, profile, [waiver], goal)
     }
   } by {
-    planning.stays_out_of_reach(documents, profile, [waiver], progress.held)
+    planning.stays_out_of_reach(documents, profile, [waiver], held)
   }
 
-  :blocked(remedies)
+  remedies
 }
 
 spec fn is_opening(documents: [Document], profile: Profile, opening: Opening) -> Bool {
@@ -123,7 +70,7 @@ spec fn is_opening(documents: [Document], profile: Profile, opening: Opening) ->
 }
 
 // Any waiver that isn't among the openings frees nothing.
-spec fn are_all_openings(
+pub spec fn are_all_openings(
   documents: [Document],
   profile: Profile,
   held: Set<Size>,
@@ -136,7 +83,7 @@ spec fn are_all_openings(
 }
 
 // Tries each waiver once for the profile, so that its goals can share the work.
-fn find_openings(documents: [Document], profile: Profile, progress: Progress) -> List<Opening> {
+pub fn find_openings(documents: [Document], profile: Profile, progress: Progress) -> List<Opening> {
   proved require planning.is_full_reach(documents, profile, [], progress)
   claim are_all_openings(documents, profile, progress.held, result)
 
