@@ -109,8 +109,9 @@ fn Page.order(edit self, indent: Str, world: World, goals: [Text], waived: [Int]
 
 // The first alternative that works is taken, and for a single entry, the first thing that fills it.
 fn check_first_taken(need: Need, things: [Text], brought: [Text]) {
-  first = need.choices.first_where(choice => choice.filled_by(things) == choice.count)
-    else panic("line {need.line} isn't met")
+  first = need.alternatives.first_where(
+    alternative => alternative.filled_by(things) == alternative.count
+  ) else panic("line {need.line} isn't met")
   expect first.filled_by(brought) == first.count
   if first.entries is [entry] and entry.first_where(thing => things.has(thing)) is some(thing) {
     expect brought.has(thing)
@@ -199,8 +200,8 @@ fn Page.obstacle(edit self, world: World) -> Text? {
 fn check_has_only(world: World, need: Need, has_only: [Text]) {
   things = world.reach(issued, [])
   expect has_only.all(thing => things.has(thing))
-  expect need.choices.any(choice => choice.filled_by(has_only) == has_only.size)
-  expect need.choices.all(choice => choice.filled_by(things) <= has_only.size)
+  expect need.alternatives.any(alternative => alternative.filled_by(has_only) == has_only.size)
+  expect need.alternatives.all(alternative => alternative.filled_by(things) <= has_only.size)
 }
 
 fn line_of(quote: Str) -> Int {

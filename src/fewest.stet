@@ -76,14 +76,15 @@ pub fn find(documents: [Document], profile: Profile) -> Fewest {
 
     tally = search.find(size)
     if tally.first.is_empty() { continue }
-    choices = tally.first.map(waivers => plan(documents, profile, waivers))
+    choices = tally.first.map(waivers => choice_of(documents, profile, waivers))
     return :exactly(size, choices, tally.count - choices.size)
   }
 
-  :many(plan(documents, profile, without_spares(documents, profile, allowed)))
+  :many(choice_of(documents, profile, without_spares(documents, profile, allowed)))
 }
 
-fn plan(documents: [Document], profile: Profile, waivers: [Waiver]) -> Choice {
+// Finds the order that goes with these waivers.
+fn choice_of(documents: [Document], profile: Profile, waivers: [Waiver]) -> Choice {
   proved require rules.has_no_spare(documents, profile, waivers)
   claim result.waivers == waivers and works(documents, profile, result)
   claim rules.is_free(documents, profile, result.waivers)

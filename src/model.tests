@@ -6,7 +6,7 @@ pub const issued: List<Text> = ["A", "B", "C", "D", "E"]
 pub const papers: List<Text> = ["Outside", "A", "B", "C", "D", "E"]  // As they're declared.
 
 // A line is met if `count` entries of one alternative can each have a different paper or witness.
-pub data Choice { count: Int, entries: List<List<Text>> }
+pub data Alternative { count: Int, entries: List<List<Text>> }
 
 // `quote` is how a report should cite the line.
 pub data Need {
@@ -14,7 +14,7 @@ pub data Need {
   quote: Text,
   is_asked: Bool,
   is_strict: Bool,
-  choices: List<Choice>,
+  alternatives: List<Alternative>,
   is_granted: Bool = false,
 }
 
@@ -44,16 +44,16 @@ fn can_fill(count: Int, entries: [List<Text>], things: [Text]) -> Bool {
 }
 
 // How many of its entries these things can fill, up to the number that's asked for.
-pub fn Choice.filled_by(self, things: [Text]) -> Int {
+pub fn Alternative.filled_by(self, things: [Text]) -> Int {
   var count = @count
   while not can_fill(count, @entries, things) { count -= 1 }
   count
 }
 
-fn Choice.is_met(self, things: [Text]) -> Bool { can_fill(@count, @entries, things) }
+fn Alternative.is_met(self, things: [Text]) -> Bool { can_fill(@count, @entries, things) }
 
 pub fn Need.is_met(self, things: [Text]) -> Bool {
-  not @is_asked or @is_granted or @choices.any(choice => choice.is_met(things))
+  not @is_asked or @is_granted or @alternatives.any(alternative => alternative.is_met(things))
 }
 
 pub fn Route.is_open(self) -> Bool { @bars.is_empty() }
@@ -155,11 +155,14 @@ pub fn World.waits(self, trusted: List<Text>? = none) -> List<Wait> {
   for route in @routes {
     if things.has(route.document) or not route.is_open() { continue }
     for need in route.needs.filter(need => not need.is_met(things)) {
-      for choice in need.choices {
+      for alternative in need.alternatives {
         for paper in papers {
-          if choice.filled_by(things + [copy paper]) == choice.filled_by(things) { continue }
+          if alternative.filled_by(things + [copy paper]) == alternative.filled_by(things) {
+            continue
+          }
+
           is_hopeless = trusted is some(all)
-            and not (route.works(all, []) and choice.is_met(all) and all.has(paper))
+            and not (route.works(all, []) and alternative.is_met(all) and all.has(paper))
           if not is_hopeless {
             found.push(Wait { document: route.document, line: need.line, paper })
           }
@@ -379,20 +382,20 @@ fn Builder.need(edit self, document: Text, title: Str) -> Need {
   }
 
   shape = @rng.below(6)
-  var words = List<Text>(), choices = List<Choice>(), entries = List<Text>()
+  var words = List<Text>(), alternatives = List<Alternative>(), entries = List<Text>()
   for _ in 0..@rng.below(2) + if shape < 3 { 1 } else { 0 } {
     paper = @paper()
     words.push(paper)
-    choices.push(Choice { count: 1, entries: [@accepted(document, paper)] })
+    alternatives.push(Alternative { count: 1, entries: [@accepted(document, paper)] })
   }
 
   if shape == 3 {
     count = 1 + @rng.below(2)
     (description, who) = @witness_kind()
     words.push("{count} witnesses{description}")
-    choices.push(Choice { count, entries: List.filled(count, who) })
+    alternatives.push(Alternative { count, entries: List.filled(count, who) })
   } else if shape > 3 {
-    var list = Choice { count: 2 + @rng.below(2), entries: [] }
+    var list = Alternative { count: 2 + @rng.below(2), entries: [] }
     words.push("any {list.count} of")
     for _ in 0..list.count + @rng.below(2) {
       (written, entry) = @entry(document)
@@ -400,7 +403,7 @@ fn Builder.need(edit self, document: Text, title: Str) -> Need {
       list.entries.push(entry)
     }
 
-    choices.push(list)
+    alternatives.push(list)
   }
 
   is_strict = @rng.below(5) == 0
@@ -410,7 +413,7 @@ fn Builder.need(edit self, document: Text, title: Str) -> Need {
   line = @lines.size
   for entry in entries { @lines.push("   - {entry}") }
   listed = if entries.is_empty() { "" } else { " [{entries.join("; ")}]" }
-  Need { line, quote: "line {line}, {title}: {text}{listed}", is_asked, is_strict, choices }
+  Need { line, quote: "line {line}, {title}: {text}{listed}", is_asked, is_strict, alternatives }
 }
 
 // A list's entry as it's written, and all that could fill it.

@@ -14,17 +14,19 @@ const max_listed = 10
 // How many sets of waivers were found, and the first few in the order of their lines.
 pub data Tally { count: Int = 0, first: List<List<Waiver>> = [] }
 
-// Each document's routes, for an applicant who holds `base`.
+// Each document's routes, for an applicant who is taken to have the `assumed` papers. Those are all
+// that they can obtain without a waiver, and all that no goal waits for.
 pub type Search {
   pub readonly documents: [Document],
   pub readonly profile: read Profile,
   goals: List<Size>,
-  base: Set<Size>,
+  assumed: Set<Size>,
   routes: List<List<Route>>,
 }
-  claim @routes.size == @documents.size
-    and every id, document in @documents { hurdles.cover(@routes[id], @profile, @base, document) }
-  claim every paper in @profile.applicant.papers { @base.has(paper) }
+  claim @routes.size == @documents.size and every id, document in @documents {
+    hurdles.cover(@routes[id], @profile, @assumed, document)
+  }
+  claim every paper in @profile.applicant.papers { @assumed.has(paper) }
   claim every goal in @goals { rules.is_goal(@documents, @profile, goal) }
 
 // `held` is all that the profile can obtain without any waiver.
@@ -32,15 +34,15 @@ pub fn Search.new(documents: [Document], profile: Profile, held: Set<Size>) -> S
   proved require every paper in profile.applicant.papers { held.has(paper) }
   claim identical(result.documents, documents) and identical(result.profile, profile)
 
-  // A paper that no goal waits for makes no difference. Calling it held keeps it from being tried.
+  // A paper that no goal waits for makes no difference. Assuming it keeps it from being tried.
   goals = profile.goals(documents)
   all_obstacles = obstacles.find_all(documents, profile, held)
   behind = Set.of(goals.flat_map(goal => obstacles.blocked_behind(all_obstacles, goal)))
-  var base = copy held
-  base.extend(office.ids(documents).filter(id => not behind.has(id)))
+  var assumed = copy held
+  assumed.extend(office.ids(documents).filter(id => not behind.has(id)))
 
-  routes = documents.map(document => hurdles.routes_to(profile, base, document))
-  Search { documents, profile, goals, base, routes }
+  routes = documents.map(document => hurdles.routes_to(profile, assumed, document))
+  Search { documents, profile, goals, assumed, routes }
 }
 
 // Finds the sets of `size` waivers that free the profile. The tally is only right if no smaller set
@@ -50,12 +52,12 @@ pub fn Search.find(self, size: Size) -> Tally {
   claim if result.first.is_empty() { rules.takes_more_than(@documents, @profile, size) }
 
   var enough = Set<List<Size>>()
-  tally = @explore(Holdings { held: @base }, size, Set(), edit enough)
+  tally = @explore(Holdings { papers: @assumed }, size, Set(), edit enough)
   prove every waivers: List<Waiver> {
-    if @is_stuck(@base, waivers) { not rules.is_free(@documents, @profile, waivers) }
+    if @is_stuck(@assumed, waivers) { not rules.is_free(@documents, @profile, waivers) }
   } by {
     prove every limit: Set<Size> {
-      if @stops_at(limit, @base, waivers) { not rules.is_free(@documents, @profile, waivers) }
+      if @stops_at(limit, @assumed, waivers) { not rules.is_free(@documents, @profile, waivers) }
     } by {
       prove every id in 0..@documents.size {
         if not limit.has(id) { counter.is_refused(@documents, @profile, waivers, limit, id) }
@@ -70,21 +72,21 @@ pub fn Search.find(self, size: Size) -> Tally {
   tally
 }
 
-// Whoever starts with `held` never gets beyond `limit` with these waivers, and it lacks a goal.
-spec fn Search.stops_at(self, limit: Set<Size>, held: Set<Size>, waivers: [Waiver]) -> Bool {
-  (every paper in held { limit.has(paper) })
+// Whoever starts with `start` never gets beyond `limit` with these waivers, and it lacks a goal.
+spec fn Search.stops_at(self, limit: Set<Size>, start: Set<Size>, waivers: [Waiver]) -> Bool {
+  (every paper in start { limit.has(paper) })
     and (any goal in @goals { not limit.has(goal) })
     and every id in 0..@documents.size { limit.has(id) or @is_barred(id, limit, waivers) }
 }
 
-spec fn Search.is_barred(self, id: Size, held: Set<Size>, waivers: [Waiver]) -> Bool {
+spec fn Search.is_barred(self, id: Size, papers: Set<Size>, waivers: [Waiver]) -> Bool {
   opaque
-  id < @documents.size and hurdles.is_barred(@profile, waivers, held, id, @documents[id])
+  id < @documents.size and hurdles.is_barred(@profile, waivers, papers, id, @documents[id])
 }
 
-spec fn Search.is_stuck(self, held: Set<Size>, waivers: [Waiver]) -> Bool {
+spec fn Search.is_stuck(self, start: Set<Size>, waivers: [Waiver]) -> Bool {
   opaque
-  any limit: Set<Size> { @stops_at(limit, held, waivers) }
+  any limit: Set<Size> { @stops_at(limit, start, waivers) }
 }
 
 spec fn is_untried(waivers: [Waiver], tried: Set<List<Waiver>>) -> Bool {
@@ -94,23 +96,23 @@ spec fn is_untried(waivers: [Waiver], tried: Set<List<Waiver>>) -> Bool {
 }
 
 // No untried set within the budget gets every goal.
-spec fn Search.is_exhausted(self, held: Set<Size>, budget: Int, tried: Set<List<Waiver>>) -> Bool {
+spec fn Search.is_exhausted(self, start: Set<Size>, budget: Int, tried: Set<List<Waiver>>) -> Bool {
   every waivers: List<Waiver> {
-    if waivers.size <= budget and is_untried(waivers, tried) { @is_stuck(held, waivers) }
+    if waivers.size <= budget and is_untried(waivers, tried) { @is_stuck(start, waivers) }
   }
 }
 
 // The same, of just those sets that have been tried since `before`.
 spec fn Search.were_in_vain(
   self,
-  held: Set<Size>,
+  start: Set<Size>,
   budget: Int,
   before: Set<List<Waiver>>,
   tried: Set<List<Waiver>>,
 ) -> Bool {
   every waivers: List<Waiver> {
     if waivers.size <= budget and is_untried(waivers, before) {
-      is_untried(waivers, tried) or @is_stuck(held, waivers)
+      is_untried(waivers, tried) or @is_stuck(start, waivers)
     }
   }
 }
@@ -124,9 +126,9 @@ fn Search.explore(
   tried_above: Set<List<Waiver>>,
   edit enough: Set<List<Size>>,
 ) -> Tally {
-  proved require at_first.grew_from(@base)
+  proved require at_first.grew_from(@assumed)
   claim every waivers in result.first { waivers.size <= budget }
-  claim if result.first.is_empty() { @is_exhausted(at_first.held, budget, tried_above) }
+  claim if result.first.is_empty() { @is_exhausted(at_first.papers, budget, tried_above) }
 
   holdings = @settle(at_first, enough) else {
     enough.put(at_first.gained.sorted())
@@ -135,7 +137,7 @@ fn Search.explore(
 
   if budget == 0 { return Tally {} }
   prove every waivers: List<Waiver> {
-    if @is_stuck(holdings.held, waivers) { @is_stuck(at_first.held, waivers) }
+    if @is_stuck(holdings.papers, waivers) { @is_stuck(at_first.papers, waivers) }
   }
 
   // With one waiver left, trying each is about as quick as looking ahead.
@@ -143,16 +145,18 @@ fn Search.explore(
 
   var tally = Tally {}, tried = copy tried_above
   for document in 0..@documents.size {
-    invariant if tally.first.is_empty() { @were_in_vain(holdings.held, budget, tried_above, tried) }
+    invariant if tally.first.is_empty() {
+      @were_in_vain(holdings.papers, budget, tried_above, tried)
+    }
 
-    if holdings.held.has(document) { continue }
+    if holdings.papers.has(document) { continue }
     @try_document(document, holdings, budget, edit tally, edit tried, edit enough)
   }
 
   // A set that's still untried gets no document at all.
   prove every waivers: List<Waiver> {
     if waivers.size <= budget and is_untried(waivers, tried) {
-      @stops_at(holdings.held, at_first.held, waivers)
+      @stops_at(holdings.papers, at_first.papers, waivers)
     }
   }
 
@@ -161,31 +165,31 @@ fn Search.explore(
 
 // Whether a goal would be missing even if every untried shortfall within the budget were waived.
 fn Search.is_futile(self, at_first: Holdings, budget: Size, tried: Set<List<Waiver>>) -> Bool {
-  proved require at_first.grew_from(@base)
-  claim if result { @is_exhausted(at_first.held, budget, tried) }
+  proved require at_first.grew_from(@assumed)
+  claim if result { @is_exhausted(at_first.papers, budget, tried) }
 
   var holdings = copy at_first
   loop {
     var has_gained = false
     for document in 0..@documents.size {
-      invariant holdings.grew_from(@base)
-        and every paper in at_first.held { holdings.held.has(paper) }
+      invariant holdings.grew_from(@assumed)
+        and every paper in at_first.papers { holdings.papers.has(paper) }
       invariant has_gained or every waivers: List<Waiver> {
         if waivers.size <= budget and is_untried(waivers, tried) {
           every done in 0..document {
-            holdings.held.has(done) or @is_barred(done, holdings.held, waivers)
+            holdings.papers.has(done) or @is_barred(done, holdings.papers, waivers)
           }
         }
       }
 
-      if holdings.held.has(document) { continue }
+      if holdings.papers.has(document) { continue }
       shortfalls = @shortfalls(holdings, document)
       if shortfalls.all(shortfall => shortfall.size > budget or tried.has(shortfall)) { continue }
       holdings.add(document)
       has_gained = true
     }
 
-    if @goals.all(goal => holdings.held.has(goal)) { return false }
+    if @goals.all(goal => holdings.papers.has(goal)) { return false }
     if not has_gained { return true }
   }
 }
@@ -200,7 +204,7 @@ fn Search.try_document(
   edit tried: Set<List<Waiver>>,
   edit enough: Set<List<Size>>,
 ) {
-  proved require holdings.grew_from(@base) and document < @documents.size
+  proved require holdings.grew_from(@assumed) and document < @documents.size
   proved require every waivers in tally.first { waivers.size <= budget }
   claim every waivers in tally.first { waivers.size <= budget }
   claim every part: List<Waiver> {
@@ -208,19 +212,19 @@ fn Search.try_document(
   }
 
   claim if tally.first.is_empty() {
-    (old tally).first.is_empty() and @were_in_vain(holdings.held, budget, old tried, tried)
+    (old tally).first.is_empty() and @were_in_vain(holdings.papers, budget, old tried, tried)
   }
 
   claim every waivers: List<Waiver> {
     if waivers.size <= budget and is_untried(waivers, tried) {
-      @is_barred(document, holdings.held, waivers)
+      @is_barred(document, holdings.papers, waivers)
     }
   }
 
   shortfalls = @shortfalls(holdings, document)
   for at, shortfall in shortfalls {
     invariant if tally.first.is_empty() {
-      (old tally).first.is_empty() and @were_in_vain(holdings.held, budget, old tried, tried)
+      (old tally).first.is_empty() and @were_in_vain(holdings.papers, budget, old tried, tried)
     }
 
     invariant every done in shortfalls[..at] { done.size > budget or tried.has(done) }
@@ -231,10 +235,10 @@ fn Search.try_document(
     rest = @explore(more, budget - shortfall.size, tried, edit enough)
     prove every other in shortfalls {
       if rest.first.is_empty() and other.size == shortfall.size {
-        @is_no_use(other, holdings.held, budget, tried)
+        @is_no_use(other, holdings.papers, budget, tried)
       }
     } by {
-      a_part_is_no_use(self, holdings.held, more.held, document, other, budget, tried)
+      a_part_is_no_use(self, holdings.papers, more.papers, document, other, budget, tried)
     }
 
     tally.add(shortfalls, shortfall.size, rest, edit tried)
@@ -243,12 +247,12 @@ fn Search.try_document(
 
 // The waivers that each of the document's ways would take now.
 fn Search.shortfalls(self, holdings: Holdings, document: Size) -> List<List<Waiver>> {
-  proved require holdings.grew_from(@base) and document < @documents.size
+  proved require holdings.grew_from(@assumed) and document < @documents.size
   claim every shortfall in result { hurdles.is_for(document, shortfall) }
   claim every waivers: List<Waiver> {
     (any shortfall in result {
       includes(waivers, shortfall) and shortfall.size <= waivers.size
-    }) or @is_barred(document, holdings.held, waivers)
+    }) or @is_barred(document, holdings.papers, waivers)
   }
 
   shortfalls = @routes[document].filter_map(route => route.shortfall(@profile, holdings, document))
@@ -265,29 +269,29 @@ fn Search.shortfalls(self, holdings: Holdings, document: Size) -> List<List<Waiv
 
 // Adds all that can be obtained with these papers, or returns none if that gets every goal.
 fn Search.settle(self, at_first: Holdings, enough: Set<List<Size>>) -> Holdings? {
-  proved require at_first.grew_from(@base)
+  proved require at_first.grew_from(@assumed)
   claim if result is some(settled) {
-    settled.grew_from(@base) and @stops_at(settled.held, at_first.held, [])
+    settled.grew_from(@assumed) and @stops_at(settled.papers, at_first.papers, [])
   }
 
   var holdings = copy at_first
   loop {
     var has_gained = false
     for document, routes in @routes {
-      invariant holdings.grew_from(@base)
-        and every paper in at_first.held { holdings.held.has(paper) }
+      invariant holdings.grew_from(@assumed)
+        and every paper in at_first.papers { holdings.papers.has(paper) }
       invariant has_gained or every done in 0..document {
-        holdings.held.has(done) or @is_barred(done, holdings.held, [])
+        holdings.papers.has(done) or @is_barred(done, holdings.papers, [])
       }
 
-      if holdings.held.has(document) { continue }
+      if holdings.papers.has(document) { continue }
       if not routes.any(route => route.is_clear(@profile, holdings)) { continue }
       if was_enough_instead(enough, at_first.gained, document) { return none }
       holdings.add(document)
       has_gained = true
     }
 
-    if @goals.all(goal => holdings.held.has(goal)) { return none }
+    if @goals.all(goal => holdings.papers.has(goal)) { return none }
     if not has_gained { return holdings }
   }
 }
@@ -337,13 +341,13 @@ fn Tally.add(
 spec fn Search.is_no_use(
   self,
   part: [Waiver],
-  held: Set<Size>,
+  start: Set<Size>,
   budget: Int,
   tried: Set<List<Waiver>>,
 ) -> Bool {
   every waivers: List<Waiver> {
     if waivers.size <= budget and is_untried(waivers, tried) and includes(waivers, part) {
-      @is_stuck(held, waivers)
+      @is_stuck(start, waivers)
     }
   }
 }
@@ -351,26 +355,26 @@ spec fn Search.is_no_use(
 // One document's waivers can do no more than being given that document would.
 proof fn a_part_is_no_use(
   search: Search,
-  held: Set<Size>,
+  start: Set<Size>,
   more: Set<Size>,
   document: Size,
   part: [Waiver],
   budget: Int,
   tried: Set<List<Waiver>>,
 ) {
-  require more.has(document), every paper in held { more.has(paper) }
+  require more.has(document), every paper in start { more.has(paper) }
   require hurdles.is_for(document, part), search.is_exhausted(more, budget - part.size, tried)
-  claim search.is_no_use(part, held, budget, tried)
+  claim search.is_no_use(part, start, budget, tried)
 
   prove every waivers: List<Waiver> {
     if waivers.size <= budget and is_untried(waivers, tried) and includes(waivers, part) {
-      search.is_stuck(held, waivers)
+      search.is_stuck(start, waivers)
     }
   } by {
     others = waivers.filter(waiver => waiver.document != document)
     pigeonhole(part, waiver => waiver, waivers.filter(waiver => waiver.document == document))
     prove every limit: Set<Size> {
-      if search.stops_at(limit, more, others) { search.stops_at(limit, held, waivers) }
+      if search.stops_at(limit, more, others) { search.stops_at(limit, start, waivers) }
     }
   }
 }

@@ -11,7 +11,8 @@ type Seats = u64
 
 const max_entries = 64
 
-// The seats that each paper and witness fits. `at_hand` has those that the applicant starts with.
+// The seats that each paper and witness fits. `at_hand` has the witnesses, and the papers that the
+// search assumes from its start.
 pub type Seating {
   count: Size,
   by_paper: List<Seats> = [],
@@ -19,13 +20,13 @@ pub type Seating {
   at_hand: List<Evidence> = [],
 }
 
-// It leaves out nothing that fits the demand, for an applicant who starts with `base`.
-pub spec fn Seating.describes(self, profile: Profile, base: Set<Size>, demand: Demand) -> Bool {
+// It leaves out nothing that fits the demand, in a search that starts from the `assumed` papers.
+pub spec fn Seating.describes(self, profile: Profile, assumed: Set<Size>, demand: Demand) -> Bool {
   demand.count() == @count and every entry: Size {
     every evidence: Evidence {
       if rules.fits(profile, demand, entry, evidence) {
         @offers(evidence, entry)
-          and (@at_hand.has(evidence) or not rules.is_at_hand(base, evidence))
+          and (@at_hand.has(evidence) or not rules.is_at_hand(assumed, evidence))
       }
     }
   }
@@ -36,8 +37,8 @@ spec fn Seating.offers(self, evidence: Evidence, entry: Int) -> Bool {
 }
 
 // Returns none unless the demand is a list that has a bit for each entry.
-pub fn Seating.of(profile: Profile, base: Set<Size>, demand: Demand) -> Seating? {
-  claim if result is some(seating) { seating.describes(profile, base, demand) }
+pub fn Seating.of(profile: Profile, assumed: Set<Size>, demand: Demand) -> Seating? {
+  claim if result is some(seating) { seating.describes(profile, assumed, demand) }
 
   :list(count, entries) = demand else return none
   if entries.size > max_entries { return none }
@@ -54,7 +55,7 @@ pub fn Seating.of(profile: Profile, base: Set<Size>, demand: Demand) -> Seating?
     }
   }
 
-  Seating { ..seating, at_hand: seating.fitting(base) }
+  Seating { ..seating, at_hand: seating.fitting(assumed) }
 }
 
 // The witnesses, and those of these papers, that fit any seat.
@@ -131,15 +132,15 @@ fn Seating.seats_for(self, evidence: Evidence) -> Seats {
 pub fn Seating.is_met(self, gained: [Size]) -> Bool {
   claim result or @is_short(gained)
 
-  var plan = Plan {}
-  for evidence in @at_hand { plan.add(@seats_for(evidence)) }
+  var arrangement = Arrangement {}
+  for evidence in @at_hand { arrangement.add(@seats_for(evidence)) }
   for paper in gained {
-    plan.add(@seats_for(:paper(paper)))
-    if plan.taken.count_ones() >= @count { return true }
+    arrangement.add(@seats_for(:paper(paper)))
+    if arrangement.taken.count_ones() >= @count { return true }
   }
 
-  // The plan isn't proved to be the fullest, so the proof rests on this check.
-  if @most_seated(gained, plan.crowded) >= @count { panic("no plan is fuller") }
+  // The arrangement isn't proved to be the fullest, so the proof rests on this check.
+  if @most_seated(gained, arrangement.crowded) >= @count { panic("no arrangement is fuller") }
   false
 }
 
@@ -147,8 +148,8 @@ pub spec fn Seating.is_short(self, gained: [Size]) -> Bool {
   any crowded: Seats { @most_seated(gained, crowded) < @count }
 }
 
-// Whichever seats are called crowded, no plan fills more than those, and one other for each paper
-// or witness that fits another.
+// Whichever seats are called crowded, no arrangement fills more than those, and one other for each
+// paper or witness that fits another.
 fn Seating.most_seated(self, gained: [Size], crowded: Seats) -> Int {
   crowded.count_ones()
     + @at_hand.count(evidence => has_other(@seats_for(evidence), crowded))
@@ -159,16 +160,20 @@ fn has_other(seats: Seats, than: Seats) -> Bool { seats & ~than != 0 }
 
 // Whoever sits in a seat is known just by the seats that they fit. Nobody in a crowded seat can
 // move out of those.
-data Plan { sitters: [Seats; max_entries] = [0; max_entries], taken: Seats = 0, crowded: Seats = 0 }
+data Arrangement {
+  sitters: [Seats; max_entries] = [0; max_entries],
+  taken: Seats = 0,
+  crowded: Seats = 0,
+}
 
 // Seats one more paper or witness, if there's any way to.
-fn Plan.add(edit self, fits: Seats) {
+fn Arrangement.add(edit self, fits: Seats) {
   var tried = @crowded
   if has_other(fits, tried) and not @seat(fits, edit tried) { @crowded = tried }
 }
 
 // Takes a free seat, or else one that hasn't been tried and whose sitter can move in turn.
-fn Plan.seat(edit self, fits: Seats, edit tried: Seats) -> Bool {
+fn Arrangement.seat(edit self, fits: Seats, edit tried: Seats) -> Bool {
   if has_other(fits, @taken) {
     entry = (fits & ~@taken).trailing_zeros()
     @taken |= Seats(1) << entry
@@ -191,19 +196,19 @@ fn Plan.seat(edit self, fits: Seats, edit tried: Seats) -> Bool {
 pub proof fn Seating.cannot_be_met(
   self,
   profile: Profile,
-  base: Set<Size>,
+  assumed: Set<Size>,
   demand: Demand,
   held: Set<Size>,
   gained: [Size],
 ) {
-  require @describes(profile, base, demand), @is_short(gained)
-  require every paper in held { base.has(paper) or gained.has(paper) }
+  require @describes(profile, assumed, demand), @is_short(gained)
+  require every paper in held { assumed.has(paper) or gained.has(paper) }
   claim counter.is_beyond(profile, held, demand)
 
   prove every crowded: Seats {
     if @most_seated(gained, crowded) < @count { counter.is_beyond(profile, held, demand) }
   } by {
-    @falls_short(profile, base, demand, held, gained, crowded)
+    @falls_short(profile, assumed, demand, held, gained, crowded)
   }
 }
 
@@ -211,14 +216,14 @@ pub proof fn Seating.cannot_be_met(
 proof fn Seating.falls_short(
   self,
   profile: Profile,
-  base: Set<Size>,
+  assumed: Set<Size>,
   demand: Demand,
   held: Set<Size>,
   gained: [Size],
   crowded: Seats,
 ) {
-  require @describes(profile, base, demand), @most_seated(gained, crowded) < @count
-  require every paper in held { base.has(paper) or gained.has(paper) }
+  require @describes(profile, assumed, demand), @most_seated(gained, crowded) < @count
+  require every paper in held { assumed.has(paper) or gained.has(paper) }
   claim counter.is_beyond(profile, held, demand)
 
   prove every picks: List<Pick> {

@@ -46,13 +46,13 @@ test "a list is met just when the counter would take it" (seed: u64) {
 
   var papers = List.filled_by(size + 3, paper => Size(paper))
   rng.shuffle(edit papers)
-  base = Set.of(papers.split_off(papers.size - rng.below(3)))
+  assumed = Set.of(papers.split_off(papers.size - rng.below(3)))
   for done in 1..=papers.size {
-    var held = copy base
+    var held = copy assumed
     held.extend(papers[..done])
     most = counter.gather(profile, held, :list(size, entries)).size
     for count in max(most, 1)..=most + 1 {
-      seating = Seating.of(profile, base, :list(count, entries)) else panic("it's short enough")
+      seating = Seating.of(profile, assumed, :list(count, entries)) else panic("it's short enough")
       expect seating.is_met(papers[..done]) == (count <= most)
     }
   }
