@@ -113,9 +113,9 @@ pub spec fn is_beyond(profile: Profile, held: Set<Size>, demand: Demand) -> Bool
   }
 }
 
-// However a list's entries overlap, it can't be met with fewer papers and witnesses than it asks
-// for.
-pub proof fn takes_enough_different_things(
+// This proves rule 3 in NOTES.md, so it needs no caller. However a list's entries overlap, it can't
+// be met with fewer papers and witnesses than it asks for.
+pub proof fn nothing_counts_twice_toward_a_list(
   profile: Profile,
   held: Set<Size>,
   demand: Demand,

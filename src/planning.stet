@@ -223,9 +223,9 @@ proof fn stays_within(
   prove not counter.is_refused(documents, profile, waivers, held, order[done - 1].document)
 }
 
-// Documents that each need another of their number, whichever way is tried, are never obtained by
-// someone who starts with none of them.
-pub proof fn a_closed_circle_stays_closed(
+// This proves rule 2 in NOTES.md, so it needs no caller. Documents that each need another of their
+// number, whichever way is tried, are never obtained by someone who starts with none of them.
+pub proof fn no_document_establishes_its_own_prerequisites(
   documents: [Document],
   profile: Profile,
   circle: Set<Size>,
@@ -251,7 +251,8 @@ pub spec fn always_needs_one_of(circle: Set<Size>, requirement: Requirement) -> 
     and every demand in requirement.alternatives { demand is :paper(paper) and circle.has(paper) }
 }
 
-// Whatever waivers there are, a workable order shows something for each strict line that's asked.
+// This proves rule 8 in NOTES.md, so it needs no caller. Whatever waivers there are, a workable
+// order shows something for each strict line that's asked.
 pub proof fn a_strict_line_is_never_waived(
   documents: [Document],
   profile: Profile,

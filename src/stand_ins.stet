@@ -228,7 +228,8 @@ fn StandIns.from_applicant(self, owner: Size, named: Size) -> List<Size> {
   @taken_for(named).filter(paper => paper == named or paper != owner)
 }
 
-// Whatever stands in for a goal, an order that gets it applies for it and meets its written lines.
+// This proves rule 9 in NOTES.md, so it needs no caller. Whatever stands in for a goal, an order
+// that gets it applies for it and meets its written lines.
 pub proof fn a_stand_in_never_gets_the_document(
   stand_ins: StandIns,
   written: [Document],
