@@ -78,7 +78,10 @@ pub fn meet(profile: Profile, held: Set<Size>, requirement: Requirement) -> Answ
     rules.is_accepted(profile, requirement, false, answer) and rules.shows_only(held, answer)
   }
 
-  claim if result is none { rules.is_unmet(profile, held, requirement) }
+  claim if result is none {
+    rules.is_unmet(profile, held, requirement)
+      and every demand in requirement.alternatives { is_beyond(profile, held, demand) }
+  }
 
   if not profile.applicant.meets(requirement.asked_of) { return :not_asked }
   if requirement.force is :waived { return :waived }

@@ -1,9 +1,8 @@
 // Keeps track of an applicant's unmet lines as they gain papers. A search asks about each line a
-// great many times, so this counts the new papers that a line names before it tries to match them.
+// great many times, so each alternative is kept in the form that's quickest to decide.
 import ./counter
-import ./matching { Pick }
-import ./obstacles
 import ./office { Demand, Document, Profile, Requirement, Waiver, Way }
+import ./quota { Quota }
 import ./rules
 import ./seating { Seating }
 
@@ -14,66 +13,27 @@ pub data Holdings { papers: Set<Size>, gained: List<Size> = [] }
 // The unmet lines of a way that the applicant may use.
 pub type Route { hurdles: List<Hurdle> }
 
-// An unmet line, with a gap for each of its alternatives.
-data Hurdle { requirement: Requirement, gaps: List<Gap> }
-
-// It would take at least `size` more of the papers that an alternative names to meet it. They're
-// marked by position, since looking them up in a Set took half of a search's time. That many
-// may still not fill a list, which its seating decides.
-data Gap { size: Int, is_named: List<Bool>, seating: Seating? }
-
-// Here and below, `assumed` has the papers that the search started from, and found the routes for.
-pub spec fn Holdings.grew_from(self, assumed: Set<Size>) -> Bool {
-  (every paper in assumed { @papers.has(paper) })
-    and every paper in @papers { assumed.has(paper) or @gained.has(paper) }
+// An unmet line, with its alternatives sorted by what decides them.
+data Hurdle {
+  requirement: Requirement,
+  papers: List<Size> = [],            // Gaining any one of these meets the line.
+  lists: List<Gap> = [],              // So does bridging any one of these.
+  least_gain: Int = Int.max_value(),  // Neither can be done by gaining fewer papers.
 }
 
-// Each way that the applicant may use has a route.
-pub spec fn cover(
-  routes: [Route],
-  profile: Profile,
-  assumed: Set<Size>,
-  document: Document,
-) -> Bool {
-  every way in document.ways {
-    if rules.may_use(profile, way) {
-      any route in routes { route.stands_for(profile, assumed, way) }
-    }
-  }
-}
+// What a list lacks. Its matcher decides whether it's met, and its quota only saves asking.
+data Gap { quota: Quota, matcher: Matcher }
 
-// Its hurdles are lines of this way, and none can be met until one of its gaps is closed.
-pub spec fn Route.stands_for(self, profile: Profile, assumed: Set<Size>, way: Way) -> Bool {
-  every hurdle in @hurdles {
-    way.requirements.has(hurdle.requirement) and hurdle.is_measured(profile, assumed)
-  }
-}
-
-spec fn Hurdle.is_measured(self, profile: Profile, assumed: Set<Size>) -> Bool {
-  every holdings: Holdings {
-    if holdings.grew_from(assumed) and (every gap in @gaps { gap.remains(holdings) }) {
-      rules.is_unmet(profile, holdings.papers, @requirement)
-    }
-  }
-}
-
-spec fn Gap.measures(self, profile: Profile, assumed: Set<Size>, demand: Demand) -> Bool {
-  every holdings: Holdings {
-    if holdings.grew_from(assumed) and @remains(holdings) {
-      counter.is_beyond(profile, holdings.papers, demand)
-    }
-  }
-}
-
-spec fn Gap.remains(self, holdings: Holdings) -> Bool {
-  @is_open(holdings) or (@seating is some(seating) and seating.is_short(holdings.gained))
-}
+type Matcher =
+  | seating(Seating)
+  | counter(Demand)  // This is slower, and is for a list that's too long for a seating.
 
 pub fn Holdings.add(edit self, paper: Size) {
   @papers.add(paper)
   @gained.push(paper)
 }
 
+// Here and below, `assumed` has the papers that the search started from.
 pub fn routes_to(profile: Profile, assumed: Set<Size>, document: Document) -> List<Route> {
   claim cover(result, profile, assumed, document)
 
@@ -90,82 +50,88 @@ fn route_by(profile: Profile, assumed: Set<Size>, way: Way) -> Route {
 
   var hurdles = List<Hurdle>()
   for requirement in way.requirements {
-    if counter.meet(profile, assumed, requirement) is not none { continue }
-    gaps = requirement.alternatives.map(demand => gap_in(profile, assumed, demand))
-    hurdles.push(Hurdle { requirement, gaps })
+    if counter.meet(profile, assumed, requirement) is none {
+      hurdles.push(hurdle_of(profile, assumed, requirement))
+    }
   }
 
   Route { hurdles }
 }
 
-fn gap_in(profile: Profile, assumed: Set<Size>, demand: Demand) -> Gap {
-  claim result.measures(profile, assumed, demand)
+fn hurdle_of(profile: Profile, assumed: Set<Size>, requirement: Requirement) -> Hurdle {
+  claim result.requirement == requirement
+  claim every demand in requirement.alternatives { result.tracks(profile, assumed, demand) }
 
-  shown = counter.gather(profile, assumed, demand).size
-  named = obstacles.papers_in(demand)
-  is_named = List.filled_by((named.max() else 0) + 1, paper => named.has(paper))
-  gap = Gap {
-    size: demand.count() - shown,
-    is_named,
-    seating: Seating.of(profile, assumed, demand),
+  var hurdle = Hurdle { requirement }
+  for at, demand in requirement.alternatives {
+    invariant hurdle.requirement == requirement
+    invariant every done in requirement.alternatives[..at] { hurdle.tracks(profile, assumed, done) }
+
+    match demand {
+      :paper(paper) => {
+        hurdle.papers.push(paper)
+        hurdle.least_gain = min(hurdle.least_gain, 1)
+      }
+      :list(_, _) => {
+        gap = gap_in(profile, assumed, demand)
+        hurdle.least_gain = min(hurdle.least_gain, gap.quota.size)
+        hurdle.lists.push(gap)
+      }
+      :witnesses(_, _) => {}  // Gaining papers never brings another witness.
+    }
   }
 
-  prove every holdings: Holdings {
-    if holdings.grew_from(assumed) and gap.is_open(holdings) {
-      rules.shows_fewer(profile, holdings.papers, demand, demand.count())
+  hurdle
+}
+
+fn gap_in(profile: Profile, assumed: Set<Size>, list: Demand) -> Gap {
+  claim result.measures(profile, assumed, list)
+
+  matcher: Matcher = match Seating.of(profile, assumed, list) {
+    some(seats) => :seating(seats)
+    none => :counter(list)
+  }
+
+  Gap { quota: Quota.of(profile, assumed, list), matcher }
+}
+
+inline fn Hurdle.is_met(self, profile: Profile, holdings: Holdings) -> Bool {
+  claim every assumed: Set<Size> {
+    if @is_measured(profile, assumed) and holdings.grew_from(assumed) and not result {
+      rules.is_unmet(profile, holdings.papers, @requirement)
     }
   } by {
-    prove every picks: List<Pick> {
-      if rules.can_show(profile, holdings.papers, demand, picks) { picks.size < demand.count() }
-    } by {
-      each_paper_adds_at_most_one(profile, assumed, demand, shown, gap, holdings, picks)
+    prove if @is_measured(profile, assumed) and holdings.grew_from(assumed) and not result {
+      every demand in @requirement.alternatives {
+        counter.is_beyond(profile, holdings.papers, demand)
+      }
     }
   }
 
-  prove every holdings: Holdings {
-    if holdings.grew_from(assumed)
-        and gap.seating is some(seating)
-        and seating.is_short(holdings.gained) {
-      counter.is_beyond(profile, holdings.papers, demand)
+  // This only saves time, but most lines that a search asks about get no further.
+  if holdings.gained.size < @least_gain { return false }
+
+  // The line was unmet, so none of its papers was assumed, and each would have to be gained.
+  @papers.any(paper => holdings.gained.has(paper))
+    or @lists.any(gap => gap.is_bridged(profile, holdings))
+}
+
+inline fn Gap.is_bridged(self, profile: Profile, holdings: Holdings) -> Bool {
+  claim every assumed: Set<Size> {
+    every list: Demand {
+      if @measures(profile, assumed, list) and holdings.grew_from(assumed) and not result {
+        counter.is_beyond(profile, holdings.papers, list)
+      }
     }
   } by {
-    if gap.seating is some(seating) {
-      seating.cannot_be_met(profile, assumed, demand, holdings.papers, holdings.gained)
+    if @matcher is :seating(seats) and seats.is_short(holdings.gained) {
+      seats.cannot_be_met(profile, assumed, list, holdings.papers, holdings.gained)
     }
   }
 
-  gap
-}
-
-fn Gap.names(self, paper: Size) -> Bool { paper < @is_named.size and @is_named[paper] }
-
-fn Gap.is_open(self, holdings: Holdings) -> Bool {
-  holdings.gained.size < @size or holdings.gained.count(paper => @names(paper)) < @size
-}
-
-// Each way that the applicant may use has a line that's neither met nor waived.
-pub spec fn is_barred(
-  profile: Profile,
-  waivers: [Waiver],
-  papers: Set<Size>,
-  id: Size,
-  document: Document,
-) -> Bool {
-  every way in document.ways {
-    if rules.may_use(profile, way) { has_bar(profile, waivers, papers, id, way) }
-  }
-}
-
-spec fn has_bar(
-  profile: Profile,
-  waivers: [Waiver],
-  papers: Set<Size>,
-  id: Size,
-  way: Way,
-) -> Bool {
-  any requirement in way.requirements {
-    rules.is_unmet(profile, papers, requirement)
-      and (requirement.force is :strict or not rules.waives(waivers, id, requirement))
+  @quota.is_reached(holdings.gained) and match @matcher {
+    :seating(seats) => seats.is_met(holdings.gained)
+    :counter(list) => counter.gather(profile, holdings.papers, list).size == list.count()
   }
 }
 
@@ -212,31 +178,82 @@ pub fn Route.shortfall(
   waivers
 }
 
-inline fn Hurdle.is_met(self, profile: Profile, holdings: Holdings) -> Bool {
-  claim every assumed: Set<Size> {
-    if @is_measured(profile, assumed) and holdings.grew_from(assumed) and not result {
-      rules.is_unmet(profile, holdings.papers, @requirement)
-    }
-  }
+// The rest is only for the proof that a line which is called unmet really is.
 
-  not @gaps.all(gap => gap.is_open(holdings)) and @is_matched(profile, holdings)
+pub spec fn Holdings.grew_from(self, assumed: Set<Size>) -> Bool {
+  (every paper in assumed { @papers.has(paper) })
+    and every paper in @papers { assumed.has(paper) or @gained.has(paper) }
 }
 
-fn Hurdle.is_matched(self, profile: Profile, holdings: Holdings) -> Bool {
-  claim result
-    or rules.is_unmet(profile, holdings.papers, @requirement)
-    or every gap in @gaps { gap.remains(holdings) }
-
-  for at, gap in @gaps {
-    if gap.seating is some(seating) {
-      if seating.is_met(holdings.gained) { return true }
-    } else if not gap.is_open(holdings) {
-      return @requirement.alternatives[at] is :paper(_)
-        or counter.meet(profile, holdings.papers, @requirement) is not none
+// Each way that the applicant may use has a route.
+pub spec fn cover(
+  routes: [Route],
+  profile: Profile,
+  assumed: Set<Size>,
+  document: Document,
+) -> Bool {
+  every way in document.ways {
+    if rules.may_use(profile, way) {
+      any route in routes { route.stands_for(profile, assumed, way) }
     }
   }
+}
 
-  false
+// Its hurdles are unmet lines of this way.
+pub spec fn Route.stands_for(self, profile: Profile, assumed: Set<Size>, way: Way) -> Bool {
+  every hurdle in @hurdles {
+    way.requirements.has(hurdle.requirement) and hurdle.is_measured(profile, assumed)
+  }
+}
+
+// The assumed papers don't meet the line, and the hurdle tracks each of its alternatives.
+spec fn Hurdle.is_measured(self, profile: Profile, assumed: Set<Size>) -> Bool {
+  rules.is_unmet(profile, assumed, @requirement) and every demand in @requirement.alternatives {
+    counter.is_beyond(profile, assumed, demand) and @tracks(profile, assumed, demand)
+  }
+}
+
+spec fn Hurdle.tracks(self, profile: Profile, assumed: Set<Size>, demand: Demand) -> Bool {
+  match demand {
+    :paper(paper) => @papers.has(paper) and @least_gain <= 1
+    :list(_, _) => any gap in @lists {
+      gap.measures(profile, assumed, demand) and @least_gain <= gap.quota.size
+    }
+    :witnesses(_, _) => true
+  }
+}
+
+spec fn Gap.measures(self, profile: Profile, assumed: Set<Size>, list: Demand) -> Bool {
+  @quota.describes(profile, assumed, list) and match @matcher {
+    :seating(seats) => seats.describes(profile, assumed, list)
+    :counter(kept) => kept == list
+  }
+}
+
+// Each way that the applicant may use has a line that's neither met nor waived.
+pub spec fn is_barred(
+  profile: Profile,
+  waivers: [Waiver],
+  papers: Set<Size>,
+  id: Size,
+  document: Document,
+) -> Bool {
+  every way in document.ways {
+    if rules.may_use(profile, way) { has_bar(profile, waivers, papers, id, way) }
+  }
+}
+
+spec fn has_bar(
+  profile: Profile,
+  waivers: [Waiver],
+  papers: Set<Size>,
+  id: Size,
+  way: Way,
+) -> Bool {
+  any requirement in way.requirements {
+    rules.is_unmet(profile, papers, requirement)
+      and (requirement.force is :strict or not rules.waives(waivers, id, requirement))
+  }
 }
 
 pub spec fn includes(waivers: [Waiver], part: [Waiver]) -> Bool {
@@ -246,38 +263,6 @@ pub spec fn includes(waivers: [Waiver], part: [Waiver]) -> Bool {
 // These are different waivers of one document.
 pub spec fn is_for(document: Size, waivers: [Waiver]) -> Bool {
   waivers.all_distinct(waiver => waiver) and every waiver in waivers { waiver.document == document }
-}
-
-// Each pick was at hand before, or is a different one of the named papers that have been gained.
-proof fn each_paper_adds_at_most_one(
-  profile: Profile,
-  assumed: Set<Size>,
-  demand: Demand,
-  shown: Int,
-  gap: Gap,
-  holdings: Holdings,
-  picks: [Pick],
-) {
-  require rules.shows_fewer(profile, assumed, demand, shown + 1), holdings.grew_from(assumed)
-  require rules.can_show(profile, holdings.papers, demand, picks)
-  require every pick in picks {
-    if pick.evidence is :paper(paper) { gap.names(paper) }
-  }
-
-  claim picks.size <= shown + holdings.gained.count(paper => gap.names(paper))
-
-  earlier = picks.filter(pick => rules.is_at_hand(assumed, pick.evidence))
-  later = picks.filter(pick => not rules.is_at_hand(assumed, pick.evidence))
-  prove rules.can_show(profile, assumed, demand, earlier)
-  prove earlier.size <= shown
-  prove matching.counts_nothing_twice(later)
-  pigeonhole(
-    later,
-    pick => match pick.evidence {
-      :paper(id) | :witness(id) => id
-    },
-    holdings.gained.filter(paper => gap.names(paper)),
-  )
 }
 
 pub proof fn a_barred_document_is_refused(
