@@ -130,7 +130,8 @@ fn Search.explore(
   claim every waivers in result.first { waivers.size <= budget }
   claim if result.first.is_empty() { @is_exhausted(at_first.papers, budget, tried_above) }
 
-  holdings = @settle(at_first, enough) else {
+  // First obtain all that takes no further waiver.
+  holdings = @advance(at_first, budget: 0, tried: Set(), enough) else {
     enough.put(at_first.gained.sorted())
     return Tally { count: 1, first: [[]] }
   }
@@ -140,8 +141,11 @@ fn Search.explore(
     if @is_stuck(holdings.papers, waivers) { @is_stuck(at_first.papers, waivers) }
   }
 
+  // Turn back if a goal would be missing even if every document had the whole budget to itself.
   // With one waiver left, trying each is about as quick as looking ahead.
-  if budget > 1 and @is_futile(holdings, budget, tried_above) { return Tally {} }
+  if budget > 1 and @advance(holdings, budget, tried_above, enough: Set()) is not none {
+    return Tally {}
+  }
 
   var tally = Tally {}, tried = copy tried_above
   for document in 0..@documents.size {
@@ -161,37 +165,6 @@ fn Search.explore(
   }
 
   tally
-}
-
-// Whether a goal would be missing even if every untried shortfall within the budget were waived.
-fn Search.is_futile(self, at_first: Holdings, budget: Size, tried: Set<List<Waiver>>) -> Bool {
-  proved require at_first.grew_from(@assumed)
-  claim if result { @is_exhausted(at_first.papers, budget, tried) }
-
-  var holdings = copy at_first
-  loop {
-    var has_gained = false
-    for document in 0..@documents.size {
-      invariant holdings.grew_from(@assumed)
-        and every paper in at_first.papers { holdings.papers.has(paper) }
-      invariant has_gained or every waivers: List<Waiver> {
-        if waivers.size <= budget and is_untried(waivers, tried) {
-          every done in 0..document {
-            holdings.papers.has(done) or @is_barred(done, holdings.papers, waivers)
-          }
-        }
-      }
-
-      if holdings.papers.has(document) { continue }
-      shortfalls = @shortfalls(holdings, document)
-      if shortfalls.all(shortfall => shortfall.size > budget or tried.has(shortfall)) { continue }
-      holdings.add(document)
-      has_gained = true
-    }
-
-    if @goals.all(goal => holdings.papers.has(goal)) { return false }
-    if not has_gained { return true }
-  }
 }
 
 // Counts the untried sets that get this document next.
@@ -229,7 +202,7 @@ fn Search.try_document(
 
     invariant every done in shortfalls[..at] { done.size > budget or tried.has(done) }
 
-    if shortfall.size > budget or tried.has(shortfall) { continue }
+    if not is_worth_trying(shortfall, budget, tried) { continue }
     var more = copy holdings
     more.add(document)
     rest = @explore(more, budget - shortfall.size, tried, edit enough)
@@ -267,25 +240,43 @@ fn Search.shortfalls(self, holdings: Holdings, document: Size) -> List<List<Waiv
   shortfalls
 }
 
-// Adds all that can be obtained with these papers, or returns none if that gets every goal.
-fn Search.settle(self, at_first: Holdings, enough: Set<List<Size>>) -> Holdings? {
+// Adds each document that can be obtained in turn, if each may have `budget` untried waivers of its
+// own. Returns none if that gets every goal.
+inline fn Search.advance(
+  self,
+  at_first: Holdings,
+  budget: Size,
+  tried: Set<List<Waiver>>,
+  enough: Set<List<Size>>,
+) -> Holdings? {
   proved require at_first.grew_from(@assumed)
-  claim if result is some(settled) {
-    settled.grew_from(@assumed) and @stops_at(settled.papers, at_first.papers, [])
+  claim if result is some(limit) {
+    limit.grew_from(@assumed)
+      and (every paper in at_first.papers { limit.papers.has(paper) })
+      and (any goal in @goals { not limit.papers.has(goal) })
+      and every waivers: List<Waiver> {
+        if waivers.size <= budget and is_untried(waivers, tried) {
+          @stops_at(limit.papers, at_first.papers, waivers)
+        }
+      }
   }
 
   var holdings = copy at_first
   loop {
     var has_gained = false
-    for document, routes in @routes {
+    for document in 0..@documents.size {
       invariant holdings.grew_from(@assumed)
         and every paper in at_first.papers { holdings.papers.has(paper) }
-      invariant has_gained or every done in 0..document {
-        holdings.papers.has(done) or @is_barred(done, holdings.papers, [])
+      invariant has_gained or every waivers: List<Waiver> {
+        if waivers.size <= budget and is_untried(waivers, tried) {
+          every done in 0..document {
+            holdings.papers.has(done) or @is_barred(done, holdings.papers, waivers)
+          }
+        }
       }
 
       if holdings.papers.has(document) { continue }
-      if not routes.any(route => route.is_clear(@profile, holdings)) { continue }
+      if not @can_obtain(document, holdings, budget, tried) { continue }
       if was_enough_instead(enough, at_first.gained, document) { return none }
       holdings.add(document)
       has_gained = true
@@ -294,6 +285,32 @@ fn Search.settle(self, at_first: Holdings, enough: Set<List<Size>>) -> Holdings?
     if @goals.all(goal => holdings.papers.has(goal)) { return none }
     if not has_gained { return holdings }
   }
+}
+
+inline fn Search.can_obtain(
+  self,
+  document: Size,
+  holdings: Holdings,
+  budget: Size,
+  tried: Set<List<Waiver>>,
+) -> Bool {
+  proved require holdings.grew_from(@assumed) and document < @documents.size
+  claim result or every waivers: List<Waiver> {
+    if waivers.size <= budget and is_untried(waivers, tried) {
+      @is_barred(document, holdings.papers, waivers)
+    }
+  }
+
+  // With no waivers, a way fails at its first unmet line, so the others needn't be looked at.
+  if budget == 0 {
+    return @routes[document].any(route => route.is_clear(@profile, holdings))
+  }
+
+  @shortfalls(holdings, document).any(shortfall => is_worth_trying(shortfall, budget, tried))
+}
+
+fn is_worth_trying(shortfall: List<Waiver>, budget: Size, tried: Set<List<Waiver>>) -> Bool {
+  shortfall.size <= budget and not tried.has(shortfall)
 }
 
 // Whether this document has led to every goal in place of the last one that was picked. Where there
