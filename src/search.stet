@@ -54,71 +54,17 @@ pub fn Search.find(self, size: Size) -> Tally {
   var enough = Set<List<Size>>()
   tally = @explore(Holdings { papers: @assumed }, size, Set(), edit enough)
   prove every waivers: List<Waiver> {
-    if @is_stuck(@assumed, waivers) { not rules.is_free(@documents, @profile, waivers) }
+    if @misses_goal(@assumed, waivers) { not rules.is_free(@documents, @profile, waivers) }
   } by {
-    prove every limit: Set<Size> {
-      if @stops_at(limit, @assumed, waivers) { not rules.is_free(@documents, @profile, waivers) }
-    } by {
-      prove every id in 0..@documents.size {
-        if not limit.has(id) { counter.is_refused(@documents, @profile, waivers, limit, id) }
-      } by {
-        hurdles.a_barred_document_is_refused(@documents, @profile, waivers, limit, id)
-      }
-
-      planning.stays_out_of_reach(@documents, @profile, waivers, limit)
-    }
+    a_miss_leaves_the_profile_blocked(self, waivers)
   }
 
   tally
 }
 
-// Whoever starts with `start` never gets beyond `limit` with these waivers, and it lacks a goal.
-spec fn Search.stops_at(self, limit: Set<Size>, start: Set<Size>, waivers: [Waiver]) -> Bool {
-  (every paper in start { limit.has(paper) })
-    and (any goal in @goals { not limit.has(goal) })
-    and every id in 0..@documents.size { limit.has(id) or @is_barred(id, limit, waivers) }
-}
-
-spec fn Search.is_barred(self, id: Size, papers: Set<Size>, waivers: [Waiver]) -> Bool {
-  opaque
-  id < @documents.size and hurdles.is_barred(@profile, waivers, papers, id, @documents[id])
-}
-
-spec fn Search.is_stuck(self, start: Set<Size>, waivers: [Waiver]) -> Bool {
-  opaque
-  any limit: Set<Size> { @stops_at(limit, start, waivers) }
-}
-
-spec fn is_untried(waivers: [Waiver], tried: Set<List<Waiver>>) -> Bool {
-  every part: List<Waiver> {
-    if tried.has(part) { not includes(waivers, part) }
-  }
-}
-
-// No untried set within the budget gets every goal.
-spec fn Search.is_exhausted(self, start: Set<Size>, budget: Int, tried: Set<List<Waiver>>) -> Bool {
-  every waivers: List<Waiver> {
-    if waivers.size <= budget and is_untried(waivers, tried) { @is_stuck(start, waivers) }
-  }
-}
-
-// The same, of just those sets that have been tried since `before`.
-spec fn Search.were_in_vain(
-  self,
-  start: Set<Size>,
-  budget: Int,
-  before: Set<List<Waiver>>,
-  tried: Set<List<Waiver>>,
-) -> Bool {
-  every waivers: List<Waiver> {
-    if waivers.size <= budget and is_untried(waivers, before) {
-      is_untried(waivers, tried) or @is_stuck(start, waivers)
-    }
-  }
-}
-
-// A set that includes one of those in `tried_above` has been counted already, so it's passed over.
-// `enough` remembers the groups of documents that have led to every goal.
+// Counts the sets of up to `budget` more waivers that get every goal from here. A set that includes
+// one of the shortfalls in `tried_above` has been counted already, so it's passed over. `enough`
+// remembers the groups of picked documents that have led to every goal.
 fn Search.explore(
   self,
   at_first: Holdings,
@@ -128,7 +74,7 @@ fn Search.explore(
 ) -> Tally {
   proved require at_first.grew_from(@assumed)
   claim every waivers in result.first { waivers.size <= budget }
-  claim if result.first.is_empty() { @is_exhausted(at_first.papers, budget, tried_above) }
+  claim if result.first.is_empty() { @all_candidates_miss(at_first.papers, budget, tried_above) }
 
   // First obtain all that takes no further waiver.
   holdings = @advance(at_first, budget: 0, tried: Set(), enough) else {
@@ -138,7 +84,7 @@ fn Search.explore(
 
   if budget == 0 { return Tally {} }
   prove every waivers: List<Waiver> {
-    if @is_stuck(holdings.papers, waivers) { @is_stuck(at_first.papers, waivers) }
+    if @misses_goal(holdings.papers, waivers) { @misses_goal(at_first.papers, waivers) }
   }
 
   // Turn back if a goal would be missing even if every document had the whole budget to itself.
@@ -150,18 +96,16 @@ fn Search.explore(
   var tally = Tally {}, tried = copy tried_above
   for document in 0..@documents.size {
     invariant if tally.first.is_empty() {
-      @were_in_vain(holdings.papers, budget, tried_above, tried)
+      @former_candidates_miss(holdings.papers, budget, tried_above, tried)
     }
 
     if holdings.papers.has(document) { continue }
     @try_document(document, holdings, budget, edit tally, edit tried, edit enough)
   }
 
-  // A set that's still untried gets no document at all.
+  // A set that's still a candidate gets no document at all.
   prove every waivers: List<Waiver> {
-    if waivers.size <= budget and is_untried(waivers, tried) {
-      @stops_at(holdings.papers, at_first.papers, waivers)
-    }
+    if is_candidate(waivers, budget, tried) { @stops_at(holdings.papers, at_first.papers, waivers) }
   }
 
   tally
@@ -185,19 +129,19 @@ fn Search.try_document(
   }
 
   claim if tally.first.is_empty() {
-    (old tally).first.is_empty() and @were_in_vain(holdings.papers, budget, old tried, tried)
+    (old tally).first.is_empty()
+      and @former_candidates_miss(holdings.papers, budget, old tried, tried)
   }
 
   claim every waivers: List<Waiver> {
-    if waivers.size <= budget and is_untried(waivers, tried) {
-      @is_barred(document, holdings.papers, waivers)
-    }
+    if is_candidate(waivers, budget, tried) { @is_barred(document, holdings.papers, waivers) }
   }
 
   shortfalls = @shortfalls(holdings, document)
   for at, shortfall in shortfalls {
     invariant if tally.first.is_empty() {
-      (old tally).first.is_empty() and @were_in_vain(holdings.papers, budget, old tried, tried)
+      (old tally).first.is_empty()
+        and @former_candidates_miss(holdings.papers, budget, old tried, tried)
     }
 
     invariant every done in shortfalls[..at] { done.size > budget or tried.has(done) }
@@ -208,17 +152,19 @@ fn Search.try_document(
     rest = @explore(more, budget - shortfall.size, tried, edit enough)
     prove every other in shortfalls {
       if rest.first.is_empty() and other.size == shortfall.size {
-        @is_no_use(other, holdings.papers, budget, tried)
+        @candidates_with_shortfall_miss(other, holdings.papers, budget, tried)
       }
     } by {
-      a_part_is_no_use(self, holdings.papers, more.papers, document, other, budget, tried)
+      a_shortfall_does_no_more_than_its_document(
+        self, holdings.papers, more.papers, document, other, budget, tried,
+      )
     }
 
     tally.add(shortfalls, shortfall.size, rest, edit tried)
   }
 }
 
-// The waivers that each of the document's ways would take now.
+// Each of the document's ways has a shortfall, which is the waivers that it would take now.
 fn Search.shortfalls(self, holdings: Holdings, document: Size) -> List<List<Waiver>> {
   proved require holdings.grew_from(@assumed) and document < @documents.size
   claim every shortfall in result { hurdles.is_for(document, shortfall) }
@@ -241,7 +187,8 @@ fn Search.shortfalls(self, holdings: Holdings, document: Size) -> List<List<Waiv
 }
 
 // Adds each document that can be obtained in turn, if each may have `budget` untried waivers of its
-// own. Returns none if that gets every goal.
+// own. Returns none if that gets every goal. It's inline so that the usual call, with a budget of
+// 0, gets a loop of its own.
 inline fn Search.advance(
   self,
   at_first: Holdings,
@@ -255,7 +202,7 @@ inline fn Search.advance(
       and (every paper in at_first.papers { limit.papers.has(paper) })
       and (any goal in @goals { not limit.papers.has(goal) })
       and every waivers: List<Waiver> {
-        if waivers.size <= budget and is_untried(waivers, tried) {
+        if is_candidate(waivers, budget, tried) {
           @stops_at(limit.papers, at_first.papers, waivers)
         }
       }
@@ -268,7 +215,7 @@ inline fn Search.advance(
       invariant holdings.grew_from(@assumed)
         and every paper in at_first.papers { holdings.papers.has(paper) }
       invariant has_gained or every waivers: List<Waiver> {
-        if waivers.size <= budget and is_untried(waivers, tried) {
+        if is_candidate(waivers, budget, tried) {
           every done in 0..document {
             holdings.papers.has(done) or @is_barred(done, holdings.papers, waivers)
           }
@@ -296,9 +243,7 @@ inline fn Search.can_obtain(
 ) -> Bool {
   proved require holdings.grew_from(@assumed) and document < @documents.size
   claim result or every waivers: List<Waiver> {
-    if waivers.size <= budget and is_untried(waivers, tried) {
-      @is_barred(document, holdings.papers, waivers)
-    }
+    if is_candidate(waivers, budget, tried) { @is_barred(document, holdings.papers, waivers) }
   }
 
   // With no waivers, a way fails at its first unmet line, so the others needn't be looked at.
@@ -354,42 +299,117 @@ fn Tally.add(
   @first.truncate(max_listed)
 }
 
-// No untried set within the budget that includes this part gets every goal.
-spec fn Search.is_no_use(
+// The rest is only for the proof that when no set is found, there is none. Its main term is that a
+// set of waivers misses a goal, for someone who has the papers in `start`.
+spec fn Search.misses_goal(self, start: Set<Size>, waivers: [Waiver]) -> Bool {
+  opaque
+  any limit: Set<Size> { @stops_at(limit, start, waivers) }
+}
+
+// With these waivers they never get beyond `limit`, and it lacks a goal.
+spec fn Search.stops_at(self, limit: Set<Size>, start: Set<Size>, waivers: [Waiver]) -> Bool {
+  (every paper in start { limit.has(paper) })
+    and (any goal in @goals { not limit.has(goal) })
+    and every id in 0..@documents.size { limit.has(id) or @is_barred(id, limit, waivers) }
+}
+
+spec fn Search.is_barred(self, id: Size, papers: Set<Size>, waivers: [Waiver]) -> Bool {
+  opaque
+  id < @documents.size and hurdles.is_barred(@profile, waivers, papers, id, @documents[id])
+}
+
+// The set is still to be searched: it's within the budget, and includes no shortfall that's been
+// tried.
+spec fn is_candidate(waivers: [Waiver], budget: Int, tried: Set<List<Waiver>>) -> Bool {
+  waivers.size <= budget and every part: List<Waiver> {
+    if tried.has(part) { not includes(waivers, part) }
+  }
+}
+
+// The next three each say that some of the candidates miss a goal. Here it's all of them.
+spec fn Search.all_candidates_miss(
   self,
-  part: [Waiver],
   start: Set<Size>,
   budget: Int,
   tried: Set<List<Waiver>>,
 ) -> Bool {
   every waivers: List<Waiver> {
-    if waivers.size <= budget and is_untried(waivers, tried) and includes(waivers, part) {
-      @is_stuck(start, waivers)
+    if is_candidate(waivers, budget, tried) { @misses_goal(start, waivers) }
+  }
+}
+
+// Here it's those that include this shortfall.
+spec fn Search.candidates_with_shortfall_miss(
+  self,
+  shortfall: [Waiver],
+  start: Set<Size>,
+  budget: Int,
+  tried: Set<List<Waiver>>,
+) -> Bool {
+  every waivers: List<Waiver> {
+    if is_candidate(waivers, budget, tried) and includes(waivers, shortfall) {
+      @misses_goal(start, waivers)
     }
   }
 }
 
+// Here it's those that were candidates `before`, and no longer are.
+spec fn Search.former_candidates_miss(
+  self,
+  start: Set<Size>,
+  budget: Int,
+  before: Set<List<Waiver>>,
+  tried: Set<List<Waiver>>,
+) -> Bool {
+  every waivers: List<Waiver> {
+    if is_candidate(waivers, budget, before) {
+      is_candidate(waivers, budget, tried) or @misses_goal(start, waivers)
+    }
+  }
+}
+
+proof fn a_miss_leaves_the_profile_blocked(search: Search, waivers: [Waiver]) {
+  require search.misses_goal(search.assumed, waivers)
+  claim not rules.is_free(search.documents, search.profile, waivers)
+
+  (documents, profile) = (search.documents, search.profile)
+  prove every limit: Set<Size> {
+    if search.stops_at(limit, search.assumed, waivers) {
+      not rules.is_free(documents, profile, waivers)
+    }
+  } by {
+    prove every id in 0..documents.size {
+      if not limit.has(id) { counter.is_refused(documents, profile, waivers, limit, id) }
+    } by {
+      hurdles.a_barred_document_is_refused(documents, profile, waivers, limit, id)
+    }
+
+    planning.stays_out_of_reach(documents, profile, waivers, limit)
+  }
+}
+
 // One document's waivers can do no more than being given that document would.
-proof fn a_part_is_no_use(
+proof fn a_shortfall_does_no_more_than_its_document(
   search: Search,
   start: Set<Size>,
   more: Set<Size>,
   document: Size,
-  part: [Waiver],
+  shortfall: [Waiver],
   budget: Int,
   tried: Set<List<Waiver>>,
 ) {
   require more.has(document), every paper in start { more.has(paper) }
-  require hurdles.is_for(document, part), search.is_exhausted(more, budget - part.size, tried)
-  claim search.is_no_use(part, start, budget, tried)
+  require hurdles.is_for(document, shortfall),
+    search.all_candidates_miss(more, budget - shortfall.size, tried)
+  claim search.candidates_with_shortfall_miss(shortfall, start, budget, tried)
 
   prove every waivers: List<Waiver> {
-    if waivers.size <= budget and is_untried(waivers, tried) and includes(waivers, part) {
-      search.is_stuck(start, waivers)
+    if is_candidate(waivers, budget, tried) and includes(waivers, shortfall) {
+      search.misses_goal(start, waivers)
     }
   } by {
     others = waivers.filter(waiver => waiver.document != document)
-    pigeonhole(part, waiver => waiver, waivers.filter(waiver => waiver.document == document))
+    pigeonhole(shortfall, waiver => waiver, waivers.filter(waiver => waiver.document == document))
     prove every limit: Set<Size> {
       if search.stops_at(limit, more, others) { search.stops_at(limit, start, waivers) }
     }
