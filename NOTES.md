@@ -18,7 +18,7 @@ None.
 
 ## Other rules that a user would notice
 Papers, witnesses and waivers:
-- A waiver drops one whole `needs` line. It never just accepts fewer items of a list.
+- A waiver never just accepts fewer items of a list.
 - A paper is never used up and never expires, and a document that's held is never applied for again.
 - Witnesses don't apply for papers. They bring only those that the profile lists.
 - One stand-in may pass for several of the papers that a witness has to hold, since those aren't a list.

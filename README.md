@@ -1,24 +1,17 @@
 # kagaj
 
-`kagaj` (Nepali for "paper") checks whether an office's procedures can be completed. Staff write
-what each document requires, and some kinds of applicant. For each goal, it prints a workable order
-of applications, or else the circle or dead end in the way and every single waiver that would help.
+`kagaj` (Nepali for "paper") checks whether an office's procedures can be completed. An office may
+want a ward letter before it issues citizenship, and citizenship before it issues a ward letter.
+Someone who has lost both can then get neither.
 
-    stet build
-    tmp/main examples/district.txt
-    tmp/main examples/district.txt --profile "Student living at home"
-    tmp/main examples/district.txt --waive 21,30
-    tmp/main examples/district.txt --fewest
+Staff write a text file that says what each document requires, and describes some kinds of
+applicant, which are called profiles. For each document that a profile wants, `kagaj` prints a
+workable order of applications. If there's none, it prints what's in the way, and every single
+waiver that would help. A waiver is an exception that drops one whole `needs` line.
 
-It exits with 0 if every goal can be obtained, 1 if any is blocked, 2 if the file or an option can't
-be used, and 3 if the report couldn't be written. A pipe that's closed early, as by `| head`, ends
-it with 141.
+## Running it
 
-The work grows much faster than the file, since each blocked goal gets an order for each of its
-waivers. Checking every document for 20 profiles took a second with 200 tangled documents, and half
-a minute with 500, whose report was 150 MB. In a large office, give each profile a `wants` line.
-
-## An example
+The file examples/ward.txt describes a small office, with two profiles:
 
 ```text
 paper Electricity bill
@@ -35,12 +28,28 @@ document Ward letter
 profile Lost every paper
   witness Hari
   wants Citizenship
+
+profile Householder
+  holds Electricity bill
+  witness Hari
+  wants Citizenship
 ```
 
-For that file, the report has these lines, and ends with a summary that ranks waivers by how many
-profiles each would free.
+From the top of this project, build the program and check that file:
+
+```sh
+stet build
+tmp/main examples/ward.txt
+```
+
+It prints this report:
 
 ```text
+Profile: Lost every paper
+  Starts with: nothing
+  Can obtain: nothing
+  Cannot obtain: Citizenship, Ward letter
+
   Citizenship: TRAPPED in a circle
     Circle: Citizenship -> Ward letter -> Citizenship
       line 4, Citizenship: needs Ward letter
@@ -53,23 +62,50 @@ profiles each would free.
       Waive line 7, Ward letter: needs any 2 of [Citizenship; Electricity bill; a witness] (breaks a circle)
         1. Apply for Ward letter, with the waiver of line 7
         2. Apply for Citizenship, with Ward letter
+
+Profile: Householder
+  Starts with: Electricity bill
+  Can obtain: Citizenship, Ward letter
+
+  Citizenship: obtainable
+    1. Apply for Ward letter, with Electricity bill, witness Hari
+    2. Apply for Citizenship, with Ward letter
+
+Summary
+  Lost every paper: TRAPPED in a circle for Citizenship
+  Householder: can obtain every goal
+
+Single waivers that free a whole profile
+  line 4, Citizenship: needs Ward letter
+    frees: Lost every paper
+  line 7, Ward letter: needs any 2 of [Citizenship; Electricity bill; a witness]
+    frees: Lost every paper
 ```
 
 A goal is **TRAPPED** if only circles are in its way: it could be had if documents were allowed to
 vouch for each other. It's **BLOCKED by a dead end** if even that wouldn't be enough, because a
-condition, a witness or an outside paper is missing.
+condition, a witness or an outside paper is missing. The report ends with the waivers that would get
+a blocked profile all of its goals, and those that free the most profiles come first.
 
-## Trying waivers
+The program exits with 0 if every goal can be obtained, and with 1 if any is blocked, as one is
+here. It exits with 2 if the file or an option can't be used, and with 3 if the report couldn't be
+written. A pipe that's closed early, as by `| head`, ends it with 141.
 
-`--waive 4,10` grants those lines' waivers to every profile. The whole report and the exit code take
+To check just one profile, add `--profile Householder`. The file examples/district.txt has a larger
+office to try.
+
+### Trying waivers
+
+`--waive 4,7` grants those lines' waivers to every profile. The whole report and the exit code take
 them as met, and any waiver that's suggested is a further one. A step says `the waiver of line 4`
 wherever that line is asked of the applicant, even if they could meet it. Give the option once, with
 the numbers of different `needs` lines that aren't strict.
 
-## The fewest waivers
+### Finding the fewest waivers
 
-`--fewest` replaces the report with each profile's choices. A choice is a smallest set of waivers
-that gets all of the profile's goals together, and one order that uses them. For the file above:
+One waiver may not be enough. `--fewest` replaces the report with each profile's choices. A choice
+is a smallest set of waivers that gets all of the profile's goals together, and one order that uses
+them. For the same file, `tmp/main examples/ward.txt --fewest` prints this:
 
 ```text
 Profile: Lost every paper
@@ -81,6 +117,9 @@ Profile: Lost every paper
     Waive line 7, Ward letter: needs any 2 of [Citizenship; Electricity bill; a witness]
       1. Apply for Ward letter, with the waiver of line 7
       2. Apply for Citizenship, with Ward letter
+
+Profile: Householder
+  Fewest waivers: 0
 ```
 
 - Choices are sorted by their lines. The first ten are printed, and any others are counted.
@@ -90,20 +129,6 @@ Profile: Lost every paper
 - `No waivers are enough for: A, B` names the goals that even every allowed waiver wouldn't get.
 
 It works with `--profile` and `--waive`, counts only further waivers, and has the usual exit code.
-
-With 40 documents, 100 `needs` lines and five profiles, it usually takes a second or two. The slowest
-of 600 dense random offices of that size took 6 seconds. For 200 documents that each need one missing
-photo, it takes a tenth of a second.
-
-These are still slow, when it takes four waivers or more:
-
-- **Many blocked documents behind a profile's goals.** The work can grow faster than their fourth
-  power, above all if those that hold up the rest are declared last. Where everything waited for the
-  last five, 100 documents took 10 seconds, 150 a minute and 200 three minutes. With those five
-  declared first, 200 took a tenth of a second. A short `wants` line helps too.
-- **Very long lines,** even in an office of 40 documents. With 70 entries in every list, one took 35
-  seconds, since a list of more than 64 is checked a slower way. With 40 outside papers as
-  alternatives on every line, one took 11.
 
 ## Writing the file
 
@@ -164,7 +189,7 @@ Under a profile:
 | `witness Hari who is local and holds A, B` | Hari will come to any application. |
 | `wants A, B` | The goals. Without any, it's every document that they lack and may apply for. |
 
-## Stand-ins
+### Stand-ins
 
 Under a `document` or a `paper`, and above any way, one or more lines may say what it stands in for:
 
@@ -187,80 +212,99 @@ strict line or as what a witness must hold.
   like any other paper that would help the line.
 - A name that isn't declared, the declaration's own name and a name that's given twice are refused.
 
+## How fast it is
+
+The usual report's work grows much faster than the file, since each blocked goal gets an order for
+each of its waivers. Checking every document for 20 profiles took a second with 200 tangled
+documents, and half a minute with 500, whose report was 150 MB. In a large office, give each profile
+a `wants` line.
+
+With 40 documents, 100 `needs` lines and five profiles, `--fewest` usually takes a second or two.
+The slowest of 600 dense random offices of that size took 6 seconds. For 200 documents that each
+need one missing photo, it takes about a tenth of a second. It's slow in two kinds of office, when
+it takes four waivers or more:
+
+- **Many blocked documents behind a profile's goals.** The work can grow faster than their fourth
+  power, above all if those that hold up the rest are declared last. Where everything waited for the
+  last five, 100 documents took 10 seconds, 150 a minute and 200 three minutes. With those five
+  declared first, 200 took a tenth of a second. A short `wants` line helps too.
+- **Very long lines,** even in an office of 40 documents. With 70 entries in every list, one took 35
+  seconds, since a list of more than 64 is checked a slower way. With 40 outside papers as
+  alternatives on every line, one took 11.
+
 ## What's proved, and what's tested
 
+### Proved
+
 The proofs hold for every office and profile. They start after the file and the options are read, and
-stop before the report is worded. They take the lines given to `--waive` as met.
+stop before the report is worded. src/rules.stet says what a clerk would accept, and the claims are
+stated in its terms.
 
-These are proved for the usual report. src/rules.stet says what a clerk would accept, and `examine`
-and `rank_exceptions` in src/findings.stet have the main claims.
+**The verdicts are right.** A profile is checked for the goals that it names, or else for each
+document that it lacks and may apply for. A document counts as obtainable just when the applicant
+starts with it, or some order of applications would get it. The overall verdict, which decides
+between exit codes 0 and 1, is a pass just when every profile checked can obtain every goal.
 
-- A profile is checked for the goals that it names, or else for each document that it lacks and may
-  apply for.
-- A document counts as obtainable just when the applicant starts with it, or some order of
-  applications would get it.
-- Each order reaches its goal. It meets every line that's asked and not waived, with witnesses or
-  with papers that are held by then.
-- An applicant never shows a document when applying for it, or earlier. A witness may hold their own.
-- No paper or witness counts twice toward a list. One may still meet two separate lines.
-- Each suggested waiver, with no further one, makes the order that's given with it workable.
-- A goal is only called blocked if no order of applications could obtain it.
-- Every single waiver that's allowed, and would make a blocked goal obtainable, is suggested.
-- A strict line is never suggested, and no order waives one.
-- `--waive` changes only the lines that it's given, and never a strict one.
-- A blocked goal is trapped if it could be had were documents allowed to vouch for each other, and
-  otherwise has a dead end.
-- Each line that's given as in the way belongs to a document that's out of reach. It closes a way to
-  the applicant, or can't be met with all that they can obtain.
-- All such lines are given for a blocked goal. For any other document, either all are given or none.
-- Each document on a circle is out of reach, and has an unmet line that the next would count toward.
-- The summary lists a waiver with just those blocked profiles that it lets obtain every one of their
-  goals. No waiver that frees a profile is left out, and those that free the most come first.
-- The overall verdict, which decides between exit codes 0 and 1, is a pass just when every profile
-  checked can obtain every goal. The same goes for `--fewest`.
+**Every order works,** in either report. It meets each line that's asked and not waived, with
+witnesses or with papers that are held by then. An applicant never shows a document when applying
+for it, or earlier, though a witness may hold their own. No paper or witness counts twice toward a
+list, though one may meet two separate lines. In the usual report, each order reaches its goal.
 
-These are proved for `--fewest`, by `is_right` in src/fewest.stet.
+**The waivers are right.** A blocked goal is given just those single waivers that are allowed and
+would make it obtainable. The summary lists each waiver that frees anyone, with just those blocked
+profiles that it gets all of their goals, and those that free the most come first. A strict line is
+never suggested or waived. `--waive` changes only the lines that it's given, and the other proofs
+take those as met.
 
-- "Fewest waivers: 3" means that no two would free the profile, and likewise for other numbers. It
-  comes with at least one choice, and each has just three waivers. "More than 4" means that no four
-  would do.
-- Every waiver in a choice is allowed, and none is spare.
-- A choice's order meets each line that isn't waived with papers that are held by then, and applies
-  for no document twice.
-- "No waivers are enough for" names just those goals that no set of waivers would get.
+**The reasons are real.** A blocked goal is called trapped just when it could be had were documents
+allowed to vouch for each other. Each line that's given as in the way belongs to a document that's
+out of reach, and either closes a way to the applicant or can't be met with all that they can
+obtain. All such lines are given for the goal, and for any other document, either all are given or
+none. Each document on a circle is out of reach, and has an unmet line that the next would count
+toward.
 
-These are proved of stand-ins, in src/stand_ins.stet. They're added to the lines as the file is
-read, so all of the above holds with them.
+**The fewest waivers are the fewest.** "Fewest waivers: 3" means that no two would free the profile,
+and comes with at least one choice, each of just three waivers. The same goes for other numbers, and
+"more than 4" means that no four would do. Every waiver in a choice is allowed, none is spare, and
+its order applies for no document twice. "No waivers are enough for" names just those goals that no
+set of waivers would get.
 
-- Where a line names a paper, it takes just that paper and its direct stand-ins, whether it's asked of
-  the applicant or of a witness. In its own lines, a document stands in only in a witness's hands.
-- Stand-ins change nothing else, and an office that has none isn't changed at all.
-- A stand-in never gets the applicant the document that it stands in for. They still have to apply
-  for that, and meet each of its lines that's asked and not waived.
+**Stand-ins do only what they say.** Where a line names a paper, it takes just that paper and its
+direct stand-ins, and in its own lines, a document stands in only in a witness's hands. Nothing else
+in the office changes, so all of the above holds with stand-ins. A stand-in never gets the applicant
+the document that it stands in for: they still have to apply for that, and meet each of its lines
+that's asked and not waived.
 
-These aren't proved, but are checked on every call. The program would stop rather than print a bad
-choice, too high a number or a broken circle.
+### Checked on every call
+
+Three things aren't proved, but the program checks them as it runs, and would stop rather than print
+a wrong answer:
 
 - A choice from `--fewest` gets every goal.
 - A list that `--fewest` finds to be unmet as it searches really is. The proof that no fewer waivers
   would do rests on this check.
 - A circle's links join up and return to its start.
 
-These are only tested:
+### Only tested
 
-- Reading the file, which gives each paper, witness and line its own number, and choosing a profile.
-- Refusing a name that has a rule's words, and a way that has no line of its own.
-- Reading `stands in for` lines, refusing bad ones, and the order in which stand-ins are tried.
-- Reading the list for `--waive`, refusing a bad one, and using a good one for the report.
-- Wording and printing the report, including "(breaks a circle)", and returning the exit code.
-- That a trapped goal has a circle, that every line on a circle is shown on one, and that the
-  explanation covers just those documents that lie behind the goal.
-- "(has only ...)", and the outside papers that are missing.
-- That an order has no spare application, and takes the first way and alternative that work.
-- That the choices printed are the first ten, all different and in order, and the count of the rest.
-- That the program always finishes with an answer, and how fast it is.
+- **Reading the input is only tested.** That covers the file and the options, every refusal, and
+  giving each paper, witness and line its own number.
+- **So is writing the output.** That covers the report's wording, including "(breaks a circle)", and
+  returning the exit code.
+- **So is the rest of an explanation.** The tests check that a trapped goal has a circle, that every
+  line on a circle is shown on one, and that just the documents behind the goal are covered. They
+  also check "(has only ...)" and the outside papers that are missing.
+- **So is which right answer is printed.** The tests check that an order has no spare application,
+  and takes the first way, alternative and stand-in that work. They check that the choices are the
+  first ten, all different and in order, and that the rest are counted.
+- **So are its speed, and that it always finishes with an answer.**
 
-The main tests read every line of both reports back, with the summary and the exit code, and compare
-it with a brute-force model. Their random offices have five documents and up to four profiles, with
-and without stand-ins, and test/run.sh runs a few very large ones. test/fewest.sh times `--fewest` on
-random large ones.
+The main tests read every line of both reports back, and compare it and the exit code with a
+brute-force model. Their random offices have five documents and up to four profiles. The scripts in
+test/ run the built program on the examples above and on very large offices, and time `--fewest`.
+To run all of the proofs and tests, use these commands:
+
+```sh
+stet prove --thorough
+stet test --thorough --scripts
+```

@@ -1,9 +1,27 @@
 #!/bin/sh
-# Runs the built program, $PROGRAM, on the sample office and on some very large ones.
+# Runs the built program, $PROGRAM, on the sample offices and on some very large ones.
 # test/fewest.sh does the same for --fewest.
 set -eu
 examples=$(dirname "$0")/../examples
+readme=$(dirname "$0")/../README.md
 . "$(dirname "$0")/helpers.sh"
+
+# README.md shows the whole of the file $1, in a block of its own.
+expect_in_readme() {
+  block=$(printf '```text\n%s\n```' "$(cat "$1")")
+  case $(cat "$readme") in
+    *"$block"*) ;;
+    *) echo "README.md doesn't show this:"; cat "$1"; exit 1 ;;
+  esac
+}
+
+expect_in_readme "$examples/ward.txt"
+expect_exit 1 "$examples/ward.txt"
+expect_in_readme out
+expect_exit 1 "$examples/ward.txt" --fewest
+expect_in_readme out
+expect_exit 0 "$examples/ward.txt" --profile Householder
+expect_exit 0 "$examples/ward.txt" --waive 4,7
 
 expect_exit 1 "$examples/district.txt"
 expect_count 1 'Student living at home: can obtain every goal'
