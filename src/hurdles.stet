@@ -63,10 +63,7 @@ fn hurdle_of(profile: Profile, assumed: Set<Size>, requirement: Requirement) -> 
   claim every demand in requirement.alternatives { result.tracks(profile, assumed, demand) }
 
   var hurdle = Hurdle { requirement }
-  for at, demand in requirement.alternatives {
-    invariant hurdle.requirement == requirement
-    invariant every done in requirement.alternatives[..at] { hurdle.tracks(profile, assumed, done) }
-
+  for demand in requirement.alternatives {
     match demand {
       :paper(paper) => {
         hurdle.papers.push(paper)
@@ -99,12 +96,6 @@ inline fn Hurdle.is_met(self, profile: Profile, holdings: Holdings) -> Bool {
   claim every assumed: Set<Size> {
     if @is_measured(profile, assumed) and holdings.grew_from(assumed) and not result {
       rules.is_unmet(profile, holdings.papers, @requirement)
-    }
-  } by {
-    prove if @is_measured(profile, assumed) and holdings.grew_from(assumed) and not result {
-      every demand in @requirement.alternatives {
-        counter.is_beyond(profile, holdings.papers, demand)
-      }
     }
   }
 

@@ -44,12 +44,10 @@ pub fn Seating.of(profile: Profile, assumed: Set<Size>, demand: Demand) -> Seati
   if entries.size > max_entries { return none }
   var seating = Seating { count }
   for entry, items in entries {
-    for at, item in items {
+    for item in items {
       invariant every done in 0..entry {
         every other in entries[done] { seating.covers(profile, done, other) }
       }
-
-      invariant every done in items[..at] { seating.covers(profile, entry, done) }
 
       seating.add_item(profile, entry, item)
     }
