@@ -9,7 +9,7 @@ import ./rules
 
 // It would take at least `size` more of the named papers. They're marked by position, since looking
 // them up in a Set took half of a search's time.
-pub type Quota { pub readonly size: Int, is_named: List<Bool> }
+pub type Quota { pub readonly size: Int, is_named: List<Bool> } where is_named.size > 0
 
 // The demand can't be met with the `assumed` papers and any gains that don't reach the quota.
 pub spec fn Quota.describes(self, profile: Profile, assumed: Set<Size>, demand: Demand) -> Bool {
@@ -31,7 +31,7 @@ pub fn Quota.of(profile: Profile, assumed: Set<Size>, demand: Demand) -> Quota {
 
   shown = counter.gather(profile, assumed, demand).size
   named = obstacles.papers_in(demand)
-  is_named = List.filled_by((named.max() else 0) + 1, paper => named.has(paper))
+  is_named = List.filled_by((named.max() else 0) + 2, paper => named.has(paper))
   quota = Quota { size: demand.count() - shown, is_named }
   prove every papers: Set<Size> {
     every gained: List<Size> {
@@ -57,7 +57,8 @@ pub fn Quota.is_reached(self, gained: [Size]) -> Bool {
 
 fn Quota.count_named(self, gained: [Size]) -> Int { gained.count(paper => @names(paper)) }
 
-fn Quota.names(self, paper: Size) -> Bool { paper < @is_named.size and @is_named[paper] }
+// The last mark is false, and serves for all later papers, since a branch here is hard to predict.
+fn Quota.names(self, paper: Size) -> Bool { @is_named[min(paper, @is_named.size - 1)] }
 
 // Each pick was at hand before, or is a different one of the named papers that have been gained.
 proof fn each_paper_adds_at_most_one(
