@@ -13,7 +13,7 @@ pub data Holdings { papers: Set<Size>, gained: List<Size> = [] }
 // The unmet lines of a way that the applicant may use.
 pub type Route { hurdles: List<Hurdle> }
 
-// An unmet line, with its alternatives sorted by what decides them.
+// An unmet line, with its alternatives grouped by what decides them.
 data Hurdle {
   requirement: Requirement,
   papers: List<Size> = [],            // Gaining any one of these meets the line.

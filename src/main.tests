@@ -1,5 +1,5 @@
 // The command as a whole: its options, its exit codes, and its agreement with the model.
-import server/scenarios { CommandResult, run_command, write_file }
+import server/scenarios { run_command, write_file }
 import ./clerk
 import ./command { refusal, run_on, with_file }
 import ./model { World }
